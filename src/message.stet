@@ -1,0 +1,170 @@
+// Turns block headers and trial details into symbols, and back.
+//
+// A message is a start symbol, a plan id, some numbers, some texts, a checksum and an end symbol.
+// README.md has the layout.
+import crc
+import ./wire { Marker, Symbol }
+
+pub const header_start: Symbol = 129
+pub const trial_start: Symbol = 130
+pub const end: Symbol = 131
+const text_start: Symbol = 132
+
+// 133 to 136 give the top two bits of a byte that isn't printable ASCII. A digit has the other six.
+const first_escape = 133
+
+// 160 to 255 are the digits 0 to 95, or in a text, the ASCII characters 32 to 127.
+const first_digit = 160
+const radix = 96
+
+// A number's digits are below 48, and 48 is added to each but its last.
+const number_radix = 48
+
+const plan_id_digits = 3
+const checksum_digits = 5  // This is enough for all 32 bits.
+
+pub const plan_id_count = radix * radix * radix
+
+// Tells apart the plans whose messages may be in one recording.
+pub type PlanId = Int where 0 <= it < plan_id_count
+
+// Blocks and trials are each counted from 1, through the whole plan.
+pub type Ordinal = Int where it >= 1
+
+// A column of the plan, and the value that the block's trials inherit for it, which may be empty.
+pub data Detail { name: Text, value: Text }
+
+pub data Header { plan: PlanId, block: Ordinal, trials_in_plan: Ordinal, details: List<Detail> }
+
+// `values` are in the order of the header's details. One that's empty or left off is inherited.
+pub data Trial { plan: PlanId, block: Ordinal, number: Ordinal, marker: Marker, values: List<Text> }
+
+pub type Message = header(Header) | trial(Trial)
+
+// What both kinds of message have between the start symbol and the checksum.
+data Fields { plan: PlanId, numbers: List<Ordinal>, texts: List<Text> }
+
+pub fn encode(message: Message) -> List<Symbol> {
+  match message {
+    :header(header) => seal(header_start, Fields {
+      plan: header.plan,
+      numbers: [header.block, header.trials_in_plan],
+      texts: header.details.flat_map(detail => [detail.name, detail.value]),
+    })
+    :trial(trial) => seal(trial_start, Fields {
+      plan: trial.plan,
+      numbers: [trial.block, trial.number, Int(trial.marker)],
+      texts: trial.values,
+    })
+  }
+}
+
+// Returns none unless the symbols are one whole, undamaged message.
+pub fn decode(symbols: [Symbol]) -> Message? {
+  Fields { plan, numbers, texts } = try unseal(symbols)
+  if symbols[0] == header_start {
+    [block, trials_in_plan] = numbers[..] else return none
+    if texts.size % 2 != 0 { return none }
+    details = texts.chunks(2).map(pair => Detail { name: pair[0], value: pair[1] })
+    return :header(Header { plan, block, trials_in_plan, details })
+  }
+
+  if symbols[0] != trial_start { return none }
+  [block, number, code] = numbers[..] else return none
+  :trial(Trial { plan, block, number, marker: try Marker.of(code), values: texts })
+}
+
+fn seal(start: Symbol, fields: Fields) -> List<Symbol> {
+  var symbols: List<Symbol> = [start]
+  symbols.append(fixed_digits(fields.plan, plan_id_digits))
+  for number in fields.numbers { symbols.append(number_digits(number)) }
+  for text in fields.texts { put_text(edit symbols, text) }
+  symbols.append(checksum(symbols))
+  symbols.push(end)
+  symbols
+}
+
+fn unseal(symbols: [Symbol]) -> Fields? {
+  fields_at = 1 + plan_id_digits
+  checksum_at = symbols.size - 1 - checksum_digits
+  if checksum_at < fields_at { return none }
+  if symbols[checksum_at..] != checksum(symbols[..checksum_at]) + [end] { return none }
+
+  var plan = 0
+  for symbol in symbols[1..fields_at] { plan = plan * radix + try digit_value(symbol) }
+
+  parts = symbols[fields_at..checksum_at].split_where(symbol => symbol == text_start).list()
+  var texts = List<Text>()
+  for part in parts[1..] { texts.push(try read_text(part)) }
+  Fields { plan, numbers: try read_numbers(parts[0]), texts }
+}
+
+fn checksum(symbols: [Symbol]) -> List<Symbol> {
+  fixed_digits(crc.crc32(0, symbols.map(symbol => u8(symbol))), checksum_digits)
+}
+
+fn digit(value: Int) -> Symbol { Symbol(first_digit + value) }
+
+fn digit_value(symbol: Symbol) -> Int? {
+  if symbol >= first_digit { Int(symbol) - first_digit } else { none }
+}
+
+fn fixed_digits(number: Int, count: Size) -> List<Symbol> {
+  List.filled_by(count, at => digit(number / radix.pow(count - 1 - at) % radix))
+}
+
+fn number_digits(number: Ordinal) -> List<Symbol> {
+  var digits: List<Symbol> = [digit(number % number_radix)], higher = number / number_radix
+  while higher > 0 {
+    digits.insert(0, digit(number_radix + higher % number_radix))
+    higher /= number_radix
+  }
+
+  digits
+}
+
+fn read_numbers(symbols: [Symbol]) -> List<Ordinal>? {
+  var numbers = List<Ordinal>(), number = 0, is_unfinished = false
+  for symbol in symbols {
+    value = try digit_value(symbol)
+    shifted = try number.checked_mul(number_radix)
+    number = try shifted.checked_add(value % number_radix)
+    is_unfinished = value >= number_radix
+    if not is_unfinished {
+      numbers.push(try Ordinal.of(number))
+      number = 0
+    }
+  }
+
+  if is_unfinished { none } else { numbers }
+}
+
+fn put_text(edit symbols: List<Symbol>, text: Str) {
+  symbols.push(text_start)
+  for byte in text.bytes {
+    if 32 <= byte <= 127 {
+      symbols.push(digit(byte - 32))
+    } else {
+      symbols.push(Symbol(first_escape + byte / 64))
+      symbols.push(digit(byte % 64))
+    }
+  }
+}
+
+fn read_text(symbols: [Symbol]) -> Text? {
+  var bytes = List<u8>(), at = 0
+  while at < symbols.size {
+    if digit_value(symbols[at]) is some(value) {
+      bytes.push(u8(32 + value))
+      at += 1
+    } else {
+      high = Int(symbols[at]) - first_escape
+      low = try digit_value(try symbols.get(at + 1))
+      if not 0 <= high < 4 or low >= 64 { return none }
+      bytes.push(u8(high * 64 + low))
+      at += 2
+    }
+  }
+
+  bytes.into_text()
+}
