@@ -1,0 +1,158 @@
+// Reads the researcher's plan, and works out the messages that go with each marker.
+import crc
+import csv
+import ./columns
+import ./message { Detail, Header, Ordinal, PlanId, Trial }
+import ./millis
+import ./schedule { Cue, Time }
+import ./wire { Marker, Symbol }
+
+// A mistake in a file that the user gave.
+pub data BadLine { line: Int, problem: Text }
+
+// `lines` has the line of the plan that each cue came from.
+pub data Plan { cues: List<Cue>, lines: List<Int> }
+
+const own_columns: List<Text> = ["kind", "time_ms", "marker"]
+
+type Kind = block | trial(Stimulus)
+data Stimulus { time: Time, marker: Marker }
+data Row { line: Int, kind: Kind, values: List<Text> }
+
+pub fn read(text: Str) -> Plan fails BadLine {
+  (names, rows) = read_rows(text) catch csv.ParseError(e) {
+    fail BadLine { line: e.line, problem: "{e.kind.message()}" }
+  }
+
+  check_order(rows)
+  id = PlanId(Int(crc.crc32(0, text)) % message.plan_id_count)
+  with_messages(id, names, rows)
+}
+
+// Returns the names of the details, and the rows.
+fn read_rows(text: Str) -> (List<Text>, List<Row>) {
+  var reader = csv.named_reader(text, ',')
+  reader.rename_columns(name => name.trim())
+  names = detail_names(reader.names)
+  detail_columns =
+    List.filled_by(reader.names.size, at => at).filter(at => not own_columns.has(reader.names[at]))
+
+  var rows = List<Row>()
+  while reader.next() {
+    // Spreadsheets save an empty row as a line of commas.
+    if reader.row.all(cell => cell.is_blank()) { continue }
+    values = detail_columns.map(at => reader.row[at])
+    rows.push(Row { line: reader.line, kind: read_kind(reader), values })
+  }
+
+  (names, rows)
+}
+
+fn detail_names(all_names: [Text]) -> List<Text> {
+  for name in own_columns {
+    if not all_names.has(name) {
+      fail BadLine { line: 1, problem: "there's no column called {name}" }
+    }
+  }
+
+  names = all_names.filter(name => not own_columns.has(name))
+  for name in names {
+    if name.is_empty() { fail BadLine { line: 1, problem: "a column has no name" } }
+    if columns.event_table.has(name) {
+      problem = "the event table has its own column called {name}, so rename this one"
+      fail BadLine { line: 1, problem }
+    }
+  }
+
+  names
+}
+
+fn own_cell(reader: csv.Reader, name: Str) -> Str {
+  (reader.get(name) else panic("the columns were checked")).trim()
+}
+
+fn read_kind(reader: csv.Reader) -> Kind {
+  line = reader.line
+  match own_cell(reader, "kind") {
+    "block" => {
+      if own_cell(reader, "time_ms") != "" or own_cell(reader, "marker") != "" {
+        fail BadLine { line, problem: "a block has no time_ms or marker, so leave them empty" }
+      }
+
+      :block
+    }
+    "trial" => :trial(read_stimulus(reader))
+    else => fail BadLine { line, problem: "kind has to be block or trial" }
+  }
+}
+
+fn read_stimulus(reader: csv.Reader) -> Stimulus {
+  line = reader.line
+  time = millis.read(own_cell(reader, "time_ms"))
+    else fail BadLine { line, problem: millis.expected }
+  marker = wire.read_marker(own_cell(reader, "marker"))
+    else fail BadLine { line, problem: "marker has to be a whole number from 1 to 127" }
+  Stimulus { time, marker }
+}
+
+fn check_order(rows: [Row]) {
+  if rows.is_empty() { fail BadLine { line: 1, problem: "the plan has no trials" } }
+
+  var latest: Time? = none
+  for at, row in rows {
+    line = row.line
+    match row.kind {
+      :block => if rows.get(at + 1)?.kind is none | some(:block) {
+        fail BadLine { line, problem: "this block has no trials" }
+      }
+      :trial(stimulus) => {
+        if at == 0 {
+          fail BadLine { line, problem: "a block has to come before the first trial" }
+        }
+
+        if latest is some(time) and stimulus.time <= time {
+          fail BadLine { line, problem: "time_ms has to be later than the previous marker's" }
+        }
+
+        latest = stimulus.time
+      }
+    }
+  }
+}
+
+fn with_messages(id: PlanId, names: [Text], rows: [Row]) -> Plan {
+  trials_in_plan = Ordinal(rows.count(row => row.kind is :trial(_)))
+  var plan = Plan { cues: [], lines: [] }, block = 0, number = 0
+  var inherited = List<Text>(), unsent_header = List<Symbol>()
+  for row in rows {
+    match row.kind {
+      :block => {
+        block += 1
+        inherited = row.values
+        details =
+          List.filled_by(names.size, at => Detail { name: names[at], value: row.values[at] })
+        unsent_header = message.encode(:header(Header { plan: id, block, trials_in_plan, details }))
+      }
+      :trial(Stimulus { time, marker }) => {
+        number += 1
+        values = own_values(row.values, inherited)
+        details = message.encode(:trial(Trial { plan: id, block, number, marker, values }))
+        plan.cues.push(Cue { time, marker, header: replace(edit unsent_header, []), details })
+        plan.lines.push(row.line)
+      }
+    }
+  }
+
+  plan
+}
+
+// Saves room, by leaving out what the trial would inherit anyway.
+fn own_values(values: [Text], inherited: [Text]) -> List<Text> {
+  var own = List<Text>()
+  for at, value in values {
+    own.push(if value == inherited[at] { "" } else { value })
+  }
+
+  while own.last() == "" { _ = own.pop() }
+  own
+}

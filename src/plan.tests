@@ -1,0 +1,74 @@
+const sample = """
+  kind,time_ms,marker,hand,word
+  block,,,left,
+  trial,1000,11,,"RED, loud"
+  ,,,,
+  trial,2016.667,12,left,
+  block,,,right,none
+  trial,4000,11,both,
+  """
+
+fn trial_in(cue: Cue) -> Trial {
+  some(:trial(trial)) = message.decode(cue.details) else panic("that isn't a trial")
+  trial
+}
+
+test "each trial becomes a cue, and a block's first has its header" {
+  plan = read(sample)
+  expect plan.lines == [3, 5, 7]
+  expect plan.cues.map(cue => Int(cue.time)) == [1_000_000, 2_016_667, 4_000_000]
+  expect plan.cues.map(cue => cue.header.is_empty()) == [false, true, false]
+
+  id = trial_in(plan.cues[0]).plan
+  expect plan.cues.map(cue => trial_in(cue)) == [
+    Trial { plan: id, block: 1, number: 1, marker: 11, values: ["", "RED, loud"] },
+    Trial { plan: id, block: 1, number: 2, marker: 12, values: [] },
+    Trial { plan: id, block: 2, number: 3, marker: 11, values: ["both"] },
+  ]
+
+  details: List<Detail> = [
+    Detail { name: "hand", value: "right" },
+    Detail { name: "word", value: "none" },
+  ]
+  header = Header { plan: id, block: 2, trials_in_plan: 3, details }
+  expect message.decode(plan.cues[2].header) == :header(header)
+}
+
+test "another plan has another id" {
+  expect trial_in(read(sample).cues[0]).plan
+    != trial_in(read(sample.replace("none", "nine")).cues[0]).plan
+}
+
+fn mistake(text: Str) -> Text {
+  _ = read(text) catch e { return "{e.line}: {e.problem}" }
+  "accepted"
+}
+
+test mistake {
+  ""                            => "1: there's no column called kind"
+  "kind,time_ms\n"              => "1: there's no column called marker"
+  "kind,time_ms,marker,\n"      => "1: a column has no name"
+  "kind,time_ms,marker,block\n" => "1: the event table has its own column called block, so rename this one"
+  "\u{feff}marker, kind ,time_ms\r\n,block,\r\n 1 , trial ,0\r\n" => "accepted"
+}
+
+fn row_mistake(rows: Str) -> Text { mistake("kind,time_ms,marker\n{rows}") }
+
+test row_mistake {
+  ""                                       => "1: the plan has no trials"
+  "trial,5,1"                              => "2: a block has to come before the first trial"
+  "block,,"                                => "2: this block has no trials"
+  "block,,\nblock,,\ntrial,5,1"            => "2: this block has no trials"
+  "block,5,"                               => "2: a block has no time_ms or marker, so leave them empty"
+  "block,,\ntrail,5,1"                     => "3: kind has to be block or trial"
+  "block,,\ntrial,soon,1"                  => "3: {millis.expected}"
+  "block,,\ntrial,5,0"                     => "3: marker has to be a whole number from 1 to 127"
+  "block,,\ntrial,5,128"                   => "3: marker has to be a whole number from 1 to 127"
+  "block,,\ntrial,5,1\ntrial,5,2"          => "4: time_ms has to be later than the previous marker's"
+  "block,,\ntrial,5,1\nblock,,\ntrial,4,2" => "5: time_ms has to be later than the previous marker's"
+}
+
+test "broken CSV is refused at its line" {
+  expect row_mistake("block,,\ntrial,5").starts_with("3: ")
+  expect mistake("kind,time_ms,marker,word, word\n").starts_with("1: ")
+}
