@@ -1,0 +1,72 @@
+// Each digit is a sample.
+fn filtered(digits: Str, glitch: Size) -> Filter {
+  var filter = Filter.new(glitch)
+  for digit in digits.bytes { filter.add(digit - '0') }
+  filter
+}
+
+// Lists each pulse as value@onset/settled, with ? if it isn't exact, and then the noise.
+fn found(digits: Str, glitch: Size) -> Text {
+  filter = filtered(digits, glitch)
+  pulses = filter.pulses.map(
+    pulse => "{pulse.value}@{pulse.onset}/{pulse.settled}{if pulse.is_exact { "" } else { "?" }}"
+  )
+  (pulses + filter.all_noise().map(noise => "noise {noise.start}..{noise.end}")).join(" ")
+}
+
+test "transitional values are dropped, and the onset is the first change" {
+  expect found("000777000", 2) == "7@3/3"
+  expect found("0001377764000", 2) == "7@3/5"
+  expect found("0007077707000", 2) == "7@3/5"
+  expect found("00090000", 2) == ""
+  expect found("0120", 0) == "1@1/1 2@2/2?"
+  expect found("", 2) == ""
+}
+
+test "two equal values remain two, even if the rest between them is one sample" {
+  expect found("000555000555000", 2) == "5@3/3 5@9/9"
+  expect found("0005550555000", 2) == "5@3/3 5@7/7?"
+}
+
+test "a line that flickers doesn't split a value" { expect found("0005554555000", 2) == "5@3/3" }
+
+test "an onset isn't exact after a slow change, another value or the start of the recording" {
+  expect found("000137555000", 2) == "5@6/6? noise 3..6"
+  expect found("000444555000", 2) == "4@3/3 5@6/6?"
+  expect found("555000", 2) == "5@0/0?"
+}
+
+test "lines that never settle are noise" {
+  expect found("00055455000", 2) == "noise 3..8"
+  expect found("000121", 2) == "noise 3..6"
+}
+
+type Small = Int where 0 <= it <= 3
+type Length = Int where 1 <= it <= 5
+
+// This works on whole runs, from the rules in README.md.
+test "matches a plain model" (pieces: List<(Small, Length)>, glitch: Small) {
+  digits = pieces.map(((value, length)) => "{value}".repeat(length)).join("")
+  var runs = List<(u8, Int, Int)>(), position = 0
+  for run in digits.bytes.chunks_by(digit => digit) {
+    runs.push((run[0] - '0', position, position + run.size))
+    position += run.size
+  }
+
+  steady = runs.filter(((_, start, end)) => end - start > glitch)
+  var expected = List<Pulse>()
+  for at, (value, settled, _) in steady {
+    if value == 0 { continue }
+    var pulse = Pulse { value, onset: settled, settled, is_exact: false }
+    if steady.get(at - 1) is some((previous, _, end)) {
+      if previous == value and not digits[end..settled].has('0') { continue }
+      if previous == 0 and settled - end <= glitch {
+        pulse = Pulse { ..pulse, onset: end, is_exact: true }
+      }
+    }
+
+    expected.push(pulse)
+  }
+
+  expect filtered(digits, glitch).pulses == expected
+}
