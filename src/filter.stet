@@ -23,11 +23,69 @@ pub type Filter {
   steady_end: Size = 0,       // The sample after the last one that's known to be steady.
   was_resting: Bool = false,  // Whether that steady sample was 0.
   open_value: u8 = rest,      // The last pulse's value, until the lines touch 0.
+  samples: ProofOnly<List<u8>> = proof_only([]),
+}
+  claim @samples.size == @position and @run_start <= @position and @steady_end <= @position
+
+  // No glitch becomes a pulse, and an exact onset is the very sample that ended a steady rest.
+  claim every pulse in @pulses { is_true_to(@samples, @glitch, pulse) }
+
+  // Pulses are in order, and none is reported twice.
+  claim every at in 1..@pulses.size { @pulses[at - 1].settled < @pulses[at].settled }
+
+  // What the other fields mean.
+  claim if @pulses.last() is some(pulse) { pulse.settled < @steady_end }
+  claim holds(@samples, @run_start, @position, @run_value)
+  claim if @run_start > 0 {
+    @run_start < @position and @samples[@run_start - 1] != @run_value
+  }
+  claim if @position - @run_start > @glitch {
+    @steady_end == @position and @was_resting == (@run_value == rest) and @open_value == @run_value
+  } else {
+    @steady_end <= @run_start
+  }
+  claim if @was_resting {
+    holds(@samples, @steady_end - @glitch - 1, @steady_end, rest)
+      and (@steady_end == @position or @samples[@steady_end] != rest)
+  }
+  claim if @open_value != rest { is_still_on(@samples, @pulses, @open_value) }
+
+// Whether the recording has this value in every sample of start..end.
+spec fn holds(samples: [u8], start: Int, end: Int, value: u8) -> Bool {
+  0 <= start and end <= samples.size and every at in start..end { samples[at] == value }
+}
+
+spec fn is_true_to(samples: [u8], glitch: Int, pulse: Pulse) -> Bool {
+  pulse.value != 0
+    and holds(samples, pulse.settled, pulse.settled + glitch + 1, pulse.value)
+    and (pulse.settled == 0 or samples[pulse.settled - 1] != pulse.value)
+    and pulse.settled - glitch <= pulse.onset <= pulse.settled
+    and if pulse.is_exact {
+      holds(samples, pulse.onset - glitch - 1, pulse.onset, 0) and samples[pulse.onset] != 0
+    } else {
+      pulse.onset == pulse.settled
+    }
+}
+
+// Whether the last pulse has this value, and the lines haven't touched 0 since it settled.
+spec fn is_still_on(samples: [u8], pulses: [Pulse], value: u8) -> Bool {
+  pulses.last() is some(pulse)
+    and pulse.value == value
+    and every at in pulse.settled..samples.size { samples[at] != 0 }
 }
 
 pub fn Filter.new(glitch: Size) -> Filter { Filter { glitch } }
 
 pub fn Filter.add(edit self, sample: u8) {
+  claim @samples == old @samples + [sample] and @glitch == old @glitch
+  claim @pulses.size >= (old @pulses).size and @pulses[..(old @pulses).size] == old @pulses
+
+  // Every steady value has a pulse, and never shares it with an equal one from before a 0.
+  claim if sample != 0 and holds(@samples, @position - @glitch - 1, @position, sample) {
+    is_still_on(@samples, @pulses, sample)
+  }
+
+  @samples = proof_only(@samples + [sample])
   if sample != @run_value {
     @run_value = sample
     @run_start = @position
