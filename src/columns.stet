@@ -1,2 +1,7 @@
 // The event table's own columns. The details follow them, so no detail may have one of these names.
 pub const event_table: List<Text> = ["sample", "settled", "marker", "block", "trial", "status"]
+
+// Whether each of these can have a column of its own in the event table.
+pub fn are_usable(names: [Text]) -> Bool {
+  Set.of(names).size == names.size and names.all(name => name != "" and not event_table.has(name))
+}

@@ -36,6 +36,8 @@ pub data Detail { name: Text, value: Text }
 
 pub data Header { plan: PlanId, block: Ordinal, trials_in_plan: Ordinal, details: List<Detail> }
 
+pub fn Header.names(self) -> List<Text> { @details.map(detail => detail.name) }
+
 // `values` are in the order of the header's details. One that's empty or left off is inherited.
 pub data Trial { plan: PlanId, block: Ordinal, number: Ordinal, marker: Marker, values: List<Text> }
 

@@ -1,0 +1,63 @@
+// Groups a recording's pulses into markers and messages.
+import ./columns
+import ./filter { Pulse }
+import ./message { Header, Trial }
+import ./wire { Symbol }
+
+// `start` is the onset of the message's first symbol, and `spacing` is the median number of samples
+// from one of its symbols to the next.
+pub data Received { trial: Trial, start: Size, spacing: Int }
+
+pub type Frame = marker(Pulse) | header(Header) | details(Received) | damaged(start: Size)
+
+pub spec fn markers_in(frames: [Frame]) -> [Pulse] {
+  frames.filter_map(frame => if frame is :marker(pulse) { some(pulse) } else { none })
+}
+
+// A message stops at its end symbol, or where a marker or another message cuts it short. So damage
+// never spreads to the next one.
+pub fn split(pulses: [Pulse]) -> List<Frame> {
+  // Every marker is kept as it is, and nothing else becomes one.
+  claim markers_in(result) == pulses.filter(pulse => pulse.value < 128)
+
+  var frames = List<Frame>(), unfinished = List<Pulse>()
+  for at, pulse in pulses {
+    invariant markers_in(frames) == pulses[..at].filter(done => done.value < 128)
+
+    is_marker = Symbol.of(pulse.value) is none
+    if is_marker or pulse.value == message.header_start or pulse.value == message.trial_start {
+      finish_message(edit frames, edit unfinished)
+    }
+
+    if is_marker { frames.push(:marker(pulse)) } else { unfinished.push(pulse) }
+    if pulse.value == message.end { finish_message(edit frames, edit unfinished) }
+  }
+
+  finish_message(edit frames, edit unfinished)
+  frames
+}
+
+fn finish_message(edit frames: List<Frame>, edit unfinished: List<Pulse>) {
+  claim markers_in(frames) == markers_in(old frames)
+
+  if unfinished.is_empty() { return }
+  frames.push(read_message(unfinished))
+  unfinished.clear()
+}
+
+fn read_message(pulses: [Pulse]) -> Frame {
+  claim result is not :marker(_)
+
+  start = pulses[0].onset
+  match message.decode(pulses.map(pulse => Symbol(pulse.value))) {
+    some(:header(header)) if columns.are_usable(header.names()) => :header(header)
+    some(:trial(trial)) => :details(Received { trial, start, spacing: median_spacing(pulses) })
+    else => :damaged(start)
+  }
+}
+
+// A mean would grow if the sender stalled in the middle of a message.
+fn median_spacing(pulses: [Pulse]) -> Int {
+  spacings = List.filled_by(pulses.size - 1, at => pulses[at + 1].onset - pulses[at].onset).sorted()
+  spacings[spacings.size / 2]
+}
