@@ -1,0 +1,87 @@
+fn marker(value: u8, onset: Size, is_exact: Bool = true) -> Frame {
+  :marker(Pulse { value, onset, settled: onset, is_exact })
+}
+
+fn header(block: Int, hand: Str, plan: PlanId = 1) -> Frame {
+  named: List<Detail> = [Detail { name: "hand", value: hand }, Detail { name: "word", value: "" }]
+  :header(Header { plan, block, trials_in_plan: 9, details: named })
+}
+
+// The details of a trial whose marker is 5.
+fn details(
+  block: Int,
+  number: Int,
+  start: Size,
+  take values: List<Text>,
+  plan: PlanId = 1,
+) -> Frame {
+  :details(Received { trial: Trial { plan, block, number, marker: 5, values }, start, spacing: 10 })
+}
+
+fn describe(event: Event) -> Text {
+  var words = List<Text>()
+  if event.marker is some(pulse) { words.push("@{pulse.onset}") }
+  if event.trial is some(trial) { words.push("#{trial.number}") }
+  for detail in event.details { words.push("{detail.name}={detail.value}") }
+  for flag in event.flags { words.push(flag.name) }
+  words.join(" ")
+}
+
+fn rows(recorded: [Frame]) -> List<Text> { assemble(recorded).map(event => describe(event)) }
+
+test "a trial inherits from its header, and not from the trial before" {
+  expect rows([
+    header(1, "left"),
+    marker(5, 100),
+    details(1, 1, 110, ["both", "red"]),
+    marker(5, 400),
+    details(1, 2, 410, []),
+    header(2, "right"),
+    marker(5, 900),
+    details(2, 3, 910, ["", "blue"]),
+  ]) == ["@100 #1 hand=both word=red", "@400 #2 hand=left word=", "@900 #3 hand=right word=blue"]
+}
+
+test "a trial with damaged or missing details gets none" {
+  expect rows([
+    header(1, "left"),
+    marker(5, 100),
+    details(1, 1, 110, ["", "red"]),
+    marker(5, 400),
+    :damaged(410),
+    marker(5, 700),
+    marker(5, 900, is_exact: false),
+  ])
+    == [
+      "@100 #1 hand=left word=red",
+      "@400 damaged_details",
+      "@700 no_details",
+      "@900 no_details uncertain_onset",
+    ]
+}
+
+test "details that are late, or name another marker, aren't the marker's" {
+  expect rows([header(1, "left"), marker(5, 100), details(1, 1, 150, [])])
+    == ["@100 #1 hand=left word="]
+  expect rows([header(1, "left"), marker(5, 100), details(1, 2, 151, [])])
+    == ["@100 no_details", "#2 hand=left word= no_marker"]
+  expect rows([header(1, "left"), marker(4, 100), details(1, 1, 110, [])])
+    == ["@100 no_details", "#1 hand=left word= no_marker"]
+}
+
+test "a trial whose header was lost inherits nothing, and keeps its own details" {
+  expect rows([header(1, "left"), :damaged(50), marker(5, 100), details(2, 4, 110, ["", "red"])])
+    == ["@100 #4 hand= word=red no_header"]
+  expect rows([marker(5, 100), details(1, 1, 110, ["", "red"]), header(2, "right")])
+    == ["@100 #1 hand= word=red no_header"]
+}
+
+test "another plan's header gives neither values nor names" {
+  expect rows([header(1, "left", plan: 2), marker(5, 100), details(1, 1, 110, ["", "red"])])
+    == ["@100 #1 unnamed_1= unnamed_2=red no_header"]
+}
+
+test "a header with too few details isn't the trial's" {
+  expect rows([header(1, "left"), marker(5, 100), details(1, 1, 110, ["", "", "x"])])
+    == ["@100 #1 hand= word= unnamed_3=x no_header"]
+}
