@@ -2,28 +2,41 @@
 import cli
 import io
 import system
+import ./bad_line { BadLine }
+import ./event_table
+import ./events
+import ./filter { Filter }
+import ./frames
 import ./millis
 import ./plan
+import ./recording
 import ./schedule { Span, Timing }
 import ./schedule_file
 
 // Sends trial details through eight marker lines, and recovers them from a recording.
 type Command =
-  | schedule(plan: cli.FileOrDash, ScheduleOptions)  // print when to write each value to the lines
+  | schedule(plan: cli.FileOrDash, ScheduleOptions)   // print when to write each value to the lines
+  | decode(recording: cli.FileOrDash, DecodeOptions)  // print a recording's event table
 
 data ScheduleOptions {
   hold: Duration = 10ms,  // how long each value stays on the lines
   rest: Duration = 10ms,  // how long the lines stay at 0 after each value
 } where is_span(hold) and is_span(rest), "--hold and --rest have to be from 1us to 1000000000s"
 
+data DecodeOptions {
+  glitch: Size = 2,  // the most samples that the lines take to settle
+  raw: Bool,         // read a byte for each sample, and not a line of text
+}
+
 Command is cli.Cli
 ScheduleOptions is cli.Cli
+DecodeOptions is cli.Cli
 
 fn is_span(duration: Duration) -> Bool { Span.of(duration.micros()) is not none }
 
 // The exit codes.
 const success: u8 = 0
-const flawed: u8 = 1  // The plan has no room.
+const flawed: u8 = 1  // The plan has no room, or the recording is incomplete.
 const bad_input: u8 = 2
 const output_lost: u8 = 3
 
@@ -58,9 +71,36 @@ fn run_schedule(file: cli.FileOrDash, options: ScheduleOptions) -> u8 {
   success
 }
 
+// A recording may be far larger than memory, so this keeps only its pulses.
+fn read_recording(file: cli.FileOrDash, options: DecodeOptions) -> Filter {
+  var input = io.reader_or_stdin(file.path()), lines = Filter.new(options.glitch)
+  if options.raw {
+    while input.next() is some(chunk) {
+      for sample in chunk { lines.add(sample) }
+    }
+  } else {
+    var parser = recording.Parser.new()
+    input.each_line(f: line => if parser.read(line) is some(sample) { lines.add(sample) })
+  }
+
+  lines
+}
+
+fn run_decode(file: cli.FileOrDash, options: DecodeOptions) -> u8 {
+  lines = read_recording(file, options)
+  rows = events.assemble(frames.split(lines.pulses))
+  print_all(event_table.text(rows))
+
+  flagged = rows.count(row => not row.flags.is_empty())
+  if flagged == 0 { return success }
+  warn("flagged {flagged} of {rows.size.with_noun("event", "events")}")
+  flawed
+}
+
 fn run(command: Command) -> u8 {
   match command {
     :schedule(file, options) => run_schedule(file, options)
+    :decode(file, options) => run_decode(file, options)
   }
 }
 
@@ -68,7 +108,7 @@ fn main() -> u8 {
   command = cli.read<Command>("trigline") catch e { return cli.report(e) }
   run(command) catch e {
     (code, message) = match e {
-      plan.BadLine(bad) => (bad_input, "line {bad.line}: {bad.problem}")
+      BadLine(bad) => (bad_input, "line {bad.line}: {bad.problem}")
       io.Error(error) => (bad_input, "{error}")
       OutputLost(lost) => (output_lost, "the output is incomplete: {lost.reason}")
     }

@@ -62,3 +62,62 @@ test "a reader that goes away ends the tool with 141" with scenarios {
     expect process.wait_for_exit(1m) == 141
   })
 }
+
+// What an amplifier would record of the schedule, at one sample a millisecond with no glitches.
+fn recording_of(plan_file: Str) -> List<u8> {
+  outcome = run_command("schedule -", input: plan_file)
+  expect outcome.exit_code == 0
+
+  var samples = List<u8>(), value: u8 = 0
+  for line in outcome.stdout.lines()[1..] {
+    cells = line.split(',').list()
+    samples.grow_to(cells[0].to_int() else panic("times are whole"), value)
+    value = u8(cells[1].to_int() else panic("values are numbers"))
+  }
+
+  samples + List.filled(10, u8(0))
+}
+
+fn decoded(samples: [u8], options: Str = "") -> CommandResult {
+  run_command("decode - --raw {options}", input: samples)
+}
+
+const full_table = """
+  sample,settled,marker,block,trial,status,hand,word
+  1000,1000,11,1,1,ok,left,red
+  2000,2000,11,1,2,ok,left,red
+  4000,4000,12,2,3,ok,right,blue
+  5000,5000,11,2,4,ok,both,green
+
+  """
+
+test "decode gets the plan back, from bytes or from text" with scenarios {
+  with_tool(() => {
+    samples = recording_of(plan_text)
+    expect decoded(samples) == CommandResult { stdout: full_table }
+
+    text = samples.map(sample => "{sample}\r\n").join("")
+    expect run_command("decode -", input: text) == CommandResult { stdout: full_table }
+  })
+}
+
+test "a trial with damaged details is flagged, and doesn't get the previous trial's"
+    with scenarios {
+  with_tool(() => {
+    var samples = recording_of(plan_text)
+    for edit sample in samples[2200..2210] { sample ^= 1 }
+    expect decoded(samples) == CommandResult {
+      exit_code: 1,
+      stdout: full_table.replace("11,1,2,ok,left,red", "11,,,damaged_details,,"),
+      stderr: "trigline: flagged 1 of 4 events\n",
+    }
+  })
+}
+
+test "decode refuses bad input with 2" with scenarios {
+  with_tool(() => {
+    expect run_command("decode -", input: "0\n0\n300\n")
+      == refusal(2, ["line 3: a sample has to be a whole number from 0 to 255"])
+    expect run_command("decode plan.csv --glitch -1").exit_code == 2
+  })
+}

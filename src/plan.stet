@@ -1,14 +1,12 @@
 // Reads the researcher's plan, and works out the messages that go with each marker.
 import crc
 import csv
+import ./bad_line { BadLine }
 import ./columns
 import ./message { Detail, Header, Ordinal, PlanId, Trial }
 import ./millis
 import ./schedule { Cue, Time }
 import ./wire { Marker, Symbol }
-
-// A mistake in a file that the user gave.
-pub data BadLine { line: Int, problem: Text }
 
 // `lines` has the line of the plan that each cue came from.
 pub data Plan { cues: List<Cue>, lines: List<Int> }
