@@ -12,6 +12,7 @@ import ./plan
 import ./recording
 import ./schedule { Span, Timing }
 import ./schedule_file
+import ./warnings
 
 // Sends trial details through eight marker lines, and recovers them from a recording.
 type Command =
@@ -88,13 +89,18 @@ fn read_recording(file: cli.FileOrDash, options: DecodeOptions) -> Filter {
 
 fn run_decode(file: cli.FileOrDash, options: DecodeOptions) -> u8 {
   lines = read_recording(file, options)
-  rows = events.assemble(frames.split(lines.pulses))
+  recorded = frames.split(lines.pulses)
+  rows = events.assemble(recorded)
   print_all(event_table.text(rows))
 
+  var problems = warnings.list(recorded, lines.all_noise())
   flagged = rows.count(row => not row.flags.is_empty())
-  if flagged == 0 { return success }
-  warn("flagged {flagged} of {rows.size.with_noun("event", "events")}")
-  flawed
+  if flagged > 0 {
+    problems.push("flagged {flagged} of {rows.size.with_noun("event", "events")}")
+  }
+
+  for problem in problems { warn(problem) }
+  if problems.is_empty() { success } else { flawed }
 }
 
 fn run(command: Command) -> u8 {

@@ -16,8 +16,10 @@ fn with_tool(scene: fn()) {
   scenarios.run(main, autostart: false, files: [("plan.csv", plan_text)], scene)
 }
 
-fn refusal(exit_code: u8, messages: [Str]) -> CommandResult {
-  CommandResult { exit_code, stderr: messages.map(message => "trigline: {message}\n").join("") }
+fn messages(lines: [Str]) -> Text { lines.map(line => "trigline: {line}\n").join("") }
+
+fn refusal(exit_code: u8, lines: [Str]) -> CommandResult {
+  CommandResult { exit_code, stderr: messages(lines) }
 }
 
 test "schedule prints the markers at their times, with messages around them" with scenarios {
@@ -109,7 +111,29 @@ test "a trial with damaged details is flagged, and doesn't get the previous tria
     expect decoded(samples) == CommandResult {
       exit_code: 1,
       stdout: full_table.replace("11,1,2,ok,left,red", "11,,,damaged_details,,"),
-      stderr: "trigline: flagged 1 of 4 events\n",
+      stderr: messages([
+        "sample 2020: a message is damaged",
+        "before sample 4020: no details arrived for trial 2",
+        "flagged 1 of 4 events",
+      ]),
+    }
+  })
+}
+
+test "a trial that left no trace is reported" with scenarios {
+  with_tool(() => {
+    var samples = recording_of(plan_text)
+    for edit sample in samples[2000..2900] { sample = 0 }
+    expect decoded(samples) == CommandResult {
+      exit_code: 1,
+      stdout: full_table.replace("2000,2000,11,1,2,ok,left,red\n", ""),
+      stderr: messages(["before sample 4020: no details arrived for trial 2"]),
+    }
+
+    expect decoded([]) == CommandResult {
+      exit_code: 1,
+      stdout: "sample,settled,marker,block,trial,status\n",
+      stderr: messages(["no markers were found"]),
     }
   })
 }
