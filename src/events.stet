@@ -9,6 +9,7 @@ pub type Flag =
   | damaged_details  // The message after the marker can't be read.
   | no_marker        // The details arrived, but their marker didn't.
   | no_header        // The trial has its own details, but nothing to inherit from.
+  | out_of_order     // The trial's number isn't above the one before, so its details may be stale.
 
 // A row of the event table. It has a marker, a trial or both.
 pub data Event {
@@ -22,18 +23,24 @@ pub data Event {
 // trial's are at least 15 spacings after it, and this leaves a margin on both sides.
 const max_spacings_after_marker = 5
 
+// What the rest of the recording tells us about the frame that's being read.
+data Context { names: Map<PlanId, List<Text>>, header: Header? = none, previous: Trial? = none }
+
 pub fn assemble(recorded: [Frame]) -> List<Event> {
-  names = names_by_plan(recorded)
-  var events = List<Event>(), header: Header? = none
+  var events = List<Event>(), context = Context { names: names_by_plan(recorded) }
   for at, frame in recorded {
     match frame {
-      :header(latest) => header = latest
-      :marker(pulse) => events.push(marker_event(pulse, recorded.get(at + 1), header, names))
+      :header(header) => context.header = header
+      :marker(pulse) => events.push(marker_event(pulse, recorded.get(at + 1), context))
       :details(received) => {
-        if recorded.get(at - 1) is some(:marker(pulse)) and belongs_to(received, pulse) { continue }
-        var event = trial_event(received.trial, header, names)
-        event.flags.push(:no_marker)
-        events.push(event)
+        has_marker = recorded.get(at - 1) is some(:marker(pulse)) and belongs_to(received, pulse)
+        if not has_marker {
+          var event = trial_event(received.trial, context)
+          event.flags.push(:no_marker)
+          events.push(event)
+        }
+
+        context.previous = received.trial
       }
       :damaged(_) => {}
     }
@@ -48,15 +55,9 @@ fn belongs_to(received: Received, marker: Pulse) -> Bool {
     and received.start - marker.onset <= max_spacings_after_marker * received.spacing
 }
 
-fn marker_event(
-  pulse: Pulse,
-  next: read Frame?,
-  header: Header?,
-  names: Map<PlanId, List<Text>>,
-) -> Event {
+fn marker_event(pulse: Pulse, next: read Frame?, context: Context) -> Event {
   var event = match next {
-    some(:details(received)) if belongs_to(received, pulse) =>
-      trial_event(received.trial, header, names)
+    some(:details(received)) if belongs_to(received, pulse) => trial_event(received.trial, context)
     some(:damaged(_)) => Event { flags: [:damaged_details] }
     else => Event { flags: [:no_details] }
   }
@@ -66,18 +67,29 @@ fn marker_event(
   event
 }
 
-fn trial_event(trial: Trial, latest: Header?, names: Map<PlanId, List<Text>>) -> Event {
-  if latest is some(header) and is_header_of(header, trial) {
-    return Event { trial, details: inherit(trial, header) }
+fn trial_event(trial: Trial, context: Context) -> Event {
+  var event = if context.header is some(header) and is_header_of(header, trial) {
+    Event { trial, details: inherit(trial, header) }
+  } else {
+    Event { trial, details: own_details(trial, context.names), flags: [:no_header] }
   }
 
-  // Every header of a plan has the same names, so any of them can label the trial's own values.
-  details = List.filled_by(trial.values.size, at => Detail {
+  // A sender that's stuck on an old message gives it a good checksum and a good place.
+  if context.previous is some(previous)
+      and previous.plan == trial.plan
+      and trial.number <= previous.number {
+    event.flags.push(:out_of_order)
+  }
+
+  event
+}
+
+// Every header of a plan has the same names, so any of them can label the trial's own values.
+fn own_details(trial: Trial, names: Map<PlanId, List<Text>>) -> List<Detail> {
+  List.filled_by(trial.values.size, at => Detail {
     name: names.get(trial.plan)?.get(at) else "unnamed_{at + 1}",
     value: trial.values[at],
   })
-
-  Event { trial, details, flags: [:no_header] }
 }
 
 fn is_header_of(header: Header, trial: Trial) -> Bool {

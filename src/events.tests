@@ -85,3 +85,12 @@ test "a header with too few details isn't the trial's" {
   expect rows([header(1, "left"), marker(5, 100), details(1, 1, 110, ["", "", "x"])])
     == ["@100 #1 hand= word= unnamed_3=x no_header"]
 }
+
+test "the previous trial's message, sent again, is flagged" {
+  first: List<Frame> = [header(1, "left"), marker(5, 100), details(1, 1, 110, [])]
+  expect rows(first + [marker(5, 400), details(1, 1, 410, [])])[1]
+    == "@400 #1 hand=left word= out_of_order"
+
+  next_plan = [header(1, "right", plan: 2), marker(5, 400), details(1, 1, 410, [], plan: 2)]
+  expect rows(first + next_plan)[1] == "@400 #1 hand=right word="
+}
