@@ -39,7 +39,9 @@ fn read_rows(text: Str) -> (List<Text>, List<Row>) {
   while reader.next() {
     // Spreadsheets save an empty row as a line of commas.
     if reader.row.all(cell => cell.is_blank()) { continue }
-    values = detail_columns.map(at => reader.row[at])
+
+    // Untrimmed, a cell with a stray space would look empty and yet override the block's value.
+    values = detail_columns.map(at => Text(reader.row[at].trim()))
     rows.push(Row { line: reader.line, kind: read_kind(reader), values })
   }
 

@@ -39,6 +39,11 @@ test "another plan has another id" {
     != trial_in(read(sample.replace("none", "nine")).cues[0]).plan
 }
 
+test "a cell with only a space is empty, and so inherits" {
+  plan = read("kind, time_ms, marker, hand, word\nblock, , , left, \ntrial, 900, 1, , red")
+  expect trial_in(plan.cues[0]).values == ["", "red"]
+}
+
 fn mistake(text: Str) -> Text {
   _ = read(text) catch e { return "{e.line}: {e.problem}" }
   "accepted"
