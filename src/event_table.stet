@@ -23,21 +23,23 @@ fn detail_names(rows: [Event]) -> List<Text> {
 
 // These are in the order of `columns.event_table`.
 fn own_cells(event: Event) -> List<Text> {
-  var cells = List<Text>()
-  cells.append(
-    if event.marker is some(pulse) {
-      ["{pulse.onset}", "{pulse.settled}", "{pulse.value}"]
-    } else {
-      ["", "", ""]
-    }
-  )
-  cells.append(
-    if event.trial is some(trial) { ["{trial.block}", "{trial.number}"] } else { ["", ""] }
-  )
-  cells.push(
-    if event.flags.is_empty() { "ok" } else { event.flags.map(flag => flag.name).join(" ") }
-  )
-  cells
+  marker_cells: List<Text> = match event.marker {
+    some(pulse) => ["{pulse.onset}", "{pulse.settled}", "{pulse.value}"]
+    none => ["", "", ""]
+  }
+
+  trial_cells: List<Text> = match event.trial {
+    some(trial) => ["{trial.block}", "{trial.number}"]
+    none => ["", ""]
+  }
+
+  marker_cells + trial_cells + [status(event)]
+}
+
+fn status(event: Event) -> Text {
+  var words = event.flags.map(flag => Text(flag.name))
+  if event.is_plain { words.insert(0, "plain") }
+  if words.is_empty() { "ok" } else { words.join(" ") }
 }
 
 fn detail_cells(event: Event, names: [Text]) -> List<Text> {

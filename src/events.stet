@@ -2,6 +2,7 @@
 import ./filter { Pulse }
 import ./frames { Frame, Received }
 import ./message { Detail, Header, PlanId, Trial }
+import ./wire { Marker }
 
 pub type Flag =
   | uncertain_onset  // The marker didn't rise cleanly from a rest.
@@ -17,6 +18,7 @@ pub data Event {
   trial: Trial? = none,
   details: List<Detail> = [],
   flags: List<Flag> = [],
+  is_plain: Bool = false,  // The marker isn't meant to have details.
 }
 
 // Details are sent one spacing after their marker. A message has at least 13 symbols, so the next
@@ -26,12 +28,13 @@ const max_spacings_after_marker = 5
 // What the rest of the recording tells us about the frame that's being read.
 data Context { names: Map<PlanId, List<Text>>, header: Header? = none, previous: Trial? = none }
 
-pub fn assemble(recorded: [Frame]) -> List<Event> {
+pub fn assemble(recorded: [Frame], plain_markers: [Marker]) -> List<Event> {
   var events = List<Event>(), context = Context { names: names_by_plan(recorded) }
   for at, frame in recorded {
     match frame {
       :header(header) => context.header = header
-      :marker(pulse) => events.push(marker_event(pulse, recorded.get(at + 1), context))
+      :marker(pulse) =>
+        events.push(marker_event(pulse, recorded.get(at + 1), plain_markers, context))
       :details(received) => {
         has_marker = recorded.get(at - 1) is some(:marker(pulse)) and belongs_to(received, pulse)
         if not has_marker {
@@ -55,9 +58,15 @@ fn belongs_to(received: Received, marker: Pulse) -> Bool {
     and received.start - marker.onset <= max_spacings_after_marker * received.spacing
 }
 
-fn marker_event(pulse: Pulse, next: read Frame?, context: Context) -> Event {
+fn marker_event(
+  pulse: Pulse,
+  next: read Frame?,
+  plain_markers: [Marker],
+  context: Context,
+) -> Event {
   var event = match next {
     some(:details(received)) if belongs_to(received, pulse) => trial_event(received.trial, context)
+    _ if plain_markers.any(plain => plain == pulse.value) => Event { is_plain: true }
     some(:damaged(_)) => Event { flags: [:damaged_details] }
     else => Event { flags: [:no_details] }
   }

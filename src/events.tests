@@ -23,11 +23,13 @@ fn describe(event: Event) -> Text {
   if event.marker is some(pulse) { words.push("@{pulse.onset}") }
   if event.trial is some(trial) { words.push("#{trial.number}") }
   for detail in event.details { words.push("{detail.name}={detail.value}") }
+  if event.is_plain { words.push("plain") }
   for flag in event.flags { words.push(flag.name) }
   words.join(" ")
 }
 
-fn rows(recorded: [Frame]) -> List<Text> { assemble(recorded).map(event => describe(event)) }
+// Marker 9 is plain.
+fn rows(recorded: [Frame]) -> List<Text> { assemble(recorded, [9]).map(event => describe(event)) }
 
 test "a trial inherits from its header, and not from the trial before" {
   expect rows([
@@ -93,4 +95,12 @@ test "the previous trial's message, sent again, is flagged" {
 
   next_plan = [header(1, "right", plan: 2), marker(5, 400), details(1, 1, 410, [], plan: 2)]
   expect rows(first + next_plan)[1] == "@400 #1 hand=right word="
+}
+
+test "a plain marker needs no details, but keeps any that are its own" {
+  expect rows([marker(9, 100), :damaged(300), marker(9, 700, is_exact: false)])
+    == ["@100 plain", "@700 plain uncertain_onset"]
+
+  events = assemble([header(1, "left"), marker(5, 100), details(1, 1, 110, [])], [5])
+  expect events.map(event => describe(event)) == ["@100 #1 hand=left word="]
 }

@@ -13,6 +13,7 @@ import ./recording
 import ./schedule { Span, Timing }
 import ./schedule_file
 import ./warnings
+import ./wire { Marker }
 
 // Sends trial details through eight marker lines, and recovers them from a recording.
 type Command =
@@ -25,8 +26,9 @@ data ScheduleOptions {
 } where is_span(hold) and is_span(rest), "--hold and --rest have to be from 1us to 1000000000s"
 
 data DecodeOptions {
-  glitch: Size = 2,  // the most samples that the lines take to settle
-  raw: Bool,         // read a byte for each sample, and not a line of text
+  glitch: Size = 2,     // the most samples that the lines take to settle
+  plain: List<Marker>,  // a marker that has no details (repeat it for each)
+  raw: Bool,            // read a byte for each sample, and not a line of text
 }
 
 Command is cli.Cli
@@ -90,7 +92,7 @@ fn read_recording(file: cli.FileOrDash, options: DecodeOptions) -> Filter {
 fn run_decode(file: cli.FileOrDash, options: DecodeOptions) -> u8 {
   lines = read_recording(file, options)
   recorded = frames.split(lines.pulses)
-  rows = events.assemble(recorded)
+  rows = events.assemble(recorded, options.plain)
   print_all(event_table.text(rows))
 
   var problems = warnings.list(recorded, lines.all_noise())

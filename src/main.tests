@@ -145,3 +145,19 @@ test "decode refuses bad input with 2" with scenarios {
     expect run_command("decode plan.csv --glitch -1").exit_code == 2
   })
 }
+
+test "plain markers are listed, and are flagged unless decode is told of them" with scenarios {
+  with_tool(() => {
+    samples = recording_of(plan_text.replace("trial,4000", "plain,3980,99,,\ntrial,4000"))
+    table_with = full_table.replace("4000,4000", "3980,3980,99,,,STATUS,,\n4000,4000")
+    expect decoded(samples, "--plain 98 --plain 99")
+      == CommandResult { stdout: table_with.replace("STATUS", "plain") }
+    expect decoded(samples) == CommandResult {
+      exit_code: 1,
+      stdout: table_with.replace("STATUS", "no_details"),
+      stderr: messages(["flagged 1 of 5 events"]),
+    }
+
+    expect decoded(samples, "--plain 128").exit_code == 2
+  })
+}

@@ -13,7 +13,8 @@ pub data Plan { cues: List<Cue>, lines: List<Int> }
 
 const own_columns: List<Text> = ["kind", "time_ms", "marker"]
 
-type Kind = block | trial(Stimulus)
+// A plain marker, such as a fixation cross, has no details.
+type Kind = block | trial(Stimulus) | plain(Stimulus)
 data Stimulus { time: Time, marker: Marker }
 data Row { line: Int, kind: Kind, values: List<Text> }
 
@@ -22,7 +23,9 @@ pub fn read(text: Str) -> Plan fails BadLine {
     fail BadLine { line: e.line, problem: "{e.kind.message()}" }
   }
 
-  check_order(rows)
+  check_blocks(rows)
+  check_times(rows)
+  check_plain_markers(rows)
   id = PlanId(Int(crc.crc32(0, text)) % message.plan_id_count)
   with_messages(id, names, rows)
 }
@@ -82,7 +85,8 @@ fn read_kind(reader: csv.Reader) -> Kind {
       :block
     }
     "trial" => :trial(read_stimulus(reader))
-    else => fail BadLine { line, problem: "kind has to be block or trial" }
+    "plain" => :plain(read_stimulus(reader))
+    else => fail BadLine { line, problem: "kind has to be block, trial or plain" }
   }
 }
 
@@ -95,27 +99,50 @@ fn read_stimulus(reader: csv.Reader) -> Stimulus {
   Stimulus { time, marker }
 }
 
-fn check_order(rows: [Row]) {
-  if rows.is_empty() { fail BadLine { line: 1, problem: "the plan has no trials" } }
+fn check_blocks(rows: [Row]) {
+  outline = rows.filter(row => row.kind is not :plain(_))
+  first = outline.first() else fail BadLine { line: 1, problem: "the plan has no trials" }
+  if first.kind is not :block {
+    fail BadLine { line: first.line, problem: "a block has to come before the first trial" }
+  }
 
+  for at, row in outline {
+    if row.kind is :block and outline.get(at + 1)?.kind is not some(:trial(_)) {
+      fail BadLine { line: row.line, problem: "this block has no trials" }
+    }
+  }
+}
+
+fn check_times(rows: [Row]) {
   var latest: Time? = none
-  for at, row in rows {
-    line = row.line
-    match row.kind {
-      :block => if rows.get(at + 1)?.kind is none | some(:block) {
-        fail BadLine { line, problem: "this block has no trials" }
-      }
-      :trial(stimulus) => {
-        if at == 0 {
-          fail BadLine { line, problem: "a block has to come before the first trial" }
-        }
+  for row in rows {
+    :trial(stimulus) | :plain(stimulus) = row.kind else continue
+    if latest is some(time) and stimulus.time <= time {
+      fail BadLine { line: row.line, problem: "time_ms has to be later than the previous marker's" }
+    }
 
-        if latest is some(time) and stimulus.time <= time {
-          fail BadLine { line, problem: "time_ms has to be later than the previous marker's" }
-        }
+    latest = stimulus.time
+  }
+}
 
-        latest = stimulus.time
+// If a trial shared a plain marker's number and lost its details, it would pass for a plain marker.
+fn check_plain_markers(rows: [Row]) {
+  var trial_markers = Set<Marker>()
+  for row in rows {
+    if row.kind is :trial(stimulus) { trial_markers.add(stimulus.marker) }
+  }
+
+  for row in rows {
+    :plain(stimulus) = row.kind else continue
+    if trial_markers.has(stimulus.marker) {
+      fail BadLine {
+        line: row.line,
+        problem: "marker {stimulus.marker} can't be both plain and a trial's",
       }
+    }
+
+    if row.values.any(value => value != "") {
+      fail BadLine { line: row.line, problem: "a plain marker has no details, so leave them empty" }
     }
   }
 }
@@ -138,6 +165,10 @@ fn with_messages(id: PlanId, names: [Text], rows: [Row]) -> Plan {
         values = own_values(row.values, inherited)
         details = message.encode(:trial(Trial { plan: id, block, number, marker, values }))
         plan.cues.push(Cue { time, marker, header: replace(edit unsent_header, []), details })
+        plan.lines.push(row.line)
+      }
+      :plain(Stimulus { time, marker }) => {
+        plan.cues.push(Cue { time, marker, header: replace(edit unsent_header, []) })
         plan.lines.push(row.line)
       }
     }

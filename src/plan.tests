@@ -65,7 +65,7 @@ test row_mistake {
   "block,,"                                => "2: this block has no trials"
   "block,,\nblock,,\ntrial,5,1"            => "2: this block has no trials"
   "block,5,"                               => "2: a block has no time_ms or marker, so leave them empty"
-  "block,,\ntrail,5,1"                     => "3: kind has to be block or trial"
+  "block,,\ntrail,5,1"                     => "3: kind has to be block, trial or plain"
   "block,,\ntrial,soon,1"                  => "3: {millis.expected}"
   "block,,\ntrial,5,0"                     => "3: marker has to be a whole number from 1 to 127"
   "block,,\ntrial,5,128"                   => "3: marker has to be a whole number from 1 to 127"
@@ -76,4 +76,21 @@ test row_mistake {
 test "broken CSV is refused at its line" {
   expect row_mistake("block,,\ntrial,5").starts_with("3: ")
   expect mistake("kind,time_ms,marker,word, word\n").starts_with("1: ")
+}
+
+test "a plain marker has no details, and takes the header if it's first in its block" {
+  plan = read("kind,time_ms,marker\nplain,10,99\nblock,,\nplain,900,1\ntrial,950,2")
+  expect plan.cues.map(cue => (cue.header.is_empty(), cue.details.is_empty()))
+    == [(true, true), (false, true), (true, false)]
+  expect trial_in(plan.cues[2]).number == 1
+}
+
+test "mistakes with plain markers" {
+  expect row_mistake("plain,5,1") == "1: the plan has no trials"
+  expect row_mistake("block,,\nplain,5,1") == "2: this block has no trials"
+  expect row_mistake("block,,\nplain,5,1\ntrial,6,1")
+    == "3: marker 1 can't be both plain and a trial's"
+  expect row_mistake("block,,\ntrial,5,1\nplain,5,2").starts_with("4: time_ms has to be later")
+  expect mistake("kind,time_ms,marker,word\nblock,,,\ntrial,5,1,\nplain,6,2,red")
+    == "4: a plain marker has no details, so leave them empty"
 }
