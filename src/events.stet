@@ -28,9 +28,84 @@ const max_spacings_after_marker = 5
 // What the rest of the recording tells us about the frame that's being read.
 data Context { names: Map<PlanId, List<Text>>, header: Header? = none, previous: Trial? = none }
 
+// If the row has a marker and a trial, the trial's message came next after that very marker, soon
+// enough, and names it.
+spec fn has_own_message(recorded: [Frame], event: Event) -> Bool {
+  if event.marker is some(pulse) and event.trial is some(trial) {
+    trial.marker == pulse.value and any at in 1..recorded.size {
+      recorded[at - 1] is :marker(sent)
+        and sent == pulse
+        and recorded[at] is :details(received)
+        and received.trial == trial
+        and received.start - pulse.onset <= 5 * received.spacing
+    }
+  } else {
+    true
+  }
+}
+
+spec fn own_value(trial: Trial, at: Int) -> Str {
+  if 0 <= at < trial.values.size { trial.values[at] } else { "" }
+}
+
+spec fn is_merge_of(details: [Detail], trial: Trial, header: Header) -> Bool {
+  header.plan == trial.plan
+    and header.block == trial.block
+    and details.size == header.details.size
+    and every at in 0..details.size {
+      details[at].name == header.details[at].name
+        and details[at].value
+          == if own_value(trial, at) != "" {
+            own_value(trial, at)
+          } else {
+            header.details[at].value
+          }
+    }
+}
+
+// Each of the row's details is from its own message, or else from its own block's header.
+spec fn has_own_details(recorded: [Frame], event: Event) -> Bool {
+  trial = event.trial else return event.details.is_empty()
+  if event.flags.has(:no_header) {
+    every at in 0..event.details.size { event.details[at].value == own_value(trial, at) }
+  } else {
+    any frame in recorded {
+      frame is :header(header) and is_merge_of(event.details, trial, header)
+    }
+  }
+}
+
+// A row that has no flag is complete, or else is a marker that the user said is plain.
+spec fn is_flagged_or_whole(event: Event, plain_markers: [Marker]) -> Bool {
+  if not event.flags.is_empty() { return true }
+  event.marker is some(pulse)
+    and pulse.is_exact
+    and (event.trial is not none or any plain in plain_markers { plain == pulse.value })
+}
+
+spec fn markers_listed(events: [Event]) -> [Pulse] { events.filter_map(event => event.marker) }
+
+spec fn knows_only(context: Context, recorded: [Frame]) -> Bool {
+  if context.header is some(header) { recorded.has(:header(header)) } else { true }
+}
+
 pub fn assemble(recorded: [Frame], plain_markers: [Marker]) -> List<Event> {
+  // Every marker has one row, in order, whatever became of its details.
+  claim markers_listed(result) == frames.markers_in(recorded)
+
+  // No trial takes another's details, and none is incomplete without a flag.
+  claim every event in result { has_own_message(recorded, event) }
+  claim every event in result { has_own_details(recorded, event) }
+  claim every event in result { is_flagged_or_whole(event, plain_markers) }
+
   var events = List<Event>(), context = Context { names: names_by_plan(recorded) }
   for at, frame in recorded {
+    invariant markers_listed(events) == frames.markers_in(recorded[..at])
+    invariant knows_only(context, recorded)
+    invariant every event in events { has_own_message(recorded, event) }
+    invariant every event in events { has_own_details(recorded, event) }
+    invariant every event in events { is_flagged_or_whole(event, plain_markers) }
+
     match frame {
       :header(header) => context.header = header
       :marker(pulse) =>
@@ -108,6 +183,9 @@ fn is_header_of(header: Header, trial: Trial) -> Bool {
 }
 
 fn inherit(trial: Trial, header: Header) -> List<Detail> {
+  require is_header_of(header, trial)
+  claim is_merge_of(result, trial, header)
+
   var details = copy header.details
   for at, value in trial.values {
     if value != "" { details[at].value = value }
