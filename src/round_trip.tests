@@ -1,0 +1,158 @@
+// Sends generated plans through a model of the lines, and compares what's decoded with the plan.
+import random
+import ./events { Event }
+import ./filter { Filter }
+import ./frames
+import ./plan
+import ./schedule { Timing }
+import ./warnings
+
+// There are few of each, so that neighboring trials often look alike.
+table Word | text: Str {
+  empty    | ""
+  doubled  | "aa"
+  number   | "11"
+  foreign  | "é,赤"
+}
+
+type Code = Int where 11 <= it <= 12
+type Small = Int where 0 <= it <= 3
+
+// Each is a trial, which may begin a new block.
+data Step { new_block: (Word, Word)?, code: Code, hand: Word, word: Word, delay: u16 }
+type Steps = List<Step> where 1 <= it.size <= 6
+
+data Expected { time: Int, code: Int, block: Int, values: List<Text> }
+
+const sample_micros = 1953  // About 512 Hz, so that changes fall between samples.
+
+// The shortest hold and rest that README.md allows.
+fn timing_for(glitch: Int) -> Timing {
+  span = (2 * glitch + 1) * sample_micros
+  Timing { hold: span, rest: span }
+}
+
+fn plan_for(steps: Steps, timing: Timing) -> (Text, List<Expected>) {
+  var text = "kind,time_ms,marker,hand,word\n", trials = List<Expected>()
+  var time = 0, block = 0, defaults = (Word.empty, Word.empty)
+  for at, step in steps {
+    if at == 0 or step.new_block is not none {
+      block += 1
+      defaults = step.new_block else defaults
+      text.add("block,,,\"{defaults.0.text}\",\"{defaults.1.text}\"\n")
+    }
+
+    time += 90 * (timing.hold + timing.rest) + step.delay
+    text.add("trial,{time}e-3,{step.code},\"{step.hand.text}\",\"{step.word.text}\"\n")
+    hand = if step.hand is :empty { defaults.0 } else { step.hand }
+    word = if step.word is :empty { defaults.1 } else { step.word }
+    trials.push(Expected { time, code: step.code, block, values: [hand.text, word.text] })
+  }
+
+  (text, trials)
+}
+
+fn record(text: Str, timing: Timing) -> List<u8> {
+  var samples = List<u8>()
+  for pulse in schedule.place(plan.read(text).cues, timing) {
+    samples.grow_to(pulse.start.ceil_div(sample_micros), 0)
+    samples.grow_to((pulse.start + timing.hold).ceil_div(sample_micros), pulse.value)
+  }
+
+  samples + List.filled(10, u8(0))
+}
+
+// Puts up to `glitch` samples of any numbers at all after each change. The first differs from what
+// came before, or the change couldn't be seen.
+fn with_glitches(clean: [u8], glitch: Int, seed: u64) -> List<u8> {
+  var samples = copy clean, rng = random.new(seed)
+  for at in 1..clean.size {
+    if clean[at] == clean[at - 1] { continue }
+    for offset in 0..rng.below(glitch + 1) {
+      choices = [0, clean[at - 1], clean[at], u8(rng.below(256))]
+      value = choices[rng.below(choices.size)]
+      if offset > 0 or value != clean[at - 1] { samples[at + offset] = value }
+    }
+  }
+
+  samples
+}
+
+fn decode(samples: [u8], glitch: Size) -> (List<Event>, List<Text>) {
+  var lines = Filter.new(glitch)
+  for sample in samples { lines.add(sample) }
+  recorded = frames.split(lines.pulses)
+  (events.assemble(recorded, []), warnings.list(recorded, lines.all_noise()))
+}
+
+test "a plan comes back whole, at its exact samples, despite glitches" (
+  steps: Steps,
+  glitch: Small,
+  seed: u64,
+) {
+  (text, trials) = plan_for(steps, timing_for(glitch))
+  samples = with_glitches(record(text, timing_for(glitch)), glitch, seed)
+  (rows, problems) = decode(samples, glitch)
+  expect problems.is_empty() and rows.size == trials.size
+  for at, row in rows {
+    sent = trials[at]
+    expect row.flags.is_empty()
+    expect row.marker?.onset == sent.time.ceil_div(sample_micros)
+    expect row.marker?.value == u8(sent.code)
+    expect row.trial?.number == at + 1 and row.trial?.block == sent.block
+    expect row.details.map(detail => detail.name) == ["hand", "word"]
+    expect row.details.map(detail => detail.value) == sent.values
+  }
+}
+
+// Zeroes the lines, or inverts one of them, for a few samples, a few symbols or a few trials.
+fn damage(edit samples: List<u8>, edit rng: random.Rng) {
+  start = rng.below(samples.size)
+  length = rng.below([6, 60, 2000][rng.below(3)])
+  line = u8(1 << rng.below(8))
+  is_dropout = rng.below(2) == 0
+  for edit sample in samples[start..min(start + length, samples.size)] {
+    sample = if is_dropout { 0 } else { sample ^ line }
+  }
+}
+
+test "whatever the damage, an unflagged row is right, and no trial is lost silently" (
+  steps: Steps,
+  seed: u64,
+) {
+  timing = timing_for(1)
+  (text, trials) = plan_for(steps, timing)
+  clean = with_glitches(record(text, timing), 1, seed)
+  var rng = random.new(seed)
+  for round in 0..12 {
+    var samples = copy clean
+    for _ in 0..=round % 4 { damage(edit samples, edit rng) }
+
+    (rows, problems) = decode(samples, 1)
+    whole = rows.filter(row => row.flags.is_empty())
+    for row in whole {
+      onset = row.marker?.onset else panic("an unflagged row has a marker")
+      at = trials.find_where(sent => (onset * sample_micros - sent.time).abs() < 2 * timing.hold)
+        else panic("no trial was sent at sample {onset}")
+      expect row.trial?.number == at + 1 and row.trial?.block == trials[at].block
+      expect row.details.map(detail => detail.value) == trials[at].values
+    }
+
+    if problems.is_empty() and whole.size == rows.size { expect rows.size == trials.size }
+  }
+}
+
+test "a dropout from one marker to the end of the next doesn't join the two trials" {
+  // The trials are as close as they can be, and their messages are the shortest there are.
+  text = "kind,time_ms,marker\nblock,,\ntrial,1000,11\ntrial,1164.052,11\n"
+  timing = timing_for(1)
+  expect schedule.place(
+    plan.read(text.replace("1164.052", "1164.051")).cues,
+    timing,
+  ) fails schedule.NoRoom { .. }
+
+  var samples = record(text, timing)
+  for edit sample in samples[516..600] { sample = 0 }
+  (rows, _) = decode(samples, 1)
+  expect rows.map(row => row.flags) == [[:no_details], [:no_marker]]
+}
