@@ -12,18 +12,25 @@ import ./plan
 import ./recording
 import ./schedule { Span, Timing }
 import ./schedule_file
+import ./simulate
 import ./warnings
 import ./wire { Marker }
 
 // Sends trial details through eight marker lines, and recovers them from a recording.
 type Command =
-  | schedule(plan: cli.FileOrDash, ScheduleOptions)   // print when to write each value to the lines
+  | schedule(plan: cli.FileOrDash, ScheduleOptions)  // print when to write each value to the lines
+  | simulate(schedule: cli.FileOrDash, SimulateOptions)  // print what would be recorded
   | decode(recording: cli.FileOrDash, DecodeOptions)  // print a recording's event table
 
 data ScheduleOptions {
   hold: Duration = 10ms,  // how long each value stays on the lines
   rest: Duration = 10ms,  // how long the lines stay at 0 after each value
 } where is_span(hold) and is_span(rest), "--hold and --rest have to be from 1us to 1000000000s"
+
+data SimulateOptions {
+  rate: simulate.Rate,  // samples a second
+  glitch: Size = 2,     // how many samples the lines take to settle
+}
 
 data DecodeOptions {
   glitch: Size = 2,     // the most samples that the lines take to settle
@@ -33,6 +40,7 @@ data DecodeOptions {
 
 Command is cli.Cli
 ScheduleOptions is cli.Cli
+SimulateOptions is cli.Cli
 DecodeOptions is cli.Cli
 
 fn is_span(duration: Duration) -> Bool { Span.of(duration.micros()) is not none }
@@ -74,6 +82,20 @@ fn run_schedule(file: cli.FileOrDash, options: ScheduleOptions) -> u8 {
   success
 }
 
+fn run_simulate(file: cli.FileOrDash, options: SimulateOptions) -> u8 {
+  runs = simulate.record(schedule_file.read(read_text(file)), options.rate, options.glitch)
+  io.with_stdout(
+    add => for stretch in runs {
+      line = "{stretch.value}\n"
+      for _ in 0..stretch.count { add(line) }
+    }
+  ) catch reason {
+    fail OutputLost { reason }
+  }
+
+  success
+}
+
 // A recording may be far larger than memory, so this keeps only its pulses.
 fn read_recording(file: cli.FileOrDash, options: DecodeOptions) -> Filter {
   var input = io.reader_or_stdin(file.path()), lines = Filter.new(options.glitch)
@@ -108,6 +130,7 @@ fn run_decode(file: cli.FileOrDash, options: DecodeOptions) -> u8 {
 fn run(command: Command) -> u8 {
   match command {
     :schedule(file, options) => run_schedule(file, options)
+    :simulate(file, options) => run_simulate(file, options)
     :decode(file, options) => run_decode(file, options)
   }
 }

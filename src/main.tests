@@ -161,3 +161,18 @@ test "plain markers are listed, and are flagged unless decode is told of them" w
     expect decoded(samples, "--plain 128").exit_code == 2
   })
 }
+
+test "simulate shows whether a sampling rate is enough" with scenarios {
+  with_tool(() => {
+    schedule_text = run_command("schedule plan.csv").stdout
+    fast = run_command("simulate - --rate 500", input: schedule_text)
+    expect fast.exit_code == 0
+    outcome = run_command("decode -", input: fast.stdout)
+    expect outcome.exit_code == 0 and outcome.stdout.lines()[1] == "500,502,11,1,1,ok,left,red"
+
+    slow = run_command("simulate - --rate 250", input: schedule_text)
+    expect run_command("decode -", input: slow.stdout).exit_code == 1
+    expect run_command("simulate plan.csv --rate 500")
+      == refusal(2, ["line 1: a schedule has to have the columns time_ms and value"])
+  })
+}

@@ -19,10 +19,7 @@ data Stimulus { time: Time, marker: Marker }
 data Row { line: Int, kind: Kind, values: List<Text> }
 
 pub fn read(text: Str) -> Plan fails BadLine {
-  (names, rows) = read_rows(text) catch csv.ParseError(e) {
-    fail BadLine { line: e.line, problem: "{e.kind.message()}" }
-  }
-
+  (names, rows) = read_rows(text) catch csv.ParseError(e) { fail bad_line.of_csv(e) }
   check_blocks(rows)
   check_times(rows)
   check_plain_markers(rows)

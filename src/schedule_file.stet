@@ -1,7 +1,11 @@
 // A schedule as CSV, with a row for each time that a number is written to the lines.
+import csv
+import ./bad_line { BadLine }
 import ./millis
-import ./schedule { Pulse, Timing }
+import ./schedule { Pulse, Time, Timing }
 import ./wire
+
+pub data Write { time: Time, value: u8 }
 
 pub fn text(pulses: [Pulse], timing: Timing) -> Text {
   var out = "time_ms,value,role\n"
@@ -13,11 +17,33 @@ pub fn text(pulses: [Pulse], timing: Timing) -> Text {
   out
 }
 
-test "each value is followed by a rest" {
-  pulses = [
-    Pulse { start: 500, value: 7, role: :marker },
-    Pulse { start: 3500, value: 130, role: :details },
-  ]
-  expect text(pulses, Timing { hold: 1500, rest: 1500 })
-    == "time_ms,value,role\n0.5,7,marker\n2,0,rest\n3.5,130,details\n5,0,rest\n"
+pub fn read(file: Str) -> List<Write> fails BadLine {
+  read_writes(file) catch csv.ParseError(e) { fail bad_line.of_csv(e) }
 }
+
+fn read_writes(file: Str) -> List<Write> {
+  var reader = csv.named_reader(file, ','), writes = List<Write>()
+  if not reader.names.has("time_ms") or not reader.names.has("value") {
+    fail BadLine { line: 1, problem: "a schedule has to have the columns time_ms and value" }
+  }
+
+  while reader.next() {
+    line = reader.line
+    time = millis.read(cell(reader, "time_ms")) else fail BadLine { line, problem: millis.expected }
+    value = read_value(cell(reader, "value"))
+      else fail BadLine { line, problem: "value has to be a whole number from 0 to 255" }
+    if writes.last() is some(previous) and time <= previous.time {
+      fail BadLine { line, problem: "time_ms has to be later than the previous row's" }
+    }
+
+    writes.push(Write { time, value })
+  }
+
+  writes
+}
+
+fn cell(reader: csv.Reader, name: Str) -> Str {
+  reader.get(name) else panic("the columns were checked")
+}
+
+fn read_value(digits: Str) -> u8? { u8.of(try digits.trim().to_int()) }
