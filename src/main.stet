@@ -25,7 +25,7 @@ type Command =
 data ScheduleOptions {
   hold: Duration = 10ms,  // how long each value stays on the lines
   rest: Duration = 10ms,  // how long the lines stay at 0 after each value
-} where is_span(hold) and is_span(rest), "--hold and --rest have to be from 1us to 1000000000s"
+} where is_span(hold) and is_span(rest), "--hold and --rest have to be from 1us to 60s"
 
 data SimulateOptions {
   rate: simulate.Rate,  // samples a second

@@ -176,3 +176,13 @@ test "simulate shows whether a sampling rate is enough" with scenarios {
       == refusal(2, ["line 1: a schedule has to have the columns time_ms and value"])
   })
 }
+
+test "a long message with the longest timing is refused, and doesn't overflow" with scenarios {
+  with_tool(() => {
+    input = "kind,time_ms,marker,word\nblock,,,{"x".repeat(6000)}\ntrial,5,1,\n"
+    expect run_command("schedule - --hold 60s --rest 60s", input: input)
+      == refusal(1, ["line 3: no room before this marker, which needs 722159995 ms more"])
+    expect run_command("schedule - --hold 1000000000s --rest 1000000000s", input: input).exit_code
+      == 2
+  })
+}

@@ -5,7 +5,9 @@ import ./wire { Marker, Symbol }
 pub const max_micros = 1_000_000_000_000_000
 
 pub type Time = Int where 0 <= it <= max_micros
-pub type Span = Int where 1 <= it <= max_micros
+
+// Up to a minute, so that the length of any message that fits in memory also fits in an Int.
+pub type Span = Int where 1 <= it <= 60_000_000
 
 // Every value stays on the lines for `hold`, and then they are at 0 for at least `rest`.
 pub data Timing { hold: Span, rest: Span }
