@@ -34,7 +34,7 @@ data SimulateOptions {
 
 data DecodeOptions {
   glitch: Size = 2,     // the most samples that the lines take to settle
-  plain: List<Marker>,  // a marker that has no details (repeat it for each)
+  plain: List<Marker>,  // a marker that has no details
   raw: Bool,            // read a byte for each sample, and not a line of text
 }
 
@@ -120,7 +120,7 @@ fn run_decode(file: cli.FileOrDash, options: DecodeOptions) -> u8 {
   var problems = warnings.list(recorded, lines.all_noise())
   flagged = rows.count(row => not row.flags.is_empty())
   if flagged > 0 {
-    problems.push("flagged {flagged} of {rows.size.with_noun("event", "events")}")
+    problems.push("flagged {flagged.with_commas()} of {rows.size.with_noun("event", "events")}")
   }
 
   for problem in problems { warn(problem) }

@@ -13,6 +13,12 @@ pub fn list(recorded: [Frame], noise: [Noise]) -> List<Text> {
 
   found.append(missing_trials(recorded))
   if not recorded.any(frame => frame is :marker(_)) { found.push("no markers were found") }
+
+  // Transitional values that outlast the limit become values of their own, and spoil every message.
+  if not recorded.is_empty() and not recorded.any(frame => frame is :header(_) | :details(_)) {
+    found.push("no message could be read, so check that --glitch suits the sampling rate")
+  }
+
   found
 }
 

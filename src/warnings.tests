@@ -37,5 +37,6 @@ test "noise, damage and a lack of markers are reported" {
     "samples 3 to 8: the lines didn't settle",
     "sample 40: a message is damaged",
     "no markers were found",
+    "no message could be read, so check that --glitch suits the sampling rate",
   ]
 }
