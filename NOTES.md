@@ -11,12 +11,37 @@ SPEC.md is silent on these. Each has the answer that the program gives today.
    one in which any line has changed. The table also gives the sample at which they had settled.
 4. **Is a brief 0 between two equal values a glitch?** No, it separates two values, however brief it
    is. A brief flicker to any other number doesn't.
+5. **May a trial have several markers?** One of them carries the details, and the others are plain.
+   The table doesn't say which trial or block a plain marker belongs to.
+6. **What about markers that can't be planned, such as responses?** `decode --plain` lists them, but
+   one that's sent during a message damages it. The lab has to keep them apart.
 
 ## Rules that must always hold
 1. Every marker goes out at exactly the time that I planned, and no message overlaps one.
 2. A plan without room for its messages is refused, and a plan with room isn't.
 3. Two equal values in succession remain two values.
-4. A brief glitch never becomes an event, and never moves one off the sample where it began.
+4. A brief glitch while the lines change never becomes an event, and never moves one.
 5. A trial never silently takes the details of another trial, or of another block's header.
 6. A trial whose details are damaged or missing is flagged, and its marker stays in the table.
 7. What I put in the plan is what I get back from a good recording.
+
+## Other rules
+- Blocks and trials are each numbered from 1, through the whole plan.
+- Spaces around a plan's cells are dropped, and rows with only empty cells are skipped.
+- A trial can't override its block's value with an empty one.
+- A detail can't have the name of one of the event table's own columns.
+- A plan's times have to rise, from 0 to 10^12 ms. A hold or a rest is from 1 µs to 60 s.
+- A plan needs a block before its first trial, and a trial in every block.
+- The first header needs room too, between time 0 and its marker.
+- A message has to fit in one gap. It's never split around a marker, even a plain one.
+- Details count as a marker's only if they start within five of their own symbols' spacings of it.
+- A trial with damaged details inherits nothing either, since it may have overridden any value.
+- If none of a plan's headers arrived, its details go in columns `unnamed_1`, `unnamed_2` and so on.
+- A recording may hold several runs, and its table has the columns of them all. If the same plan
+  starts again, its first trial is flagged `out_of_order`.
+- A plain marker that's lost without a trace isn't reported, because no message counts them.
+- A spike within a glitch's length before a marker can't be told from its start, and nor can a
+  dropout that hides its first samples be noticed. Each moves `sample` without a flag.
+- A sample may be written as a whole float, such as 5.0. Blank lines may only end a recording.
+- `simulate` records from time 0 until a second after the last write. During a glitch, only the
+  lowest of the changing lines has changed.
