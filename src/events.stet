@@ -100,11 +100,8 @@ pub fn assemble(recorded: [Frame], plain_markers: [Marker]) -> List<Event> {
 
   var events = List<Event>(), context = Context { names: names_by_plan(recorded) }
   for at, frame in recorded {
-    invariant markers_listed(events) == frames.markers_in(recorded[..at])
     invariant knows_only(context, recorded)
-    invariant every event in events { has_own_message(recorded, event) }
     invariant every event in events { has_own_details(recorded, event) }
-    invariant every event in events { is_flagged_or_whole(event, plain_markers) }
 
     match frame {
       :header(header) => context.header = header

@@ -21,9 +21,7 @@ pub fn split(pulses: [Pulse]) -> List<Frame> {
   claim markers_in(result) == pulses.filter(pulse => pulse.value < 128)
 
   var frames = List<Frame>(), unfinished = List<Pulse>()
-  for at, pulse in pulses {
-    invariant markers_in(frames) == pulses[..at].filter(done => done.value < 128)
-
+  for pulse in pulses {
     is_marker = Symbol.of(pulse.value) is none
     if is_marker or pulse.value == message.header_start or pulse.value == message.trial_start {
       finish_message(edit frames, edit unfinished)

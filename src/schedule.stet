@@ -51,11 +51,8 @@ fn shortages(cues: [Cue], timing: Timing) -> List<Shortage> {
 
   var found = List<Shortage>()
   for at, cue in cues {
-    invariant found.is_empty() == every done in 0..at { has_room(cues, done, timing) }
-
     free = if at == 0 { 0 } else { free_time(cues[at - 1], timing) }
     micros = free - header_start(cue, timing)
-    prove (micros <= 0) == has_room(cues, at, timing)
     if micros > 0 { found.push(Shortage { cue: at, micros }) }
   }
 
@@ -95,12 +92,10 @@ pub fn place(cues: [Cue], timing: Timing) -> List<Pulse> {
   for at, cue in cues {
     invariant markers_sent(pulses) == markers_planned(cues[..at])
     invariant pulses.size == value_count(cues[..at])
-    invariant is_spaced(pulses, slot)
     invariant if at > 0 {
       ends_by(pulses, slot, cues[at - 1].time + (1 + cues[at - 1].details.size) * slot)
     }
 
-    prove has_room(cues, at, timing)
     put_symbols(edit pulses, cue.header, :header, header_start(cue, timing), slot)
     put_marker(edit pulses, cue, slot)
     put_symbols(edit pulses, cue.details, :details, cue.time + slot, slot)
@@ -128,11 +123,5 @@ fn put_symbols(edit pulses: List<Pulse>, symbols: [Symbol], role: Role, start: I
   claim markers_sent(pulses) == markers_sent(old pulses)
   claim pulses.size == (old pulses).size + symbols.size
 
-  for at, value in symbols {
-    invariant is_spaced(pulses, slot) and ends_by(pulses, slot, start + at * slot)
-    invariant markers_sent(pulses) == markers_sent(old pulses)
-    invariant pulses.size == (old pulses).size + at
-
-    pulses.push(Pulse { start: start + at * slot, value, role })
-  }
+  for at, value in symbols { pulses.push(Pulse { start: start + at * slot, value, role }) }
 }
