@@ -66,5 +66,9 @@ test "a good checksum doesn't excuse bad fields" {
   expect decode(with_checksum(start + List.filled(20, Symbol(255)) + [161, 161, 161])) is none
   expect decode(with_checksum(start + [161, 161, 161, 132, 136])) is none
   expect decode(with_checksum(start + [161, 161, 161, 132, 136, 223])) is none  // It isn't UTF-8.
+  expect decode(with_checksum(start + [161, 161, 161, 132, 137, 160])) is none
+  expect decode(with_checksum(start + [161, 161, 161, 132, 136, 255])) is none
   expect decode(with_checksum([header_start, 160, 160, 160, 161, 161, 132, 225])) is none
+  expect decode(with_checksum([header_start, 160, 160, 160, 161])) is none
+  expect decode(with_checksum([128, 160, 160, 160, 161, 161, 161])) is none
 }

@@ -21,6 +21,18 @@ expect_text() {
 printf 'kind,time_ms,marker,word\nblock,,,\ntrial,1000,11,red\ntrial,2000,11,red\n' > plan.csv
 expect_exit 0 "$PROGRAM" schedule plan.csv
 expect_text out 2000,11,marker
+mv out schedule.csv
+
+expect_exit 0 "$PROGRAM" simulate schedule.csv --rate 1000
+mv out recording.txt
+expect_exit 0 "$PROGRAM" decode recording.txt
+expect_text out 2000,2002,11,1,2,ok,red
+
+if [ -w /dev/full ]; then
+  expect_exit 3 sh -c '"$PROGRAM" simulate schedule.csv --rate 1000 > /dev/full'
+  expect_exit 3 sh -c '"$PROGRAM" decode recording.txt > /dev/full'
+  expect_text err 'the output is incomplete'
+fi
 
 expect_exit 1 "$PROGRAM" schedule plan.csv --hold 100ms
 expect_text err 'no room'
