@@ -15,6 +15,9 @@ SPEC.md is silent on these. Each has the answer that the program gives today.
    The table doesn't say which trial or block a plain marker belongs to.
 6. **What about markers that can't be planned, such as responses?** `decode --plain` lists them, but
    one that's sent during a message damages it. The lab has to keep them apart.
+7. **What if the sender stalls in the middle of a trial's message?** A gap of over five spacings
+   (100 ms by default) looks like a dropout that has joined two trials' messages. So the marker and
+   the details get a flagged row each.
 
 ## Rules that must always hold
 1. Every marker goes out at exactly the time that I planned, and no message overlaps one.
@@ -34,7 +37,8 @@ SPEC.md is silent on these. Each has the answer that the program gives today.
 - A plan needs a block before its first trial, and a trial in every block.
 - The first header needs room too, between time 0 and its marker.
 - A message has to fit in one gap. It's never split around a marker, even a plain one.
-- Details count as a marker's only if they start within five of their own symbols' spacings of it.
+- Details count as a marker's only if they start within five of their own symbols' spacings of it,
+  and have no longer gap between two symbols.
 - A trial with damaged details inherits nothing either, since it may have overridden any value.
 - If none of a plan's headers arrived, its details go in columns `unnamed_1`, `unnamed_2` and so on.
 - A recording may hold several runs, and its table has the columns of them all. If the same plan

@@ -21,15 +21,16 @@ pub data Event {
   is_plain: Bool = false,  // The marker isn't meant to have details.
 }
 
-// Details are sent one spacing after their marker. A message has at least 13 symbols, so the next
-// trial's are at least 15 spacings after it, and this leaves a margin on both sides.
-const max_spacings_after_marker = 5
+// A marker and the symbols of its details are sent one spacing apart. A message has at least 13
+// symbols, so a dropout that ends at the same place in the next trial leaves a gap of at least 15
+// spacings. This leaves a margin on both sides.
+const max_spacings_in_gap = 5
 
 // What the rest of the recording tells us about the frame that's being read.
 data Context { names: Map<PlanId, List<Text>>, header: Header? = none, previous: Trial? = none }
 
 // If the row has a marker and a trial, the trial's message came next after that very marker, soon
-// enough, and names it.
+// enough and with no long pause, and names it.
 spec fn has_own_message(recorded: [Frame], event: Event) -> Bool {
   if event.marker is some(pulse) and event.trial is some(trial) {
     trial.marker == pulse.value and any at in 1..recorded.size {
@@ -38,6 +39,7 @@ spec fn has_own_message(recorded: [Frame], event: Event) -> Bool {
         and recorded[at] is :details(received)
         and received.trial == trial
         and received.start - pulse.onset <= 5 * received.spacing
+        and received.longest_gap <= 5 * received.spacing
     }
   } else {
     true
@@ -124,10 +126,11 @@ pub fn assemble(recorded: [Frame], plain_markers: [Marker]) -> List<Event> {
   events
 }
 
-// Without the test of time, a dropout from one marker to just after the next would join two trials.
+// Without the tests of time, a dropout from one trial into the next would join the two. It may even
+// start inside the message, and leave a good checksum, since a plan's messages all begin alike.
 fn belongs_to(received: Received, marker: Pulse) -> Bool {
-  received.trial.marker == marker.value
-    and received.start - marker.onset <= max_spacings_after_marker * received.spacing
+  longest_gap = max(received.start - marker.onset, received.longest_gap)
+  received.trial.marker == marker.value and longest_gap <= max_spacings_in_gap * received.spacing
 }
 
 fn marker_event(

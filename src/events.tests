@@ -14,8 +14,10 @@ fn details(
   start: Size,
   take values: List<Text>,
   plan: PlanId = 1,
+  longest_gap: Int = 10,
 ) -> Frame {
-  :details(Received { trial: Trial { plan, block, number, marker: 5, values }, start, spacing: 10 })
+  trial = Trial { plan, block, number, marker: 5, values }
+  :details(Received { trial, start, spacing: 10, longest_gap })
 }
 
 fn describe(event: Event) -> Text {
@@ -69,6 +71,13 @@ test "details that are late, or name another marker, aren't the marker's" {
     == ["@100 no_details", "#2 hand=left word= no_marker"]
   expect rows([header(1, "left"), marker(4, 100), details(1, 1, 110, [])])
     == ["@100 no_details", "#1 hand=left word= no_marker"]
+}
+
+test "details with a long pause in them aren't the marker's" {
+  expect rows([header(1, "left"), marker(5, 100), details(1, 1, 110, [], longest_gap: 50)])
+    == ["@100 #1 hand=left word="]
+  expect rows([header(1, "left"), marker(5, 100), details(1, 2, 110, [], longest_gap: 51)])
+    == ["@100 no_details", "#2 hand=left word= no_marker"]
 }
 
 test "a trial whose header was lost inherits nothing, and keeps its own details" {

@@ -4,9 +4,9 @@ import ./filter { Pulse }
 import ./message { Header, Trial }
 import ./wire { Symbol }
 
-// `start` is the onset of the message's first symbol, and `spacing` is the median number of samples
-// from one of its symbols to the next.
-pub data Received { trial: Trial, start: Size, spacing: Int }
+// `start` is the onset of the message's first symbol. A gap is the number of samples from one of
+// its symbols to the next, and `spacing` is the median gap.
+pub data Received { trial: Trial, start: Size, spacing: Int, longest_gap: Int }
 
 pub type Frame = marker(Pulse) | header(Header) | details(Received) | damaged(start: Size)
 
@@ -49,13 +49,15 @@ fn read_message(pulses: [Pulse]) -> Frame {
   start = pulses[0].onset
   match message.decode(pulses.map(pulse => Symbol(pulse.value))) {
     some(:header(header)) if columns.are_usable(header.names()) => :header(header)
-    some(:trial(trial)) => :details(Received { trial, start, spacing: median_spacing(pulses) })
+    some(:trial(trial)) => :details(with_timing(trial, pulses))
     else => :damaged(start)
   }
 }
 
-// A mean would grow if the sender stalled in the middle of a message.
-fn median_spacing(pulses: [Pulse]) -> Int {
-  spacings = List.filled_by(pulses.size - 1, at => pulses[at + 1].onset - pulses[at].onset).sorted()
-  spacings[spacings.size / 2]
+fn with_timing(trial: Trial, pulses: [Pulse]) -> Received {
+  gaps = List.filled_by(pulses.size - 1, at => pulses[at + 1].onset - pulses[at].onset).sorted()
+
+  // A mean would grow with the very pause that it's meant to show up.
+  spacing = gaps[gaps.size / 2]
+  Received { trial, start: pulses[0].onset, spacing, longest_gap: gaps[gaps.size - 1] }
 }

@@ -49,8 +49,9 @@ test "a header whose names would clash in the table is refused" {
     == "damaged damaged damaged"
 }
 
-test "a stall doesn't change a message's spacing" {
+test "a stall is a message's longest gap, and doesn't change its spacing" {
   var pulses = pulses_of(sent(:trial(sample_trial())))
   for edit pulse in pulses[4..] { pulse.onset += 5000 }
-  expect split(pulses) == [:details(Received { trial: sample_trial(), start: 0, spacing: 10 })]
+  expect split(pulses)
+    == [:details(Received { trial: sample_trial(), start: 0, spacing: 10, longest_gap: 5010 })]
 }

@@ -120,6 +120,24 @@ test "a trial with damaged details is flagged, and doesn't get the previous tria
   })
 }
 
+test "a dropout from inside one message to inside the next doesn't join the two trials"
+    with scenarios {
+  with_tool(() => {
+    var samples = recording_of(plan_text)
+    for edit sample in samples[1055..2055] { sample = 0 }
+    expect decoded(samples) == CommandResult {
+      exit_code: 1,
+      stdout: full_table
+        .replace("1000,1000,11,1,1,ok,left,red", "1000,1000,11,,,no_details,,")
+        .replace("2000,2000,11,1,2,ok", ",,,1,2,no_marker"),
+      stderr: messages([
+        "before sample 1020: no details arrived for trial 1",
+        "flagged 2 of 4 events",
+      ]),
+    }
+  })
+}
+
 test "a trial that left no trace is reported" with scenarios {
   with_tool(() => {
     var samples = recording_of(plan_text)

@@ -116,6 +116,21 @@ fn damage(edit samples: List<u8>, edit rng: random.Rng) {
   }
 }
 
+// An unflagged row has to be right, and no trial may be lost silently.
+fn check_damaged(samples: [u8], trials: [Expected], timing: Timing) {
+  (rows, problems) = decode(samples, 1)
+  whole = rows.filter(row => row.flags.is_empty())
+  for row in whole {
+    onset = row.marker?.onset else panic("an unflagged row has a marker")
+    at = trials.find_where(sent => (onset * sample_micros - sent.time).abs() < 2 * timing.hold)
+      else panic("no trial was sent at sample {onset}")
+    expect row.trial?.number == at + 1 and row.trial?.block == trials[at].block
+    expect row.details.map(detail => detail.value) == trials[at].values
+  }
+
+  if problems.is_empty() and whole.size == rows.size { expect rows.size == trials.size }
+}
+
 test "whatever the damage, an unflagged row is right, and no trial is lost silently" (
   steps: Steps,
   seed: u64,
@@ -128,17 +143,27 @@ test "whatever the damage, an unflagged row is right, and no trial is lost silen
     var samples = copy clean
     for _ in 0..=round % 4 { damage(edit samples, edit rng) }
 
-    (rows, problems) = decode(samples, 1)
-    whole = rows.filter(row => row.flags.is_empty())
-    for row in whole {
-      onset = row.marker?.onset else panic("an unflagged row has a marker")
-      at = trials.find_where(sent => (onset * sample_micros - sent.time).abs() < 2 * timing.hold)
-        else panic("no trial was sent at sample {onset}")
-      expect row.trial?.number == at + 1 and row.trial?.block == trials[at].block
-      expect row.details.map(detail => detail.value) == trials[at].values
-    }
+    check_damaged(samples, trials, timing)
+  }
+}
 
-    if problems.is_empty() and whole.size == rows.size { expect rows.size == trials.size }
+// Random damage seldom starts and stops at the same place in two messages, so this tries them all.
+test "no dropout, wherever it starts and stops, gives a trial another's details" {
+  timing = timing_for(1)
+  same = Step { new_block: none, code: 11, hand: :empty, word: :empty, delay: 0 }
+  steps = [same, Step { ..same, word: :number }, Step { ..same, new_block: (:doubled, :empty) }]
+  (text, trials) = plan_for(steps, timing)
+  clean = record(text, timing)
+  rests = List
+    .filled_by(clean.size, at => at)
+    .filter(at => at == 0 or (clean[at] == 0 and clean[at - 1] != 0))
+
+  for first, start in rests {
+    for end in rests[first..] {
+      var samples = copy clean
+      for edit sample in samples[start..end] { sample = 0 }
+      check_damaged(samples, trials, timing)
+    }
   }
 }
 

@@ -9,7 +9,7 @@ fn run_of(numbers: [Int], plan: PlanId = 0) -> List<Frame> {
     start = 100 * number
     trial = Trial { plan, block: 1, number, marker: 5, values: [] }
     recorded.push(:marker(Pulse { value: 5, onset: start, settled: start, is_exact: true }))
-    recorded.push(:details(Received { trial, start: start + 10, spacing: 10 }))
+    recorded.push(:details(Received { trial, start: start + 10, spacing: 10, longest_gap: 10 }))
   }
 
   recorded
