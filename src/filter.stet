@@ -30,8 +30,20 @@ pub type Filter {
   // No glitch becomes a pulse, and an exact onset is the very sample that ended a steady rest.
   claim every pulse in @pulses { is_true_to(@samples, @glitch, pulse) }
 
+  // A glitch never costs a pulse its exact onset.
+  claim every pulse in @pulses {
+    if not pulse.is_exact { not follows_rest(@samples, @glitch, pulse.settled) }
+  }
+
   // Pulses are in order, and none is reported twice.
   claim every at in 1..@pulses.size { @pulses[at - 1].settled < @pulses[at].settled }
+
+  // A flicker never makes two values of one: equal neighbors have a 0 between them.
+  claim every at in 1..@pulses.size {
+    if @pulses[at - 1].value == @pulses[at].value {
+      touches_zero(@samples, @pulses[at - 1].settled, @pulses[at].settled)
+    }
+  }
 
   // What the other fields mean.
   claim if @pulses.last() is some(pulse) { pulse.settled < @steady_end }
@@ -48,11 +60,29 @@ pub type Filter {
     holds(@samples, @steady_end - @glitch - 1, @steady_end, rest)
       and (@steady_end == @position or @samples[@steady_end] != rest)
   }
-  claim if @open_value != rest { is_still_on(@samples, @pulses, @open_value) }
+  claim every end in 0..=@position {
+    if holds(@samples, end - @glitch - 1, end, rest) {
+      end <= @steady_end and (@was_resting or end + @glitch < @steady_end)
+    }
+  }
+  claim if @open_value != rest {
+    is_still_on(@samples, @pulses, @open_value)
+  } else if @pulses.last() is some(pulse) {
+    touches_zero(@samples, pulse.settled, @position)
+  }
 
 // Whether the recording has this value in every sample of start..end.
 spec fn holds(samples: [u8], start: Int, end: Int, value: u8) -> Bool {
   0 <= start and end <= samples.size and every at in start..end { samples[at] == value }
+}
+
+spec fn touches_zero(samples: [u8], start: Int, end: Int) -> Bool {
+  0 <= start and end <= samples.size and any at in start..end { samples[at] == 0 }
+}
+
+// Whether the lines were at a steady rest no more than a glitch before this sample.
+spec fn follows_rest(samples: [u8], glitch: Int, settled: Int) -> Bool {
+  any end in settled - glitch..=settled { holds(samples, end - glitch - 1, end, 0) }
 }
 
 spec fn is_true_to(samples: [u8], glitch: Int, pulse: Pulse) -> Bool {
