@@ -29,17 +29,25 @@ const max_spacings_in_gap = 5
 // What the rest of the recording tells us about the frame that's being read.
 data Context { names: Map<PlanId, List<Text>>, header: Header? = none, previous: Trial? = none }
 
-// If the row has a marker and a trial, the trial's message came next after that very marker, soon
-// enough and with no long pause, and names it.
+// Whether this frame is a trial's message that came next after a marker, soon enough and with no
+// long pause, and names it.
+spec fn follows_its_marker(recorded: [Frame], at: Int) -> Bool {
+  1 <= at < recorded.size
+    and recorded[at - 1] is :marker(pulse)
+    and recorded[at] is :details(received)
+    and received.trial.marker == pulse.value
+    and received.start - pulse.onset <= 5 * received.spacing
+    and received.longest_gap <= 5 * received.spacing
+}
+
+// If the row has a marker and a trial, the trial's message followed that very marker.
 spec fn has_own_message(recorded: [Frame], event: Event) -> Bool {
   if event.marker is some(pulse) and event.trial is some(trial) {
-    trial.marker == pulse.value and any at in 1..recorded.size {
-      recorded[at - 1] is :marker(sent)
-        and sent == pulse
+    any at in 1..recorded.size {
+      follows_its_marker(recorded, at)
+        and recorded[at - 1] == :marker(pulse)
         and recorded[at] is :details(received)
         and received.trial == trial
-        and received.start - pulse.onset <= 5 * received.spacing
-        and received.longest_gap <= 5 * received.spacing
     }
   } else {
     true
@@ -69,7 +77,7 @@ spec fn is_merge_of(details: [Detail], trial: Trial, header: Header) -> Bool {
 spec fn has_own_details(recorded: [Frame], event: Event) -> Bool {
   trial = event.trial else return event.details.is_empty()
   if event.flags.has(:no_header) {
-    every at in 0..event.details.size { event.details[at].value == own_value(trial, at) }
+    event.details.map(detail => detail.value) == trial.values
   } else {
     any frame in recorded {
       frame is :header(header) and is_merge_of(event.details, trial, header)
@@ -87,6 +95,8 @@ spec fn is_flagged_or_whole(event: Event, plain_markers: [Marker]) -> Bool {
 
 spec fn markers_listed(events: [Event]) -> [Pulse] { events.filter_map(event => event.marker) }
 
+spec fn trials_listed(events: [Event]) -> [Trial] { events.filter_map(event => event.trial) }
+
 spec fn knows_only(context: Context, recorded: [Frame]) -> Bool {
   if context.header is some(header) { recorded.has(:header(header)) } else { true }
 }
@@ -94,6 +104,9 @@ spec fn knows_only(context: Context, recorded: [Frame]) -> Bool {
 pub fn assemble(recorded: [Frame], plain_markers: [Marker]) -> List<Event> {
   // Every marker has one row, in order, whatever became of its details.
   claim markers_listed(result) == frames.markers_in(recorded)
+
+  // So has every trial whose message arrived whole, whatever became of its marker.
+  claim trials_listed(result) == frames.trials_in(recorded)
 
   // No trial takes another's details, and none is incomplete without a flag.
   claim every event in result { has_own_message(recorded, event) }
@@ -103,6 +116,8 @@ pub fn assemble(recorded: [Frame], plain_markers: [Marker]) -> List<Event> {
   var events = List<Event>(), context = Context { names: names_by_plan(recorded) }
   for at, frame in recorded {
     invariant knows_only(context, recorded)
+    invariant trials_listed(events)
+      == frames.trials_in(recorded[..if follows_its_marker(recorded, at) { at + 1 } else { at }])
     invariant every event in events { has_own_details(recorded, event) }
 
     match frame {

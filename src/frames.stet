@@ -14,6 +14,14 @@ pub spec fn markers_in(frames: [Frame]) -> [Pulse] {
   frames.filter_map(frame => if frame is :marker(pulse) { some(pulse) } else { none })
 }
 
+pub spec fn headers_in(frames: [Frame]) -> [Header] {
+  frames.filter_map(frame => if frame is :header(header) { some(header) } else { none })
+}
+
+pub spec fn trials_in(frames: [Frame]) -> [Trial] {
+  frames.filter_map(frame => if frame is :details(received) { some(received.trial) } else { none })
+}
+
 // A message stops at its end symbol, or where a marker or another message cuts it short. So damage
 // never spreads to the next one.
 pub fn split(pulses: [Pulse]) -> List<Frame> {
