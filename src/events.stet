@@ -93,6 +93,65 @@ spec fn is_flagged_or_whole(event: Event, plain_markers: [Marker]) -> Bool {
     and (event.trial is not none or any plain in plain_markers { plain == pulse.value })
 }
 
+// Each marker begins a row, and so does each trial's message that has no marker.
+spec fn begins_row(recorded: [Frame], at: Int) -> Bool {
+  recorded.get(at) is some(:marker(_))
+    or (recorded.get(at) is some(:details(_)) and not follows_its_marker(recorded, at))
+}
+
+spec fn row_starts(recorded: [Frame], end: Int) -> [Int] {
+  range_list(0, end).filter(at => begins_row(recorded, at))
+}
+
+// Whether the row that begins at this frame has all that arrived for it, and just the flags that
+// README.md gives it.
+spec fn is_row_at(recorded: [Frame], at: Int, plain_markers: [Marker], event: Event) -> Bool {
+  frame = recorded.get(at) else return false
+  :marker(pulse) =
+    frame else return shows_marker(none, event) and shows_message(recorded[..at], frame, event)
+
+  if follows_its_marker(recorded, at + 1) {
+    return shows_marker(pulse, event) and shows_message(recorded[..at], recorded[at + 1], event)
+  }
+
+  is_plain = any plain in plain_markers { plain == pulse.value }
+  is_damaged = recorded.get(at + 1) is some(:damaged(_))
+  shows_marker(pulse, event) and shows_no_message(is_plain, is_damaged, event)
+}
+
+spec fn shows_marker(marker: Pulse?, event: Event) -> Bool {
+  event.marker == marker
+    and event.flags.has(:no_marker) == (marker is none)
+    and event.flags.has(:uncertain_onset) == (marker?.is_exact == false)
+}
+
+spec fn shows_message(earlier: [Frame], frame: Frame, event: Event) -> Bool {
+  :details(Received { trial, .. }) = frame else return false
+  event.trial == trial
+    and not (event.is_plain or event.flags.has(:no_details) or event.flags.has(:damaged_details))
+    and event.flags.has(:out_of_order) == is_stale(trial, frames.trials_in(earlier).last())
+    and inherits(trial, frames.headers_in(earlier).last(), event)
+}
+
+spec fn is_stale(trial: Trial, previous: Trial?) -> Bool {
+  previous is some(other) and other.plan == trial.plan and other.number >= trial.number
+}
+
+spec fn inherits(trial: Trial, latest: Header?, event: Event) -> Bool {
+  header = latest else return event.flags.has(:no_header)
+  is_own = header.plan == trial.plan and header.block == trial.block
+  if not is_own or header.details.size < trial.values.size { return event.flags.has(:no_header) }
+  not event.flags.has(:no_header) and is_merge_of(event.details, trial, header)
+}
+
+spec fn shows_no_message(is_plain: Bool, is_damaged: Bool, event: Event) -> Bool {
+  event.trial is none
+    and event.is_plain == is_plain
+    and event.flags.has(:damaged_details) == (not is_plain and is_damaged)
+    and event.flags.has(:no_details) == (not is_plain and not is_damaged)
+    and not (event.flags.has(:no_header) or event.flags.has(:out_of_order))
+}
+
 spec fn markers_listed(events: [Event]) -> [Pulse] { events.filter_map(event => event.marker) }
 
 spec fn trials_listed(events: [Event]) -> [Trial] { events.filter_map(event => event.trial) }
@@ -113,9 +172,23 @@ pub fn assemble(recorded: [Frame], plain_markers: [Marker]) -> List<Event> {
   claim every event in result { has_own_details(recorded, event) }
   claim every event in result { is_flagged_or_whole(event, plain_markers) }
 
+  // What arrived does come back, and no row has a flag that it doesn't deserve.
+  claim result.size == row_starts(recorded, recorded.size).size
+  claim every row, at in row_starts(recorded, recorded.size) {
+    is_row_at(recorded, at, plain_markers, result[row])
+  }
+
   var events = List<Event>(), context = Context { names: names_by_plan(recorded) }
   for at, frame in recorded {
     invariant knows_only(context, recorded)
+    invariant markers_listed(events) == frames.markers_in(recorded[..at])
+    invariant context.header == frames.headers_in(recorded[..at]).last()
+    invariant context.previous == frames.trials_in(recorded[..at]).last()
+    invariant events.size == row_starts(recorded, at).size
+    invariant every row, start in row_starts(recorded, at) {
+      is_row_at(recorded, start, plain_markers, events[row])
+    }
+
     invariant trials_listed(events)
       == frames.trials_in(recorded[..if follows_its_marker(recorded, at) { at + 1 } else { at }])
     invariant every event in events { has_own_details(recorded, event) }
