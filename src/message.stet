@@ -3,6 +3,7 @@
 // A message is a start symbol, a plan id, some numbers, some texts, a checksum and an end symbol.
 // README.md has the layout.
 import crc
+import ./layout
 import ./wire { Marker, Symbol }
 
 pub const header_start: Symbol = 129
@@ -47,6 +48,8 @@ pub type Message = header(Header) | trial(Trial)
 data Fields { plan: PlanId, numbers: List<Ordinal>, texts: List<Text> }
 
 pub fn encode(message: Message) -> List<Symbol> {
+  claim result == layout.of_message(message)
+
   match message {
     :header(header) => seal(header_start, Fields {
       plan: header.plan,
@@ -77,10 +80,22 @@ pub fn decode(symbols: [Symbol]) -> Message? {
 }
 
 fn seal(start: Symbol, fields: Fields) -> List<Symbol> {
+  claim result == layout.sealed(layout.body(start, fields.plan, fields.numbers, fields.texts))
+
   var symbols: List<Symbol> = [start]
   symbols.append(fixed_digits(fields.plan, plan_id_digits))
-  for number in fields.numbers { symbols.append(number_digits(number)) }
-  for text in fields.texts { put_text(edit symbols, text) }
+  for at, number in fields.numbers {
+    invariant symbols == layout.body(start, fields.plan, fields.numbers[..at], [])
+
+    symbols.append(number_digits(number))
+  }
+
+  for at, text in fields.texts {
+    invariant symbols == layout.body(start, fields.plan, fields.numbers, fields.texts[..at])
+
+    put_text(edit symbols, text)
+  }
+
   symbols.append(checksum(symbols))
   symbols.push(end)
   symbols
@@ -102,6 +117,8 @@ fn unseal(symbols: [Symbol]) -> Fields? {
 }
 
 fn checksum(symbols: [Symbol]) -> List<Symbol> {
+  claim result == layout.checksum(symbols)
+
   fixed_digits(crc.crc32(0, symbols.map(symbol => u8(symbol))), checksum_digits)
 }
 
@@ -116,8 +133,12 @@ fn fixed_digits(number: Int, count: Size) -> List<Symbol> {
 }
 
 fn number_digits(number: Ordinal) -> List<Symbol> {
+  claim result == layout.of_number(number)
+
   var digits: List<Symbol> = [digit(number % number_radix)], higher = number / number_radix
   while higher > 0 {
+    invariant layout.leading_digits(higher) + digits == layout.of_number(number)
+
     digits.insert(0, digit(number_radix + higher % number_radix))
     higher /= number_radix
   }
@@ -142,6 +163,8 @@ fn read_numbers(symbols: [Symbol]) -> List<Ordinal>? {
 }
 
 fn put_text(edit symbols: List<Symbol>, text: Str) {
+  claim symbols == old symbols + [132] + layout.of_bytes(text.bytes)
+
   symbols.push(text_start)
   for byte in text.bytes {
     if 32 <= byte <= 127 {
