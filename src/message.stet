@@ -2,6 +2,8 @@
 //
 // A message is a start symbol, a plan id, some numbers, some texts, a checksum and an end symbol.
 // README.md has the layout.
+part message_proofs
+
 import crc
 import ./layout
 import ./wire { Marker, Symbol }
@@ -17,6 +19,7 @@ const first_escape = 133
 // 160 to 255 are the digits 0 to 95, or in a text, the ASCII characters 32 to 127.
 const first_digit = 160
 const radix = 96
+const place_values = [radix * radix * radix * radix, radix * radix * radix, radix * radix, radix, 1]
 
 // A number's digits are below 48, and 48 is added to each but its last.
 const number_radix = 48
@@ -49,6 +52,7 @@ data Fields { plan: PlanId, numbers: List<Ordinal>, texts: List<Text> }
 
 pub fn encode(message: Message) -> List<Symbol> {
   claim result == layout.of_message(message)
+  claim never panics
 
   match message {
     :header(header) => seal(header_start, Fields {
@@ -66,11 +70,30 @@ pub fn encode(message: Message) -> List<Symbol> {
 
 // Returns none unless the symbols are one whole, undamaged message.
 pub fn decode(symbols: [Symbol]) -> Message? {
+  claim never panics
+  claim every sent: Message {
+    if symbols == layout.of_message(sent) { result == sent }
+  }
+
+  claim if result is not none { layout.is_sealed(symbols) }
+
   Fields { plan, numbers, texts } = try unseal(symbols)
   if symbols[0] == header_start {
     [block, trials_in_plan] = numbers[..] else return none
+    prove every sent: Header {
+      if symbols == layout.of_message(:header(sent)) { are_pairs_of(texts, sent.details) }
+    } by {
+      names_and_values_alternate(sent.details)
+    }
+
     if texts.size % 2 != 0 { return none }
     details = texts.chunks(2).map(pair => Detail { name: pair[0], value: pair[1] })
+    prove details.size * 2 == texts.size
+    prove are_pairs_of(texts, details)
+    prove every sent: Header {
+      if symbols == layout.of_message(:header(sent)) { details == sent.details }
+    }
+
     return :header(Header { plan, block, trials_in_plan, details })
   }
 
@@ -78,6 +101,8 @@ pub fn decode(symbols: [Symbol]) -> Message? {
   [block, number, code] = numbers[..] else return none
   :trial(Trial { plan, block, number, marker: try Marker.of(code), values: texts })
 }
+
+pub proof fn reads_back(sent: Message) { claim decode(encode(sent)) == sent }
 
 fn seal(start: Symbol, fields: Fields) -> List<Symbol> {
   claim result == layout.sealed(layout.body(start, fields.plan, fields.numbers, fields.texts))
@@ -102,18 +127,60 @@ fn seal(start: Symbol, fields: Fields) -> List<Symbol> {
 }
 
 fn unseal(symbols: [Symbol]) -> Fields? {
+  claim every sent: Message {
+    if symbols == layout.of_message(sent) {
+      result is some(fields)
+        and fields.plan == layout.plan_of(sent)
+        and fields.numbers == layout.numbers_of(sent)
+        and fields.texts == layout.texts_of(sent)
+    }
+  }
+
+  claim if result is not none { layout.is_sealed(symbols) }
+
+  prove every sent: Message {
+    if symbols == layout.of_message(sent) { has_parts_of(symbols, sent) }
+  } by {
+    comes_apart(sent)
+  }
+
   fields_at = 1 + plan_id_digits
   checksum_at = symbols.size - 1 - checksum_digits
   if checksum_at < fields_at { return none }
   if symbols[checksum_at..] != checksum(symbols[..checksum_at]) + [end] { return none }
 
   var plan = 0
-  for symbol in symbols[1..fields_at] { plan = plan * radix + try digit_value(symbol) }
+  for at, symbol in symbols[1..fields_at] {
+    invariant plan == base_96(symbols[1..1 + at])
 
-  parts = symbols[fields_at..checksum_at].split_where(symbol => symbol == text_start).list()
+    plan = plan * radix + try digit_value(symbol)
+  }
+
+  parts = split_at_texts(symbols[fields_at..checksum_at])
+
   var texts = List<Text>()
-  for part in parts[1..] { texts.push(try read_text(part)) }
+  for at, part in parts[1..] {
+    invariant every sent: Message {
+      if symbols == layout.of_message(sent) { texts == layout.texts_of(sent)[..at] }
+    }
+
+    prove every sent: Message {
+      if symbols == layout.of_message(sent) {
+        at < layout.texts_of(sent).size and part == layout.of_bytes(layout.texts_of(sent)[at].bytes)
+      }
+    }
+
+    texts.push(try read_text(part))
+  }
+
   Fields { plan, numbers: try read_numbers(parts[0]), texts }
+}
+
+// The first part has the numbers, and each of the others has a text.
+fn split_at_texts(symbols: [Symbol]) -> List<[Symbol]> {
+  claim result == pieces(symbols)
+
+  symbols.split_where(symbol => symbol == text_start)
 }
 
 fn checksum(symbols: [Symbol]) -> List<Symbol> {
@@ -129,7 +196,8 @@ fn digit_value(symbol: Symbol) -> Int? {
 }
 
 fn fixed_digits(number: Int, count: Size) -> List<Symbol> {
-  List.filled_by(count, at => digit(number / radix.pow(count - 1 - at) % radix))
+  places = place_values[place_values.size - count..]
+  places.map(place => digit(number / place % radix))
 }
 
 fn number_digits(number: Ordinal) -> List<Symbol> {
@@ -147,8 +215,15 @@ fn number_digits(number: Ordinal) -> List<Symbol> {
 }
 
 fn read_numbers(symbols: [Symbol]) -> List<Ordinal>? {
+  claim if numbers_in(symbols, 0, false) is some(all) { result is some(found) and found == all }
+
   var numbers = List<Ordinal>(), number = 0, is_unfinished = false
-  for symbol in symbols {
+  for at, symbol in symbols {
+    invariant number >= 0
+    invariant if numbers_in(symbols, 0, false) is some(all) {
+      numbers_in(symbols[at..], number, is_unfinished) is some(later) and all == numbers + later
+    }
+
     value = try digit_value(symbol)
     shifted = try number.checked_mul(number_radix)
     number = try shifted.checked_add(value % number_radix)
@@ -177,8 +252,19 @@ fn put_text(edit symbols: List<Symbol>, text: Str) {
 }
 
 fn read_text(symbols: [Symbol]) -> Text? {
+  claim every text: Text {
+    if symbols == layout.of_bytes(text.bytes) { result == text }
+  }
+
   var bytes = List<u8>(), at = 0
   while at < symbols.size {
+    invariant every text: Text {
+      if symbols == layout.of_bytes(text.bytes) {
+        bytes.is_prefix_of(text.bytes)
+          and symbols[at..] == layout.of_bytes(text.bytes[bytes.size..])
+      }
+    }
+
     if digit_value(symbols[at]) is some(value) {
       bytes.push(u8(32 + value))
       at += 1
