@@ -70,6 +70,26 @@ spec fn markers_planned(cues: [Cue]) -> [(Int, u8)] {
 
 spec fn value_count(cues: [Cue]) -> Int { cues.sum(cue => cue.header.size + 1 + cue.details.size) }
 
+// A pulse's start, value and role.
+pub spec data Sent { start: Int, value: u8, role: Role }
+
+pub spec fn as_sent(pulses: [Pulse]) -> [Sent] {
+  pulses.map(pulse => Sent { start: pulse.start, value: pulse.value, role: pulse.role })
+}
+
+spec fn back_to_back(symbols: [Symbol], role: Role, start: Int, slot: Int) -> [Sent] {
+  range_list(0, symbols.size).map(at => Sent { start: start + at * slot, value: symbols[at], role })
+}
+
+// Each cue's header ends at its marker, and its details follow at once.
+pub spec fn to_send(cues: [Cue], slot: Int) -> [Sent] {
+  cues.flat_map(
+    cue => back_to_back(cue.header, :header, cue.time - cue.header.size * slot, slot)
+      + [Sent { start: cue.time, value: cue.marker, role: :marker }]
+      + back_to_back(cue.details, :details, cue.time + slot, slot)
+  )
+}
+
 // Returns every value to send, in order of time.
 pub fn place(cues: [Cue], timing: Timing) -> List<Pulse> {
   // It's refused exactly when some gap lacks room.
@@ -84,6 +104,14 @@ pub fn place(cues: [Cue], timing: Timing) -> List<Pulse> {
   // No symbol is dropped to make room.
   claim if succeeds { result.size == value_count(cues) }
 
+  // Each message has its own symbols, in order, and is next to its own marker.
+  claim if succeeds { as_sent(result) == to_send(cues, timing.hold + timing.rest) }
+
+  // Nothing has to be sent before time 0.
+  claim if succeeds {
+    every pulse in result { pulse.start >= 0 }
+  }
+
   short = shortages(cues, timing)
   if not short.is_empty() { fail NoRoom { shortages: short } }
 
@@ -92,6 +120,8 @@ pub fn place(cues: [Cue], timing: Timing) -> List<Pulse> {
   for at, cue in cues {
     invariant markers_sent(pulses) == markers_planned(cues[..at])
     invariant pulses.size == value_count(cues[..at])
+    invariant as_sent(pulses) == to_send(cues[..at], slot)
+    invariant every pulse in pulses { pulse.start >= 0 }
     invariant if at > 0 {
       ends_by(pulses, slot, cues[at - 1].time + (1 + cues[at - 1].details.size) * slot)
     }
@@ -112,7 +142,7 @@ fn put_marker(edit pulses: List<Pulse>, cue: Cue, slot: Int) {
   proved require is_spaced(pulses, slot) and ends_by(pulses, slot, cue.time)
   claim is_spaced(pulses, slot) and ends_by(pulses, slot, cue.time + slot)
   claim markers_sent(pulses) == markers_sent(old pulses) + [(Int(cue.time), u8(cue.marker))]
-  claim pulses.size == (old pulses).size + 1
+  claim pulses == old pulses + [Pulse { start: cue.time, value: cue.marker, role: :marker }]
 
   pulses.push(Pulse { start: cue.time, value: cue.marker, role: :marker })
 }
@@ -122,6 +152,10 @@ fn put_symbols(edit pulses: List<Pulse>, symbols: [Symbol], role: Role, start: I
   claim is_spaced(pulses, slot) and ends_by(pulses, slot, start + symbols.size * slot)
   claim markers_sent(pulses) == markers_sent(old pulses)
   claim pulses.size == (old pulses).size + symbols.size
+  claim as_sent(pulses) == as_sent(old pulses) + back_to_back(symbols, role, start, slot)
+  claim if start >= 0 and slot > 0 and every pulse in old pulses { pulse.start >= 0 } {
+    every pulse in pulses { pulse.start >= 0 }
+  }
 
   for at, value in symbols { pulses.push(Pulse { start: start + at * slot, value, role }) }
 }
