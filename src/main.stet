@@ -61,10 +61,25 @@ fn read_text(file: cli.FileOrDash) -> Text {
 }
 
 fn print_all(text: Str) {
+  claim if succeeds { io.printed() == text.bytes }
+
   io.with_stdout(add => add(text)) catch reason { fail OutputLost { reason } }
 }
 
 fn run_schedule(file: cli.FileOrDash, options: ScheduleOptions) -> u8 {
+  // What's printed is the plan's whole schedule, with the hold and rest that were asked for.
+  claim if succeeds and result == success {
+    hold = options.hold.micros()
+    any plan.read(_) returned planned {
+      io.printed()
+        == schedule_file.listing(schedule.to_send(planned.cues, hold + options.rest.micros()), hold)
+    }
+  }
+
+  // A plan is refused just when it has no room, and then none of its schedule is printed.
+  claim if succeeds { (result == success) == (schedule.place returned _) }
+  claim if succeeds and result != success { io.printed() == "".bytes }
+
   timing = Timing { hold: options.hold.micros(), rest: options.rest.micros() }
   planned = plan.read(read_text(file))
   pulses = schedule.place(planned.cues, timing) catch no_room {

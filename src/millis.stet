@@ -10,7 +10,33 @@ pub fn read(text: Str) -> Time? {
   Time.of(millis.units)
 }
 
-pub fn text(micros: Int) -> Text { Millis.units(micros).text().without_trailing_zeros() }
+// The whole milliseconds, and as many decimal places as are needed.
+pub spec fn written(micros: Int) -> [u8] {
+  whole = signed_decimal(micros / 1000)
+  if micros % 1000 == 0 { return whole }
+  if micros % 100 == 0 { return whole + ['.'] + zero_padded(micros % 1000 / 100, 1) }
+  if micros % 10 == 0 { return whole + ['.'] + zero_padded(micros % 1000 / 10, 2) }
+  whole + ['.'] + zero_padded(micros % 1000, 3)
+}
+
+// A proof can't see what `without_trailing_zeros` does, so this doesn't use Millis.
+pub fn text(micros: Int) -> Text {
+  require micros >= 0
+  claim result == written(micros)
+
+  var fraction = micros % 1000, places = 3
+  if fraction == 0 { return "{micros / 1000}" }
+  while fraction % 10 == 0 {
+    invariant 1 <= places <= 3 and fraction > 0
+    invariant micros % 1000
+      == fraction * if places == 3 { 1 } else if places == 2 { 10 } else { 100 }
+
+    fraction /= 10
+    places -= 1
+  }
+
+  "{micros / 1000}.{fraction.zero_pad(places)}"
+}
 
 test read {
   "0"                 => 0
@@ -23,3 +49,9 @@ test read {
 }
 
 test "a time reads back the same" (time: Time) { expect read(text(time)) == time }
+
+test "every fraction is written as Millis writes it, less its trailing zeros" {
+  for micros in 0..=2000 {
+    expect text(micros) == Millis.units(micros).text().without_trailing_zeros()
+  }
+}

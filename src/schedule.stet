@@ -121,7 +121,6 @@ pub fn place(cues: [Cue], timing: Timing) -> List<Pulse> {
     invariant markers_sent(pulses) == markers_planned(cues[..at])
     invariant pulses.size == value_count(cues[..at])
     invariant as_sent(pulses) == to_send(cues[..at], slot)
-    invariant every pulse in pulses { pulse.start >= 0 }
     invariant if at > 0 {
       ends_by(pulses, slot, cues[at - 1].time + (1 + cues[at - 1].details.size) * slot)
     }

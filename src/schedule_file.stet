@@ -2,14 +2,30 @@
 import csv
 import ./bad_line { BadLine }
 import ./millis
-import ./schedule { Pulse, Time, Timing }
+import ./schedule { Pulse, Sent, Time, Timing }
 import ./wire
 
 pub data Write { time: Time, value: u8 }
 
+// Each value is written at its start, and 0 is written one hold later.
+pub spec fn listing(sent: [Sent], hold: Int) -> [u8] {
+  "time_ms,value,role\n".bytes + sent.flat_map(
+    pulse => row(pulse.start, pulse.value, pulse.role.name) + row(pulse.start + hold, 0, "rest")
+  )
+}
+
+spec fn row(micros: Int, value: u8, role: Str) -> [u8] {
+  millis.written(micros) + [','] + signed_decimal(value) + [','] + role.bytes + ['\n']
+}
+
 pub fn text(pulses: [Pulse], timing: Timing) -> Text {
+  proved require every pulse in pulses { pulse.start >= 0 }
+  claim result == listing(schedule.as_sent(pulses), timing.hold)
+
   var out = "time_ms,value,role\n"
-  for pulse in pulses {
+  for at, pulse in pulses {
+    invariant out == listing(schedule.as_sent(pulses[..at]), timing.hold)
+
     out.add("{millis.text(pulse.start)},{pulse.value},{pulse.role.name}\n")
     out.add("{millis.text(pulse.start + timing.hold)},{wire.rest},rest\n")
   }
