@@ -3,6 +3,7 @@ import crc
 import csv
 import ./bad_line { BadLine }
 import ./columns
+import ./layout
 import ./message { Detail, Header, Ordinal, PlanId, Trial }
 import ./millis
 import ./schedule { Cue, Time }
@@ -144,11 +145,75 @@ fn check_plain_markers(rows: [Row]) {
   }
 }
 
+spec fn blocks_in(rows: [Row]) -> [Row] { rows.filter(row => row.kind is :block) }
+spec fn trial_count(rows: [Row]) -> Int { rows.count(row => row.kind is :trial(_)) }
+
+spec fn marker_rows(rows: [Row], end: Int) -> [Int] {
+  range_list(0, end).filter(at => rows.get(at) is some(row) and row.kind is not :block)
+}
+
+// Whether the cue has this row's marker at its time, and the messages that go with it.
+spec fn is_cue_of(id: PlanId, names: [Text], rows: [Row], at: Int, cue: Cue) -> Bool {
+  row = rows.get(at) else return false
+  :trial(stimulus) | :plain(stimulus) = row.kind else return false
+  cue.time == stimulus.time
+    and cue.marker == stimulus.marker
+    and is_header_before(id, names, rows, at, cue.header)
+    and if row.kind is :plain(_) {
+      cue.details.is_empty()
+    } else {
+      any trial: Trial {
+        cue.details == layout.of_message(:trial(trial))
+          and trial.plan == id
+          and trial.block == blocks_in(rows[..at]).size
+          and trial.number == trial_count(rows[..at]) + 1
+          and trial.marker == stimulus.marker
+          and blocks_in(rows[..at]).last() is some(block)
+          and gives_back(trial.values, block.values, row.values)
+      }
+    }
+}
+
+// A header is sent only before a block's first marker, and has all of that block's cells.
+spec fn is_header_before(id: PlanId, names: [Text], rows: [Row], at: Int, sent: [Symbol]) -> Bool {
+  some(Row { kind: :block, values, .. }) = rows.get(at - 1) else return sent.is_empty()
+  any header: Header {
+    sent == layout.of_message(:header(header))
+      and header.plan == id
+      and header.block == blocks_in(rows[..at]).size
+      and header.trials_in_plan == trial_count(rows)
+      and header.details.map(detail => detail.name) == names
+      and header.details.map(detail => detail.value).is_prefix_of(values)
+  }
+}
+
+// Whether the values that are sent come to the same as those planned, once both have inherited.
+spec fn gives_back(sent: [Text], inherited: [Text], planned: [Text]) -> Bool {
+  sent.size <= planned.size <= inherited.size and every at, value in planned {
+    received = if at < sent.size and sent[at] != "" { sent[at] } else { inherited[at] }
+    received == if value != "" { value } else { inherited[at] }
+  }
+}
+
 fn with_messages(id: PlanId, names: [Text], rows: [Row]) -> Plan {
+  // Each marker of the plan has one cue, in order, whose messages say what the plan does.
+  claim result.cues.size == marker_rows(rows, rows.size).size
+  claim every cue, at in marker_rows(rows, rows.size) {
+    is_cue_of(id, names, rows, at, result.cues[cue])
+  }
+
   trials_in_plan = Ordinal(rows.count(row => row.kind is :trial(_)))
   var plan = Plan { cues: [], lines: [] }, block = 0, number = 0
   var inherited = List<Text>(), unsent_header = List<Symbol>()
-  for row in rows {
+  for index, row in rows {
+    invariant block == blocks_in(rows[..index]).size and number == trial_count(rows[..index])
+    invariant if blocks_in(rows[..index]).last() is some(latest) { inherited == latest.values }
+    invariant is_header_before(id, names, rows, index, unsent_header)
+    invariant plan.cues.size == marker_rows(rows, index).size
+    invariant every cue, at in marker_rows(rows, index) {
+      is_cue_of(id, names, rows, at, plan.cues[cue])
+    }
+
     match row.kind {
       :block => {
         block += 1
@@ -176,6 +241,8 @@ fn with_messages(id: PlanId, names: [Text], rows: [Row]) -> Plan {
 
 // Saves room, by leaving out what the trial would inherit anyway.
 fn own_values(values: [Text], inherited: [Text]) -> List<Text> {
+  claim gives_back(result, inherited, values)
+
   var own = List<Text>()
   for at, value in values {
     own.push(if value == inherited[at] { "" } else { value })
