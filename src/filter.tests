@@ -68,5 +68,12 @@ test "matches a plain model" (pieces: List<(Small, Length)>, glitch: Small) {
     expected.push(pulse)
   }
 
-  expect filtered(digits, glitch).pulses == expected
+  filter = filtered(digits, glitch)
+  expect filter.pulses == expected
+
+  // Noise is what lies between the steady runs, if it's longer than a glitch.
+  ends = [0] + steady.map(((_, _, end)) => end)
+  starts = steady.map(((_, start, _)) => start) + [digits.size]
+  between = List.filled_by(ends.size, at => Noise { start: ends[at], end: starts[at] })
+  expect filter.all_noise() == between.filter(noise => noise.end - noise.start > glitch)
 }

@@ -55,3 +55,7 @@ test "a stall is a message's longest gap, and doesn't change its spacing" {
   expect split(pulses)
     == [:details(Received { trial: sample_trial(), start: 0, spacing: 10, longest_gap: 5010 })]
 }
+
+test "damage is placed at its first symbol's onset" {
+  expect split([Pulse { value: 200, onset: 7, settled: 9, is_exact: true }]) == [:damaged(7)]
+}

@@ -83,6 +83,7 @@ test "a plain marker has no details, and takes the header if it's first in its b
   expect plan.cues.map(cue => (cue.header.is_empty(), cue.details.is_empty()))
     == [(true, true), (false, true), (true, false)]
   expect trial_in(plan.cues[2]).number == 1
+  expect plan.lines == [2, 4, 5]
 }
 
 test "mistakes with plain markers" {

@@ -1,10 +1,14 @@
 // Sends generated plans through a model of the lines, and compares what's decoded with the plan.
+import csv
 import random
+import ./event_table
 import ./events { Event }
 import ./filter { Filter }
 import ./frames
 import ./plan
 import ./schedule { Timing }
+import ./schedule_file
+import ./simulate
 import ./warnings
 
 // There are few of each, so that neighboring trials often look alike.
@@ -103,6 +107,34 @@ test "a plan comes back whole, at its exact samples, despite glitches" (
     expect row.details.map(detail => detail.name) == ["hand", "word"]
     expect row.details.map(detail => detail.value) == sent.values
   }
+}
+
+// The proofs cover the stages one at a time, so this joins them up through the printed files.
+test "the printed table has the plan's rows, by way of the printed schedule" (
+  steps: Steps,
+  glitch: Small,
+) {
+  timing = timing_for(glitch)
+  (text, trials) = plan_for(steps, timing)
+  printed = schedule_file.text(schedule.place(plan.read(text).cues, timing), timing)
+  var samples = List<u8>()
+  for run in simulate.record(schedule_file.read(printed), 1000, glitch) {
+    samples.grow_by(run.count, run.value)
+  }
+
+  (rows, problems) = decode(samples, glitch)
+  listing = event_table.text(rows)
+  var reader = csv.named_reader(listing, ',')
+  for at, sent in trials {
+    expect reader.next()
+    cells = ["sample", "marker", "block", "trial", "status", "hand", "word"].map(
+      name => Text(reader.get(name) else "no such column")
+    )
+    numbers = [sent.time.ceil_div(1000), sent.code, sent.block, at + 1].map(number => "{number}")
+    expect cells == numbers + ["ok"] + sent.values
+  }
+
+  expect not reader.next() and problems.is_empty()
 }
 
 // Zeroes the lines, or inverts one of them, for a few samples, a few symbols or a few trials.
