@@ -1,6 +1,7 @@
 // Joins each marker to its trial's details, and those to their block's header.
 import ./filter { Pulse }
 import ./frames { Frame, Received }
+import ./layout
 import ./message { Detail, Header, PlanId, Trial }
 import ./wire { Marker }
 
@@ -219,6 +220,15 @@ pub fn assemble(recorded: [Frame], plain_markers: [Marker]) -> List<Event> {
 fn belongs_to(received: Received, marker: Pulse) -> Bool {
   longest_gap = max(received.start - marker.onset, received.longest_gap)
   received.trial.marker == marker.value and longest_gap <= max_spacings_in_gap * received.spacing
+}
+
+// No gap from a marker to the end of its details could hold another trial. Even the shortest, with
+// its own marker, takes over twice as long at that spacing.
+pub proof fn no_gap_hides_a_trial(received: Received, marker: Pulse, lost: Trial) {
+  require received.spacing > 0 and belongs_to(received, marker)
+
+  spec length = (1 + layout.of_message(:trial(lost)).size) * received.spacing
+  claim 2 * (received.start - marker.onset) < length and 2 * received.longest_gap < length
 }
 
 fn marker_event(
