@@ -18,6 +18,11 @@ SPEC.md is silent on these. Each has the answer that the program gives today.
 7. **What if the sender stalls in the middle of a trial's message?** A gap of over five spacings
    (100 ms by default) looks like a dropout that has joined two trials' messages. So the marker and
    the details get a flagged row each.
+8. **May samples be cut out of a recording, as by a pause?** No. The decoder needs lost samples to be
+   filled in, say with 0. A cut from inside one trial to the same place in a later one leaves no gap
+   in time. If they have the same marker, the first gets the later one's details with no flag,
+   though standard error names the lost trials and the exit code is 1. To flag the row, each message
+   would have to carry its planned time.
 
 ## Rules that must always hold
 1. Every marker goes out at exactly the time that I planned, and no message overlaps one.
@@ -40,6 +45,7 @@ SPEC.md is silent on these. Each has the answer that the program gives today.
 - Details count as a marker's only if they start within five of their own symbols' spacings of it,
   and have no longer gap between two symbols.
 - A trial with damaged details inherits nothing either, since it may have overridden any value.
+- Two plans have the same id about once in 880,000. Their headers are then told apart only by block.
 - If none of a plan's headers arrived, its details go in columns `unnamed_1`, `unnamed_2` and so on.
 - A recording may hold several runs, and its table has the columns of them all. If the same plan
   starts again, its first trial is flagged `out_of_order`.
