@@ -159,6 +159,9 @@ fn with_timing(trial: Trial, pulses: [Pulse]) -> Received {
 
   gaps = List.filled_by(pulses.size - 1, at => pulses[at + 1].onset - pulses[at].onset).sorted()
 
+  // Sorting keeps the same gaps, so their longest and their median are the message's.
+  prove is_permutation(gaps, gaps_in(pulses))
+
   // A mean would grow with the very pause that it's meant to show up.
   spacing = gaps[gaps.size / 2]
   proof middle_is_median(gaps, spacing)
