@@ -156,6 +156,34 @@ test "a trial that left no trace is reported" with scenarios {
   })
 }
 
+test "lost trials are reported even if another run of their plan has them" with scenarios {
+  with_tool(() => {
+    whole = recording_of(plan_text)
+    other = recording_of("kind,time_ms,marker\nblock,,\ntrial,1000,5\n")
+
+    var cut_short = copy whole
+    for edit sample in cut_short[3000..] { sample = 0 }
+    first = decoded(cut_short + other + whole)
+    expect first.stderr
+      == messages(["before the plan started again: no details arrived for trials 3 to 4"])
+    expect first.exit_code == 1
+
+    var late = copy whole
+    for edit sample in late[1000..1900] { sample = 0 }
+    second = decoded(whole + other + late)
+    start = whole.size + other.size + 2020
+    expect second.stderr == messages(["before sample {start}: no details arrived for trial 1"])
+    expect second.exit_code == 1
+
+    only_header = decoded(whole + whole[..1000])
+    expect only_header == CommandResult {
+      exit_code: 1,
+      stdout: full_table,
+      stderr: messages(["at the end: no details arrived for trials 1 to 4"]),
+    }
+  })
+}
+
 test "decode refuses bad input with 2" with scenarios {
   with_tool(() => {
     expect run_command("decode -", input: "0\n0\n300\n")
