@@ -32,6 +32,63 @@ test "another run doesn't hide a lost trial" {
     == ["at the end: no details arrived for trials 4 to 5"]
 }
 
+// One run of one of two plans. Each has a header, trials 1 to 3, a header, and trials 4 and 5.
+data Attempt { is_other_plan: Bool, has_header: [Bool; 2], has_trial: [Bool; 5] }
+type Session = List<Attempt> where it.size <= 4
+
+fn Attempt.frames(self) -> List<Frame> {
+  plan: PlanId = if @is_other_plan { 1 } else { 0 }
+  var recorded = List<Frame>()
+  for number in 1..=5 {
+    block = if number <= 3 { 1 } else { 2 }
+    if number is 1 | 4 and @has_header[block - 1] {
+      recorded.push(:header(Header { plan, block, trials_in_plan: 5, details: [] }))
+    }
+
+    if @has_trial[number - 1] {
+      trial = Trial { plan, block, number, marker: 5, values: [] }
+      recorded.push(:details(Received { trial, start: 0, spacing: 10, longest_gap: 10 }))
+    }
+  }
+
+  recorded
+}
+
+// The number of each trial that the warnings call lost, as often as they do, in rising order.
+fn named_as_lost(session: [Attempt]) -> List<Int> {
+  var named = List<Int>()
+  for warning in list(session.flat_map(attempt => attempt.frames()), []) {
+    (_, some(trials)) = warning.cut_text("no details arrived for") else continue
+    ends = trials.words().filter_map(word => word.to_int())
+    for number in ends[0]..=ends[ends.size - 1] { named.push(number) }
+  }
+
+  named.sorted()
+}
+
+fn really_lost(session: [Attempt]) -> List<Int> {
+  session
+    .flat_map(attempt => [1, 2, 3, 4, 5].filter(number => not attempt.has_trial[number - 1]))
+    .sorted()
+}
+
+test "every run whose first header arrived has just its lost trials named" (drawn: Session) {
+  var session = copy drawn
+  for edit attempt in session { attempt.has_header[0] = true }
+  expect named_as_lost(session) == really_lost(session)
+}
+
+// Without its first header, a run can only be told from the one before if that got further.
+test "so has every run after one whose last trial arrived" (drawn: Session) {
+  var session = copy drawn
+  for edit attempt in session {
+    attempt.has_header[1] = true
+    attempt.has_trial[4] = true
+  }
+
+  expect named_as_lost(session) == really_lost(session)
+}
+
 test "noise, damage and a lack of markers are reported" {
   expect list([:damaged(40)], [Noise { start: 3, end: 9 }]) == [
     "samples 3 to 8: the lines didn't settle",
