@@ -48,7 +48,10 @@ SPEC.md is silent on these. Each has the answer that the program gives today.
 - Two plans have the same id about once in 880,000. Their headers are then told apart only by block.
 - If none of a plan's headers arrived, its details go in columns `unnamed_1`, `unnamed_2` and so on.
 - A recording may hold several runs, and its table has the columns of them all. If the same plan
-  starts again, its first trial is flagged `out_of_order`.
+  starts again, its first trial is flagged `out_of_order`, unless another plan's trials came between.
+- Each run's lost trials are named. A plan has started again when one of its headers repeats, or a
+  message goes back to an earlier block or trial. A trial's message that only repeats the one before
+  is taken for a stuck sender's.
 - A plain marker that's lost without a trace isn't reported, because no message counts them.
 - A spike within a glitch's length before a marker can't be told from its start, and nor can a
   dropout that hides its first samples be noticed. Each moves `sample` without a flag.

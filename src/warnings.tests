@@ -1,5 +1,4 @@
 import ./filter { Pulse }
-import ./frames { Received }
 import ./message { Header, Trial }
 
 // The frames of a plan of five trials, of which these arrived. Trial n is at sample 100n.
@@ -30,6 +29,10 @@ test "another run doesn't hide a lost trial" {
     == ["before sample 410: no details arrived for trial 3"]
   expect list(run_of([1, 2, 3]) + run_of([1, 2, 3, 4, 5], plan: 1), [])
     == ["at the end: no details arrived for trials 4 to 5"]
+}
+
+test "a repeated message isn't taken for another run" {
+  expect list(run_of([1, 2, 2, 4, 5]), []) == ["before sample 410: no details arrived for trial 3"]
 }
 
 // One run of one of two plans. Each has a header, trials 1 to 3, a header, and trials 4 and 5.
@@ -87,6 +90,18 @@ test "so has every run after one whose last trial arrived" (drawn: Session) {
   }
 
   expect named_as_lost(session) == really_lost(session)
+}
+
+test "a trial of an earlier block begins another run, even if its number is higher" {
+  has_trial = [true, false, false, false, false]
+  expect named_as_lost([
+    Attempt { is_other_plan: false, has_header: [true, true], has_trial },
+    Attempt {
+      is_other_plan: false,
+      has_header: [false, true],
+      has_trial: [false, true, true, true, true],
+    },
+  ]) == [1, 2, 3, 4, 5]
 }
 
 test "noise, damage and a lack of markers are reported" {
