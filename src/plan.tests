@@ -44,6 +44,26 @@ test "a cell with only a space is empty, and so inherits" {
   expect trial_in(plan.cues[0]).values == ["", "red"]
 }
 
+test "a cell that only looks empty inherits too" {
+  space = each("\u{a0}", "\u{3000}", "\u{b}", "\u{200b}", " \u{feff} ")
+  plan = read("kind,time_ms,marker,hand,word\nblock,,,left,\ntrial,900,1,{space},red")
+  expect trial_in(plan.cues[0]).values == ["", "red"]
+}
+
+test "any kind of space is dropped from around any cell, and kept inside one" {
+  space = each("\u{a0}", "\u{3000}")
+  rows: List<List<Text>> = [
+    ["kind", "time_ms", "marker", "word"],
+    ["block", "", "", "none"],
+    ["trial", "900", "1", "dark{space}red"],
+  ]
+
+  plan = read(rows.map(row => row.map(cell => "{space}{cell}{space}").join(",")).join("\n"))
+  some(:header(header)) = message.decode(plan.cues[0].header) else panic("that isn't a header")
+  expect header.details == [Detail { name: "word", value: "none" }]
+  expect trial_in(plan.cues[0]).values == ["dark{space}red"]
+}
+
 fn mistake(text: Str) -> Text {
   _ = read(text) catch e { return "{e.line}: {e.problem}" }
   "accepted"
