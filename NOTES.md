@@ -35,7 +35,8 @@ SPEC.md is silent on these. Each has the answer that the program gives today.
 
 ## Other rules
 - Blocks and trials are each numbered from 1, through the whole plan.
-- Spaces around a plan's cells are dropped, and rows with only empty cells are skipped.
+- Spaces of any kind around a plan's cells are dropped. A cell with only spaces or zero-width
+  characters is empty, and rows with only empty cells are skipped.
 - A trial can't override its block's value with an empty one.
 - A detail can't have the name of one of the event table's own columns.
 - A plan's times have to rise, from 0 to 10^12 ms. A hold or a rest is from 1 µs to 60 s.

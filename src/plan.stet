@@ -1,6 +1,7 @@
 // Reads the researcher's plan, and works out the messages that go with each marker.
 import crc
 import csv
+import unicode
 import ./bad_line { BadLine }
 import ./columns
 import ./layout
@@ -31,7 +32,7 @@ pub fn read(text: Str) -> Plan fails BadLine {
 // Returns the names of the details, and the rows.
 fn read_rows(text: Str) -> (List<Text>, List<Row>) {
   var reader = csv.named_reader(text, ',')
-  reader.rename_columns(name => name.trim())
+  reader.rename_columns(name => trimmed(name))
   names = detail_names(reader.names)
   detail_columns =
     List.filled_by(reader.names.size, at => at).filter(at => not own_columns.has(reader.names[at]))
@@ -41,12 +42,18 @@ fn read_rows(text: Str) -> (List<Text>, List<Row>) {
     // Spreadsheets save an empty row as a line of commas.
     if reader.row.all(cell => cell.is_blank()) { continue }
 
-    // Untrimmed, a cell with a stray space would look empty and yet override the block's value.
-    values = detail_columns.map(at => Text(reader.row[at].trim()))
+    values = detail_columns.map(at => Text(trimmed(reader.row[at])))
     rows.push(Row { line: reader.line, kind: read_kind(reader), values })
   }
 
   (names, rows)
+}
+
+// Untrimmed, a cell with a stray space would look empty and yet override the block's value. Only
+// `is_blank` counts zero-width characters, which are left on a word since they may shape its
+// letters.
+fn trimmed(cell: Str) -> Str {
+  if cell.is_blank() { "" } else { unicode.trim(cell) }
 }
 
 fn detail_names(all_names: [Text]) -> List<Text> {
@@ -69,7 +76,7 @@ fn detail_names(all_names: [Text]) -> List<Text> {
 }
 
 fn own_cell(reader: csv.Reader, name: Str) -> Str {
-  (reader.get(name) else panic("the columns were checked")).trim()
+  trimmed(reader.get(name) else panic("the columns were checked"))
 }
 
 fn read_kind(reader: csv.Reader) -> Kind {
