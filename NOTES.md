@@ -21,8 +21,19 @@ SPEC.md is silent on these. Each has the answer that the program gives today.
 8. **May samples be cut out of a recording, as by a pause?** No. The decoder needs lost samples to be
    filled in, say with 0. A cut from inside one trial to the same place in a later one leaves no gap
    in time. If they have the same marker, the first gets the later one's details with no flag,
-   though standard error names the lost trials and the exit code is 1. To flag the row, each message
-   would have to carry its planned time.
+   though standard error names the lost trials and the exit code is 1. Each message could carry its
+   planned time instead. Or every trial that follows a lost one could be flagged, good ones too.
+9. **Should a marker that's too close to its details be flagged?** It isn't. If a dropout hides a
+   marker's first samples, its row is `ok`, with `sample` up to one hold late and exit code 0. A
+   dropout inside a marker makes two rows of it, and the late one is `ok` or `plain`. A trial's
+   details then come early, which could be flagged, but so they would if a sender's timing is uneven.
+10. **Is a three-digit plan id enough?** Two plans share one about once in 880,000. If they're run one
+    after the other, a lost header can then be replaced by the other plan's for the same block, and
+    only the first trial is flagged. Five digits would make each message two values longer.
+11. **Should plain markers be counted?** No message counts them, so one that's lost without a trace
+    isn't reported. A header could give their number.
+12. **Should `decode` object if a trial uses a `--plain` number?** It doesn't. If that trial loses
+    its details, its row says `plain`, though standard error names it and the exit code is 1.
 
 ## Rules that must always hold
 1. Every marker goes out at exactly the time that I planned, and no message overlaps one.
@@ -45,17 +56,16 @@ SPEC.md is silent on these. Each has the answer that the program gives today.
 - A message has to fit in one gap. It's never split around a marker, even a plain one.
 - Details count as a marker's only if they start within five of their own symbols' spacings of it,
   and have no longer gap between two symbols.
+- A trial's value isn't sent if it's the same as its block's, so a `no_header` row lacks it.
 - A trial with damaged details inherits nothing either, since it may have overridden any value.
-- Two plans have the same id about once in 880,000. Their headers are then told apart only by block.
 - If none of a plan's headers arrived, its details go in columns `unnamed_1`, `unnamed_2` and so on.
 - A recording may hold several runs, and its table has the columns of them all. If the same plan
   starts again, its first trial is flagged `out_of_order`, unless another plan's trials came between.
 - Each run's lost trials are named. A plan has started again when one of its headers repeats, or a
   message goes back to an earlier block or trial. A trial's message that only repeats the one before
   is taken for a stuck sender's.
-- A plain marker that's lost without a trace isn't reported, because no message counts them.
-- A spike within a glitch's length before a marker can't be told from its start, and nor can a
-  dropout that hides its first samples be noticed. Each moves `sample` without a flag.
+- A spike within a glitch's length before a marker can't be told from its start, so it moves
+  `sample` without a flag.
 - A sample may be written as a whole float, such as 5.0. Blank lines may only end a recording.
 - `simulate` records from time 0 until a second after the last write. During a glitch, only the
   lowest of the changing lines has changed.
