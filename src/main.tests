@@ -232,3 +232,86 @@ test "a long message with the longest timing is refused, and doesn't overflow" w
       == 2
   })
 }
+
+const stroop: [u8] = embed "../examples/stroop.csv"
+
+test "a dropout over a marker's first samples doesn't leave its late row ok" with scenarios {
+  with_tool(() => {
+    schedule_text = run_command("schedule -", input: stroop).stdout
+    recorded = run_command("simulate - --rate 1000", input: schedule_text).stdout
+    whole = run_command("decode - --plain 1", input: recorded)
+    expect whole.exit_code == 0
+
+    var samples = recorded.lines()
+    for edit sample in samples[3490..=3506] { sample = "0" }
+    expect run_command("decode - --plain 1", input: samples.join("\n")) == CommandResult {
+      exit_code: 1,
+      stdout: whole.stdout.replace("3500,3502,22,1,2,ok", "3507,3507,22,1,2,short_marker"),
+      stderr: messages(["flagged 1 of 6 events"]),
+    }
+  })
+}
+
+// Two trials, whose markers are at samples 500 and 1000. Each patch has a position, and the samples
+// to put there.
+fn two_trials(patches: [(Int, List<u8>)]) -> List<u8> {
+  var samples =
+    recording_of("kind,time_ms,marker,word\nblock,,,\ntrial,500,22,RED\ntrial,1000,22,BLUE\n")
+  for (start, patch) in patches {
+    for offset, sample in patch { samples[start + offset] = sample }
+  }
+
+  samples
+}
+
+fn zeros(count: Size) -> List<u8> { List.filled(count, u8(0)) }
+
+fn word_table(rows: [Str]) -> Text {
+  "sample,settled,marker,block,trial,status,word\n{rows.join("\n")}\n"
+}
+
+test "a marker is flagged once it has lost more than glitch + 1 samples" with scenarios {
+  with_tool(() => {
+    expect decoded(two_trials([(500, zeros(7))])) == CommandResult {
+      exit_code: 1,
+      stdout: word_table(["507,507,22,1,1,short_marker,RED", "1000,1000,22,1,2,ok,BLUE"]),
+      stderr: messages(["flagged 1 of 2 events"]),
+    }
+
+    expect decoded(two_trials([(500, zeros(3)), (1000, zeros(4))])) == CommandResult {
+      exit_code: 1,
+      stdout: word_table(["503,503,22,1,1,ok,RED", "1004,1004,22,1,2,short_marker,BLUE"]),
+      stderr: messages(["flagged 1 of 2 events"]),
+    }
+
+    expect decoded(two_trials([(509, zeros(1)), (1008, zeros(2))]), "--glitch 0") == CommandResult {
+      exit_code: 1,
+      stdout: word_table(["500,500,22,1,1,ok,RED", "1000,1000,22,1,2,short_marker,BLUE"]),
+      stderr: messages(["flagged 1 of 2 events"]),
+    }
+  })
+}
+
+test "a dropout inside a marker flags both of its rows" with scenarios {
+  with_tool(() => {
+    expect decoded(two_trials([(503, zeros(3)), (1004, zeros(1))])) == CommandResult {
+      exit_code: 1,
+      stdout: word_table([
+        "500,500,22,,,no_details,",
+        "506,506,22,1,1,short_marker,RED",
+        "1000,1000,22,,,no_details,",
+        "1005,1005,22,1,2,uncertain_onset short_marker,BLUE",
+      ]),
+      stderr: messages(["flagged 4 of 4 events"]),
+    }
+  })
+}
+
+test "neither uneven timing nor a flicker makes a marker short" with scenarios {
+  with_tool(() => {
+    // The first marker lasts for 5 samples, and the fourth value of its message for 8.
+    samples = two_trials([(505, zeros(5)), (588, zeros(2)), (1000, [2, 2, 22, 22, 22, 6, 6])])
+    expect decoded(samples)
+      == CommandResult { stdout: word_table(["500,500,22,1,1,ok,RED", "1000,1002,22,1,2,ok,BLUE"]) }
+  })
+}
