@@ -213,3 +213,91 @@ test "a dropout from one marker to the end of the next doesn't join the two tria
   (rows, _) = decode(samples, 1)
   expect rows.map(row => row.flags) == [[:no_details], [:no_marker]]
 }
+
+// Any longer hold and rest. Few are a whole number of samples, so this stands for any rate.
+fn longer_timing(glitch: Int, more_hold: u16, more_rest: u16) -> Timing {
+  shortest = timing_for(glitch)
+  Timing { hold: shortest.hold + more_hold, rest: shortest.rest + more_rest }
+}
+
+test "an evenly timed sender's good recording has no flag, at any rate and with any glitches" (
+  steps: Steps,
+  glitch: Small,
+  more_hold: u16,
+  more_rest: u16,
+  seed: u64,
+) {
+  timing = longer_timing(glitch, more_hold, more_rest)
+  (text, trials) = plan_for(steps, timing)
+  (rows, problems) = decode(with_glitches(record(text, timing), glitch, seed), glitch)
+  expect problems.is_empty() and rows.size == trials.size
+  for row in rows { expect row.flags == [] }
+}
+
+test "after a dropout at a marker, an unflagged row is no more than glitch + 2 samples late" (
+  step: Step,
+  glitch: Small,
+  more_hold: u16,
+  seed: u64,
+) {
+  timing = longer_timing(glitch, more_hold, 0)
+  (text, trials) = plan_for([step], timing)
+  clean = with_glitches(record(text, timing), glitch, seed)
+  onset = trials[0].time.ceil_div(sample_micros)
+  hold = timing.hold.ceil_div(sample_micros)
+  var rng = random.new(seed)
+  for _ in 0..8 {
+    var samples = copy clean
+    start = onset - hold + rng.below(2 * hold)
+    for edit sample in samples[start..=start + rng.below(2 * hold)] { sample = 0 }
+
+    (rows, _) = decode(samples, glitch)
+    for row in rows.filter(row => row.flags.is_empty()) {
+      expect row.marker is some(pulse) and onset <= pulse.onset <= onset + glitch + 2
+    }
+  }
+}
+
+// Adds a value of this length and a rest. Its lines may be slow to rise, may flicker for any number
+// of samples in between two steady stretches, and may be slow to fall, which adds no length.
+fn add_value(edit samples: List<u8>, value: u8, length: Int, glitch: Size, edit rng: random.Rng) {
+  rising = rng.below(min(glitch, length - glitch - 1) + 1)
+  end = samples.size + length
+  samples.grow_by(rising, 1)
+  room_to_flicker = length - rising - 2 * (glitch + 1)
+  if glitch > 0 and room_to_flicker > 0 {
+    samples.grow_by(glitch + 1, value)
+    for at in 0..rng.below(room_to_flicker + 1) { samples.push(u8(2 + at % 2)) }
+  }
+
+  samples.grow_to(end, value)
+  samples.grow_by(rng.below(glitch + 1), 1)
+  samples.grow_by(20, 0)
+}
+
+test "a marker is flagged just when it's over glitch + 1 samples short of its message's shortest" (
+  glitch: Small,
+  seed: u64,
+) {
+  cue = plan.read("kind,time_ms,marker\nblock,,\ntrial,1000,11\n").cues[0]
+  var rng = random.new(seed)
+  for shortest_at in 0..cue.details.size {
+    shortest = glitch + 1 + rng.below(16)
+    marker_length = max(shortest + 2 - rng.below(glitch + 8), glitch + 1)
+    var samples = List.filled(20, u8(0))
+    for symbol in cue.header {
+      add_value(edit samples, symbol, glitch + 1, glitch, edit rng)
+    }
+
+    add_value(edit samples, cue.marker, marker_length, glitch, edit rng)
+    for at, symbol in cue.details {
+      length = if at == shortest_at { shortest } else { shortest + rng.below(20) }
+      add_value(edit samples, symbol, length, glitch, edit rng)
+    }
+
+    (rows, _) = decode(samples, glitch)
+    is_short = shortest - marker_length > glitch + 1
+    expect rows.map(row => row.flags.map(flag => flag.name).join(" "))
+      == [if is_short { "short_marker" } else { "" }]
+  }
+}
