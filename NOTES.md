@@ -23,10 +23,7 @@ SPEC.md is silent on these. Each has the answer that the program gives today.
    in time. If they have the same marker, the first gets the later one's details with no flag,
    though standard error names the lost trials and the exit code is 1. Each message could carry its
    planned time instead. Or every trial that follows a lost one could be flagged, good ones too.
-9. **Should a marker that's too close to its details be flagged?** It isn't. If a dropout hides a
-   marker's first samples, its row is `ok`, with `sample` up to one hold late and exit code 0. A
-   dropout inside a marker makes two rows of it, and the late one is `ok` or `plain`. A trial's
-   details then come early, which could be flagged, but so they would if a sender's timing is uneven.
+9. **Should a marker that a dropout has cut short be flagged?** Yes, as `short_marker`. See rules 8 and 9.
 10. **Is a three-digit plan id enough?** Two plans share one about once in 880,000. If they're run one
     after the other, a lost header can then be replaced by the other plan's for the same block, and
     only the first trial is flagged. Five digits would make each message two values longer.
@@ -43,6 +40,10 @@ SPEC.md is silent on these. Each has the answer that the program gives today.
 5. A trial never silently takes the details of another trial, or of another block's header.
 6. A trial whose details are damaged or missing is flagged, and its marker stays in the table.
 7. What I put in the plan is what I get back from a good recording.
+8. A trial whose marker is shorter than every value of its message, by more than glitch + 1 samples,
+   is never `ok`.
+9. A good recording from an evenly timed sender never gets `short_marker`, at any rate and with any
+   glitches that README.md allows.
 
 ## Other rules
 - Blocks and trials are each numbered from 1, through the whole plan.

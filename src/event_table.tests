@@ -2,7 +2,7 @@ import ./filter { Pulse }
 import ./message { Detail, Trial }
 
 test "each event is a row, with its details under their names" {
-  pulse = Pulse { value: 5, onset: 10, settled: 12, is_exact: true }
+  pulse = Pulse { value: 5, onset: 10, settled: 12, end: 20, is_exact: true }
   trial = Trial { plan: 0, block: 1, number: 2, marker: 5, values: [] }
   word = Detail { name: "word", value: `a, "b"` }
   hand = Detail { name: "hand", value: "left" }

@@ -12,6 +12,7 @@ pub type Flag =
   | no_marker        // The details arrived, but their marker didn't.
   | no_header        // The trial has its own details, but nothing to inherit from.
   | out_of_order     // The trial's number isn't above the one before, so its details may be stale.
+  | short_marker     // A dropout may have hidden the marker's start, so its position may be late.
 
 // A row of the event table. It has a marker, a trial or both.
 pub data Event {
@@ -106,8 +107,16 @@ spec fn row_starts(recorded: [Frame], end: Int) -> [Int] {
 
 // Whether the row that begins at this frame has all that arrived for it, and just the flags that
 // README.md gives it.
-spec fn is_row_at(recorded: [Frame], at: Int, plain_markers: [Marker], event: Event) -> Bool {
+spec fn is_row_at(
+  recorded: [Frame],
+  at: Int,
+  plain_markers: [Marker],
+  glitch: Int,
+  event: Event,
+) -> Bool {
   frame = recorded.get(at) else return false
+  if event.flags.has(:short_marker) != is_short_at(recorded, at, glitch) { return false }
+
   :marker(pulse) =
     frame else return shows_marker(none, event) and shows_message(recorded[..at], frame, event)
 
@@ -118,6 +127,15 @@ spec fn is_row_at(recorded: [Frame], at: Int, plain_markers: [Marker], event: Ev
   is_plain = any plain in plain_markers { plain == pulse.value }
   is_damaged = recorded.get(at + 1) is some(:damaged(_))
   shows_marker(pulse, event) and shows_no_message(is_plain, is_damaged, event)
+}
+
+// Whether this frame is a marker that has its trial's message, and is shorter than every value of
+// that message by more than glitch + 1 samples.
+spec fn is_short_at(recorded: [Frame], at: Int, glitch: Int) -> Bool {
+  follows_its_marker(recorded, at + 1)
+    and recorded[at] is :marker(pulse)
+    and recorded[at + 1] is :details(received)
+    and pulse.end - pulse.onset + glitch + 1 < received.shortest_length
 }
 
 spec fn shows_marker(marker: Pulse?, event: Event) -> Bool {
@@ -161,7 +179,7 @@ spec fn knows_only(context: Context, recorded: [Frame]) -> Bool {
   if context.header is some(header) { recorded.has(:header(header)) } else { true }
 }
 
-pub fn assemble(recorded: [Frame], plain_markers: [Marker]) -> List<Event> {
+pub fn assemble(recorded: [Frame], plain_markers: [Marker], glitch: Size) -> List<Event> {
   // Every marker has one row, in order, whatever became of its details.
   claim markers_listed(result) == frames.markers_in(recorded)
 
@@ -176,7 +194,12 @@ pub fn assemble(recorded: [Frame], plain_markers: [Marker]) -> List<Event> {
   // What arrived does come back, and no row has a flag that it doesn't deserve.
   claim result.size == row_starts(recorded, recorded.size).size
   claim every row, at in row_starts(recorded, recorded.size) {
-    is_row_at(recorded, at, plain_markers, result[row])
+    is_row_at(recorded, at, plain_markers, glitch, result[row])
+  }
+
+  // short_marker comes after any other flags.
+  claim every event in result {
+    if event.flags.has(:short_marker) { event.flags.last() == :short_marker }
   }
 
   var events = List<Event>(), context = Context { names: names_by_plan(recorded) }
@@ -187,7 +210,7 @@ pub fn assemble(recorded: [Frame], plain_markers: [Marker]) -> List<Event> {
     invariant context.previous == frames.trials_in(recorded[..at]).last()
     invariant events.size == row_starts(recorded, at).size
     invariant every row, start in row_starts(recorded, at) {
-      is_row_at(recorded, start, plain_markers, events[row])
+      is_row_at(recorded, start, plain_markers, glitch, events[row])
     }
 
     invariant trials_listed(events)
@@ -197,7 +220,7 @@ pub fn assemble(recorded: [Frame], plain_markers: [Marker]) -> List<Event> {
     match frame {
       :header(header) => context.header = header
       :marker(pulse) =>
-        events.push(marker_event(pulse, recorded.get(at + 1), plain_markers, context))
+        events.push(marker_event(pulse, recorded.get(at + 1), plain_markers, glitch, context))
       :details(received) => {
         has_marker = recorded.get(at - 1) is some(:marker(pulse)) and belongs_to(received, pulse)
         if not has_marker {
@@ -231,10 +254,17 @@ pub proof fn no_gap_hides_a_trial(received: Received, marker: Pulse, lost: Trial
   claim 2 * (received.start - marker.onset) < length and 2 * received.longest_gap < length
 }
 
+// A sender holds a marker for as long as it holds each symbol. Even so, a glitch can cost the
+// marker its last samples, and sampling can cost it one more.
+fn is_cut_short(marker: Pulse, received: Received, glitch: Size) -> Bool {
+  marker.length() + glitch + 1 < received.shortest_length
+}
+
 fn marker_event(
   pulse: Pulse,
   next: read Frame?,
   plain_markers: [Marker],
+  glitch: Size,
   context: Context,
 ) -> Event {
   var event = match next {
@@ -246,6 +276,12 @@ fn marker_event(
 
   event.marker = pulse
   if not pulse.is_exact { event.flags.push(:uncertain_onset) }
+  if next is some(:details(received))
+      and belongs_to(received, pulse)
+      and is_cut_short(pulse, received, glitch) {
+    event.flags.push(:short_marker)
+  }
+
   event
 }
 

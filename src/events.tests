@@ -1,5 +1,5 @@
-fn marker(value: u8, onset: Size, is_exact: Bool = true) -> Frame {
-  :marker(Pulse { value, onset, settled: onset, is_exact })
+fn marker(value: u8, onset: Size, is_exact: Bool = true, length: Size = 8) -> Frame {
+  :marker(Pulse { value, onset, settled: onset, end: onset + length, is_exact })
 }
 
 fn header(block: Int, hand: Str, plan: PlanId = 1) -> Frame {
@@ -17,7 +17,7 @@ fn details(
   longest_gap: Int = 10,
 ) -> Frame {
   trial = Trial { plan, block, number, marker: 5, values }
-  :details(Received { trial, start, spacing: 10, longest_gap })
+  :details(Received { trial, start, spacing: 10, longest_gap, shortest_length: 8 })
 }
 
 fn describe(event: Event) -> Text {
@@ -31,7 +31,9 @@ fn describe(event: Event) -> Text {
 }
 
 // Marker 9 is plain.
-fn rows(recorded: [Frame]) -> List<Text> { assemble(recorded, [9]).map(event => describe(event)) }
+fn rows(recorded: [Frame]) -> List<Text> {
+  assemble(recorded, [9], 2).map(event => describe(event))
+}
 
 test "a trial inherits from its header, and not from the trial before" {
   expect rows([
@@ -110,6 +112,36 @@ test "a plain marker needs no details, but keeps any that are its own" {
   expect rows([marker(9, 100), :damaged(300), marker(9, 700, is_exact: false)])
     == ["@100 plain", "@700 plain uncertain_onset"]
 
-  events = assemble([header(1, "left"), marker(5, 100), details(1, 1, 110, [])], [5])
+  events = assemble([header(1, "left"), marker(5, 100), details(1, 1, 110, [])], [5], 2)
   expect events.map(event => describe(event)) == ["@100 #1 hand=left word="]
+}
+
+test "short_marker comes after any other flags, and the row keeps its details" {
+  short = marker(5, 400, is_exact: false, length: 4)
+  expect rows([details(1, 1, 110, []), short, details(1, 1, 410, ["red"])])[1]
+    == "@400 #1 unnamed_1=red no_header out_of_order uncertain_onset short_marker"
+}
+
+test "a marker without its own message is never short" {
+  expect rows([
+    header(1, "left"),
+    marker(9, 100, length: 3),
+    details(1, 1, 110, []),
+    marker(5, 400, length: 3),
+    details(1, 2, 451, []),
+    marker(5, 700, length: 3),
+    :damaged(710),
+  ])
+    == [
+      "@100 plain",
+      "#1 hand=left word= no_marker",
+      "@400 no_details",
+      "#2 hand=left word= no_marker",
+      "@700 damaged_details",
+    ]
+}
+
+test "a trial's marker may be short even if its number was given as plain" {
+  events = assemble([header(1, "left"), marker(5, 100, length: 4), details(1, 1, 110, [])], [5], 2)
+  expect events.map(event => describe(event)) == ["@100 #1 hand=left word= short_marker"]
 }

@@ -3,12 +3,15 @@
 // A number is steady once it has lasted for more than `glitch` samples. Samples count from 0.
 import ./wire { rest }
 
-// A value that was on the lines. It was steady from `settled` on.
+// A value that was on the lines. It became steady at `settled`, and `end` is the sample after its
+// last steady one, so a flicker that doesn't split the value lies between the two.
 //
 // If the lines went there from a steady rest within `glitch` samples, `is_exact` is true and
 // `onset` is the first sample in which any of them had changed. Otherwise `onset` is the same as
 // `settled`.
-pub data Pulse { value: u8, onset: Size, settled: Size, is_exact: Bool }
+pub data Pulse { value: u8, onset: Size, settled: Size, end: Size, is_exact: Bool }
+
+pub fn Pulse.length(self) -> Int { @end - @onset }
 
 // More than `glitch` samples in a row in which nothing was steady, up to but not including `end`.
 pub data Noise { start: Size, end: Size }
@@ -38,6 +41,17 @@ pub type Filter {
   // Pulses are in order, and none is reported twice.
   claim every at in 1..@pulses.size { @pulses[at - 1].settled < @pulses[at].settled }
 
+  // A pulse ends on a steady sample of its value, and before the next pulse or any 0.
+  claim every pulse in @pulses { lasts_until_end(@samples, @glitch, pulse) }
+  claim every at in 1..@pulses.size { @pulses[at - 1].end <= @pulses[at].settled }
+
+  // Every steady sample but 0 is in a pulse, so none ends too early.
+  claim every end in 1..=@position {
+    if @samples[end - 1] != 0 and holds(@samples, end - @glitch - 1, end, @samples[end - 1]) {
+      any pulse in @pulses { pulse.settled < end <= pulse.end }
+    }
+  }
+
   // A flicker never makes two values of one: equal neighbors have a 0 between them.
   claim every at in 1..@pulses.size {
     if @pulses[at - 1].value == @pulses[at].value {
@@ -46,7 +60,7 @@ pub type Filter {
   }
 
   // What the other fields mean.
-  claim if @pulses.last() is some(pulse) { pulse.settled < @steady_end }
+  claim if @pulses.last() is some(pulse) { pulse.end <= @steady_end }
   claim holds(@samples, @run_start, @position, @run_value)
   claim if @run_start > 0 {
     @run_start < @position and @samples[@run_start - 1] != @run_value
@@ -97,6 +111,12 @@ spec fn is_true_to(samples: [u8], glitch: Int, pulse: Pulse) -> Bool {
     }
 }
 
+spec fn lasts_until_end(samples: [u8], glitch: Int, pulse: Pulse) -> Bool {
+  pulse.settled + glitch < pulse.end
+    and holds(samples, pulse.end - glitch - 1, pulse.end, pulse.value)
+    and not touches_zero(samples, pulse.settled, pulse.end)
+}
+
 // Whether the last pulse has this value, and the lines haven't touched 0 since it settled.
 spec fn is_still_on(samples: [u8], pulses: [Pulse], value: u8) -> Bool {
   pulses.last() is some(pulse)
@@ -108,7 +128,12 @@ pub fn Filter.new(glitch: Size) -> Filter { Filter { glitch } }
 
 pub fn Filter.add(edit self, sample: u8) {
   claim @samples == old @samples + [sample] and @glitch == old @glitch
-  claim @pulses.size >= (old @pulses).size and @pulses[..(old @pulses).size] == old @pulses
+
+  // The pulses so far stay as they are, except that the last one may grow longer.
+  claim @pulses.size >= (old @pulses).size and every at, pulse in old @pulses {
+    @pulses[at] == pulse
+      or (at == @pulses.size - 1 and @pulses[at] == Pulse { ..pulse, end: @position })
+  }
 
   // Every steady value has a pulse, and never shares it with an equal one from before a 0.
   claim if sample != 0 and holds(@samples, @position - @glitch - 1, @position, sample) {
@@ -132,8 +157,10 @@ pub fn Filter.add(edit self, sample: u8) {
   if sample != @open_value {
     is_exact = @was_resting and not is_slow
     onset = if is_exact { @steady_end } else { @run_start }
-    @pulses.push(Pulse { value: sample, onset, settled: @run_start, is_exact })
+    @pulses.push(Pulse { value: sample, onset, settled: @run_start, end: @position, is_exact })
     @open_value = sample
+  } else if sample != rest {
+    @pulses[@pulses.size - 1].end = @position
   }
 
   @steady_end = @position

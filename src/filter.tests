@@ -30,6 +30,12 @@ test "two equal values remain two, even if the rest between them is one sample" 
 
 test "a line that flickers doesn't split a value" { expect found("0005554555000", 2) == "5@3/3" }
 
+test "a value lasts from its onset through its last steady sample" {
+  expect filtered("0001377764000", 2).pulses.map(pulse => pulse.length()) == [5]
+  expect filtered("00055541455545000", 2).pulses.map(pulse => pulse.length()) == [9]
+  expect filtered("00055550555", 2).pulses.map(pulse => pulse.length()) == [4, 3]
+}
+
 test "an onset isn't exact after a slow change, another value or the start of the recording" {
   expect found("000137555000", 2) == "5@6/6? noise 3..6"
   expect found("000444555000", 2) == "4@3/3 5@6/6?"
@@ -55,11 +61,15 @@ test "matches a plain model" (pieces: List<(Small, Length)>, glitch: Small) {
 
   steady = runs.filter(((_, start, end)) => end - start > glitch)
   var expected = List<Pulse>()
-  for at, (value, settled, _) in steady {
+  for at, (value, settled, steady_end) in steady {
     if value == 0 { continue }
-    var pulse = Pulse { value, onset: settled, settled, is_exact: false }
+    var pulse = Pulse { value, onset: settled, settled, end: steady_end, is_exact: false }
     if steady.get(at - 1) is some((previous, _, end)) {
-      if previous == value and not digits[end..settled].has('0') { continue }
+      if previous == value and not digits[end..settled].has('0') {
+        expected[expected.size - 1].end = steady_end
+        continue
+      }
+
       if previous == 0 and settled - end <= glitch {
         pulse = Pulse { ..pulse, onset: end, is_exact: true }
       }

@@ -8,8 +8,15 @@ import ./message { Header, Message, Trial }
 import ./wire { Symbol }
 
 // `start` is the onset of the message's first symbol. A gap is the number of samples from one of
-// its symbols to the next, and `spacing` is the median gap.
-pub data Received { trial: Trial, start: Size, spacing: Int, longest_gap: Int }
+// its symbols to the next, and `spacing` is the median gap. `shortest_length` is how many samples
+// its shortest symbol lasted.
+pub data Received {
+  trial: Trial,
+  start: Size,
+  spacing: Int,
+  longest_gap: Int,
+  shortest_length: Int,
+}
 
 pub type Frame = marker(Pulse) | header(Header) | details(Received) | damaged(start: Size)
 
@@ -86,6 +93,8 @@ spec fn has_timing_of(pulses: [Pulse], received: Received) -> Bool {
     and gaps.has(received.longest_gap)
     and (every gap in gaps { gap <= received.longest_gap })
     and is_median(received.spacing, gaps)
+    and (any pulse in pulses { pulse.end - pulse.onset == received.shortest_length })
+    and (every pulse in pulses { pulse.end - pulse.onset >= received.shortest_length })
 }
 
 spec fn is_median(median: Int, gaps: [Int]) -> Bool {
@@ -165,5 +174,7 @@ fn with_timing(trial: Trial, pulses: [Pulse]) -> Received {
   // A mean would grow with the very pause that it's meant to show up.
   spacing = gaps[gaps.size / 2]
   proof middle_is_median(gaps, spacing)
-  Received { trial, start: pulses[0].onset, spacing, longest_gap: gaps[gaps.size - 1] }
+  longest_gap = gaps[gaps.size - 1]
+  shortest_length = pulses.map(pulse => pulse.length()).min() else panic("a message has symbols")
+  Received { trial, start: pulses[0].onset, spacing, longest_gap, shortest_length }
 }

@@ -3,6 +3,7 @@ fn pulses_of(values: [u8]) -> List<Pulse> {
     value: values[at],
     onset: at * 10,
     settled: at * 10,
+    end: at * 10 + 5,
     is_exact: true,
   })
 }
@@ -51,11 +52,23 @@ test "a header whose names would clash in the table is refused" {
 
 test "a stall is a message's longest gap, and doesn't change its spacing" {
   var pulses = pulses_of(sent(:trial(sample_trial())))
-  for edit pulse in pulses[4..] { pulse.onset += 5000 }
-  expect split(pulses)
-    == [:details(Received { trial: sample_trial(), start: 0, spacing: 10, longest_gap: 5010 })]
+  for edit pulse in pulses[4..] {
+    pulse.onset += 5000
+    pulse.end += 5000
+  }
+
+  expect split(pulses) == [
+    :details(Received {
+      trial: sample_trial(),
+      start: 0,
+      spacing: 10,
+      longest_gap: 5010,
+      shortest_length: 5,
+    }),
+  ]
 }
 
 test "damage is placed at its first symbol's onset" {
-  expect split([Pulse { value: 200, onset: 7, settled: 9, is_exact: true }]) == [:damaged(7)]
+  expect split([Pulse { value: 200, onset: 7, settled: 9, end: 12, is_exact: true }])
+    == [:damaged(7)]
 }

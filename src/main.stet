@@ -129,7 +129,7 @@ fn read_recording(file: cli.FileOrDash, options: DecodeOptions) -> Filter {
 fn run_decode(file: cli.FileOrDash, options: DecodeOptions) -> u8 {
   lines = read_recording(file, options)
   recorded = frames.split(lines.pulses)
-  rows = events.assemble(recorded, options.plain)
+  rows = events.assemble(recorded, options.plain, options.glitch)
   print_all(event_table.text(rows))
 
   var problems = warnings.list(recorded, lines.all_noise())

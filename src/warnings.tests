@@ -7,8 +7,21 @@ fn run_of(numbers: [Int], plan: PlanId = 0) -> List<Frame> {
   for number in numbers {
     start = 100 * number
     trial = Trial { plan, block: 1, number, marker: 5, values: [] }
-    recorded.push(:marker(Pulse { value: 5, onset: start, settled: start, is_exact: true }))
-    recorded.push(:details(Received { trial, start: start + 10, spacing: 10, longest_gap: 10 }))
+    recorded.push(:marker(Pulse {
+      value: 5,
+      onset: start,
+      settled: start,
+      end: start + 5,
+      is_exact: true,
+    }))
+
+    recorded.push(:details(Received {
+      trial,
+      start: start + 10,
+      spacing: 10,
+      longest_gap: 10,
+      shortest_length: 5,
+    }))
   }
 
   recorded
@@ -50,7 +63,13 @@ fn Attempt.frames(self) -> List<Frame> {
 
     if @has_trial[number - 1] {
       trial = Trial { plan, block, number, marker: 5, values: [] }
-      recorded.push(:details(Received { trial, start: 0, spacing: 10, longest_gap: 10 }))
+      recorded.push(:details(Received {
+        trial,
+        start: 0,
+        spacing: 10,
+        longest_gap: 10,
+        shortest_length: 5,
+      }))
     }
   }
 
