@@ -103,6 +103,65 @@ test "decode gets the plan back, from bytes or from text" with scenarios {
   })
 }
 
+test "with --raw, a marker may be a byte that text would take for a space" with scenarios {
+  with_tool(() => {
+    samples = [0, 10, 0, 13, 0, 32, 0].flat_map(value => List.filled(5, u8(value)))
+    expect decoded(samples, "--plain 10 --plain 13 --plain 32") == CommandResult {
+      exit_code: 1,
+      stdout: """
+        sample,settled,marker,block,trial,status
+        5,5,10,,,plain
+        15,15,13,,,plain
+        25,25,32,,,plain
+
+        """,
+      stderr: messages([
+        "no message could be read, so check that --glitch suits the sampling rate",
+      ]),
+    }
+  })
+}
+
+// With --glitch 0, each change to a number but 0 is a value. A marker has a row, and any other
+// number counts towards the positions of the rows after it.
+fn check_each_sample_counts(samples: [u8]) {
+  var expected = List<Text>()
+  for at, sample in samples {
+    if 1 <= sample <= 127 and samples.get(at - 1) != sample { expected.push("{at},{at},{sample}") }
+  }
+
+  outcome = decoded(samples, "--glitch 0")
+  expect outcome.stdout.lines()[1..].map(row => row.split(',').list()[..3].join(",")) == expected
+
+  text = samples.map(sample => "{sample}\n").join("")
+  expect run_command("decode - --glitch 0", input: text) == outcome
+}
+
+test "every byte is a sample, whatever is beside it" (samples: List<u8>) with scenarios {
+  with_tool(() => check_each_sample_counts(samples))
+}
+
+test "so is each of the 256, and what text takes for a line ending or a byte-order mark"
+    with scenarios {
+  with_tool(() => {
+    every_byte = List.filled_by(256, at => u8(at))
+    check_each_sample_counts([0xef, 0xbb, 0xbf, 13, 10] + every_byte + [5, 13, 10])
+  })
+}
+
+test "so are the bytes where one read ends and the next begins" with scenarios {
+  with_tool(() => check_each_sample_counts(List.filled_by(70_000, at => u8(at / 1000))))
+}
+
+test "with --raw, every value that a message can have is read as it is" with scenarios {
+  with_tool(() => {
+    word = "a{List.filled_by(127, at => "{Char(u8(at + 1))}").join("")}é赤z"
+    cell = "\"{word.replace("\"", "\"\"")}\""
+    samples = recording_of("kind,time_ms,marker,word\nblock,,,\ntrial,500,22,{cell}\n")
+    expect decoded(samples) == CommandResult { stdout: word_table(["500,500,22,1,1,ok,{cell}"]) }
+  })
+}
+
 test "a trial with damaged details is flagged, and doesn't get the previous trial's"
     with scenarios {
   with_tool(() => {
