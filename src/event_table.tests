@@ -1,3 +1,4 @@
+import ./events { Flag }
 import ./filter { Pulse }
 import ./message { Detail, Trial }
 
@@ -17,4 +18,32 @@ test "each event is a row, with its details under their names" {
       "10,12,5,,,no_details uncertain_onset,,",
       `,,,1,2,no_marker,"a, ""b""",left`,
     ]
+}
+
+test "the status has every flag of a row, in order, whatever else the row has" {
+  pulse = Pulse { value: 5, onset: 10, settled: 12, end: 20, is_exact: each(true, false) }
+  trial = Trial { plan: 0, block: 1, number: 2, marker: 5, values: [] }
+  row = each(
+    Event { marker: pulse, is_plain: true },
+    Event { marker: pulse },
+    Event { marker: pulse, trial },
+    Event { trial },
+  )
+
+  // Each bit of `chosen` picks a flag, so this tries every set of them, both ways round.
+  for chosen in 0..1 << Flag.all.size {
+    picked = Flag.all.filter(flag => ((chosen >> Int(flag)) & 1) == 1)
+    for flags in [picked, picked.reversed()] {
+      names = flags.map(flag => " {flag.name}").join("")
+      expected = if row.is_plain {
+        "plain{names}"
+      } else if names == "" {
+        "ok"
+      } else {
+        names.trim()
+      }
+
+      expect text([Event { ..row, flags }]).lines()[1].cut_last(',').1 == expected
+    }
+  }
 }

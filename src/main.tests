@@ -374,3 +374,16 @@ test "neither uneven timing nor a flicker makes a marker short" with scenarios {
       == CommandResult { stdout: word_table(["500,500,22,1,1,ok,RED", "1000,1002,22,1,2,ok,BLUE"]) }
   })
 }
+
+test "a plain marker that rises out of noise shows its flag" with scenarios {
+  with_tool(() => {
+    var samples =
+      recording_of("kind,time_ms,marker,word\nblock,,,\ntrial,500,22,RED\nplain,1000,1,\n")
+    for offset, sample in [4, 8, 4, 8] { samples[996 + offset] = u8(sample) }
+    expect decoded(samples, "--plain 1") == CommandResult {
+      exit_code: 1,
+      stdout: word_table(["500,500,22,1,1,ok,RED", "1000,1000,1,,,plain uncertain_onset,"]),
+      stderr: messages(["samples 996 to 999: the lines didn't settle", "flagged 1 of 2 events"]),
+    }
+  })
+}
