@@ -57,6 +57,14 @@ test "schedule refuses bad input with 2" with scenarios {
   })
 }
 
+test "schedule refuses a plan whose second trial has a plain marker's number" with scenarios {
+  with_tool(() => {
+    input = "kind,time_ms,marker\nblock,,\ntrial,1000,11\ntrial,2000,22\nplain,3000,22\n"
+    expect run_command("schedule -", input: input)
+      == refusal(2, ["line 5: marker 22 can't be both plain and a trial's"])
+  })
+}
+
 test "a reader that goes away ends the tool with 141" with scenarios {
   with_tool(() => {
     process = start_command("schedule plan.csv")

@@ -21,6 +21,17 @@ data Stimulus { time: Time, marker: Marker }
 data Row { line: Int, kind: Kind, values: List<Text> }
 
 pub fn read(text: Str) -> Plan fails BadLine {
+  // No number is sent both with details and without them.
+  claim if succeeds {
+    every plain in result.cues {
+      every trial in result.cues {
+        if plain.details.is_empty() and not trial.details.is_empty() {
+          plain.marker != trial.marker
+        }
+      }
+    }
+  }
+
   (names, rows) = read_rows(text) catch csv.ParseError(e) { fail bad_line.of_csv(e) }
   check_blocks(rows)
   check_times(rows)
@@ -130,10 +141,24 @@ fn check_times(rows: [Row]) {
   }
 }
 
+spec fn is_used_by_trial(rows: [Row], marker: Marker) -> Bool {
+  any row in rows { row.kind is :trial(stimulus) and stimulus.marker == marker }
+}
+
 // If a trial shared a plain marker's number and lost its details, it would pass for a plain marker.
 fn check_plain_markers(rows: [Row]) {
+  claim succeeds == every row in rows {
+    if row.kind is :plain(stimulus) {
+      not is_used_by_trial(rows, stimulus.marker) and every value in row.values { value == "" }
+    }
+  }
+
   var trial_markers = Set<Marker>()
-  for row in rows {
+  for at, row in rows {
+    invariant every marker: Marker {
+      trial_markers.has(marker) == is_used_by_trial(rows[..at], marker)
+    }
+
     if row.kind is :trial(stimulus) { trial_markers.add(stimulus.marker) }
   }
 

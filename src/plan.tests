@@ -115,3 +115,25 @@ test "mistakes with plain markers" {
   expect mistake("kind,time_ms,marker,word\nblock,,,\ntrial,5,1,\nplain,6,2,red")
     == "4: a plain marker has no details, so leave them empty"
 }
+
+// There are few numbers, so that a trial and a plain marker often share one.
+type Code = Int where 1 <= it <= 4
+data Step { is_plain: Bool, starts_block: Bool, code: Code }
+type Steps = List<Step> where it.size <= 8
+
+test "a plan is refused just when any trial has any plain marker's number" (steps: Steps) {
+  var rows = "block,,\ntrial,0,99\n"
+  for at, step in steps {
+    if step.starts_block and not step.is_plain { rows.add("block,,\n") }
+    rows.add("{if step.is_plain { "plain" } else { "trial" }},{at + 1},{step.code}\n")
+  }
+
+  clash = steps.first_where(
+    plain => plain.is_plain and steps.any(trial => not trial.is_plain and trial.code == plain.code)
+  )
+  match clash {
+    some(step) =>
+      expect row_mistake(rows).ends_with(": marker {step.code} can't be both plain and a trial's")
+    none => expect row_mistake(rows) == "accepted"
+  }
+}
