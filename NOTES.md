@@ -8,8 +8,8 @@ None.
 2. A plan without room for its messages is refused, and a plan with room isn't.
 3. Two equal values in succession remain two values.
 4. A brief glitch while the lines change never becomes an event, and never moves one.
-5. A trial never silently takes the details of another trial, or of another block's header. This
-   has just two limits, which README.md describes under "Decoding":
+5. A trial never silently takes the details of another trial, or of another block's header. Given
+   the true `--rate`, this has just two limits, which README.md describes under "Decoding":
    - Samples that are cut out of a recording can join one trial's marker to a later one's details.
    - If two plans share an id, a lost header can be replaced by the other plan's.
 6. A trial whose details are damaged or missing is flagged, and its marker stays in the table.
@@ -18,14 +18,18 @@ None.
    is never `ok`.
 9. A good recording from an evenly timed sender never gets `short_marker`, at any rate and with any
    glitches that README.md allows.
+10. Nothing but my own plain markers is scheduled during a trial's quiet time.
+11. However long the quiet times, a dropout never gives an `ok` trial another trial's details or
+    response.
+12. A good recording gives back my whole plan, and each trial's first response in its quiet time.
 
 ## Other rules
 - The eighth line is kept for messages, so that no part of one can be taken for a marker.
 - A 0 separates two equal values, however brief it is. A brief flicker to any other number doesn't.
 - If a trial has several markers, one carries the details and the others are plain. The table
   doesn't say which trial or block a plain marker belongs to.
-- `decode --plain` also lists markers that can't be planned, such as responses. One that's sent
-  during a message damages it, so the lab has to keep them apart.
+- `decode --plain` also lists markers that can't be planned. One that's sent during a message damages
+  it, so the lab has to keep them apart.
 - Blocks and trials are each numbered from 1, through the whole plan.
 - Spaces of any kind around a plan's cells are dropped. A cell with only spaces or zero-width
   characters is empty, and rows with only empty cells are skipped.
@@ -35,9 +39,18 @@ None.
 - A plan needs a block before its first trial, and a trial in every block.
 - The first header needs room too, between time 0 and its marker.
 - A message has to fit in one gap. It's never split around a marker, even a plain one.
-- Details count as a marker's only if they start within five of their own symbols' spacings of it,
-  and have no longer gap between two symbols. So if the sender stalls for longer (100 ms by default),
-  the marker and the details get a flagged row each, as after a dropout.
+- A plain marker that's first in its block brings the header with it, so it can't be in the quiet time
+  of the trial before. One that's exactly at a message's start is refused at its own line.
+- If several plain markers run into a trial's details, the refusal asks for what the last one needs.
+- Details with no quiet time count as a marker's only if they come next after it, start within five
+  of their own symbols' spacings of it, and have no longer gap between two symbols. So if the sender
+  stalls for longer (100 ms by default), the marker and the details get a flagged row each, as after
+  a dropout.
+- A message whose fourth number is 0 or over 60000 is damaged, since no plan can give one.
+- `damaged_details` is only for the marker right before the damage. So if a mask or a response comes
+  between a trial and its damaged message, the trial has `no_details`.
+- The event table has no column for `quiet_ms`, unless an older recording has a detail of that name.
+- `--response` refuses a detail called `response_marker` or `rt_ms` only if some row has it.
 - A dropout over a marker's end gives `short_marker` too, though the row's position is right.
 - A trial's value isn't sent if it's the same as its block's, so a `no_header` row lacks it.
 - A trial with damaged details inherits nothing either, since it may have overridden any value.
