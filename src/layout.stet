@@ -24,7 +24,8 @@ pub spec fn plan_of(sent: Message) -> Int {
 pub spec fn numbers_of(sent: Message) -> [Int] {
   match sent {
     :header(header) => [header.block, header.trials_in_plan]
-    :trial(trial) => [trial.block, trial.number, Int(trial.marker)]
+    :trial(trial) if trial.quiet_ms == 0 => [trial.block, trial.number, Int(trial.marker)]
+    :trial(trial) => [trial.block, trial.number, Int(trial.marker), trial.quiet_ms]
   }
 }
 

@@ -6,7 +6,7 @@ part message_proofs
 
 import crc
 import ./layout
-import ./wire { Marker, Symbol }
+import ./wire { Marker, QuietMillis, Symbol }
 
 pub const header_start: Symbol = 129
 pub const trial_start: Symbol = 130
@@ -43,7 +43,14 @@ pub data Header { plan: PlanId, block: Ordinal, trials_in_plan: Ordinal, details
 pub fn Header.names(self) -> List<Text> { @details.map(detail => detail.name) }
 
 // `values` are in the order of the header's details. One that's empty or left off is inherited.
-pub data Trial { plan: PlanId, block: Ordinal, number: Ordinal, marker: Marker, values: List<Text> }
+pub data Trial {
+  plan: PlanId,
+  block: Ordinal,
+  number: Ordinal,
+  marker: Marker,
+  quiet_ms: QuietMillis = 0,
+  values: List<Text>,
+}
 
 pub type Message = header(Header) | trial(Trial)
 
@@ -60,11 +67,11 @@ pub fn encode(message: Message) -> List<Symbol> {
       numbers: [header.block, header.trials_in_plan],
       texts: header.details.flat_map(detail => [detail.name, detail.value]),
     })
-    :trial(trial) => seal(trial_start, Fields {
-      plan: trial.plan,
-      numbers: [trial.block, trial.number, Int(trial.marker)],
-      texts: trial.values,
-    })
+    :trial(trial) => {
+      var numbers: List<Ordinal> = [trial.block, trial.number, Int(trial.marker)]
+      if trial.quiet_ms > 0 { numbers.push(trial.quiet_ms) }
+      seal(trial_start, Fields { plan: trial.plan, numbers, texts: trial.values })
+    }
   }
 }
 
@@ -98,8 +105,10 @@ pub fn decode(symbols: [Symbol]) -> Message? {
   }
 
   if symbols[0] != trial_start { return none }
-  [block, number, code] = numbers[..] else return none
-  :trial(Trial { plan, block, number, marker: try Marker.of(code), values: texts })
+  if numbers.size > 4 { return none }
+  [block, number, code, ..] = numbers[..] else return none
+  quiet_ms = try QuietMillis.of(if numbers.size == 4 { numbers[3] } else { 0 })
+  :trial(Trial { plan, block, number, marker: try Marker.of(code), quiet_ms, values: texts })
 }
 
 pub proof fn reads_back(sent: Message) { claim decode(encode(sent)) == sent }

@@ -33,6 +33,7 @@ test "the largest numbers and awkward text read back the same" {
     block: Int.max_value(),
     number: 48 * 48,
     marker: 127,
+    quiet_ms: 60_000,
     values: ["\u{0}\u{1f} \u{7f}\n", "赤🙂", "aaaa", ""],
   })
 
@@ -71,4 +72,14 @@ test "a good checksum doesn't excuse bad fields" {
   expect decode(with_checksum([header_start, 160, 160, 160, 161, 161, 132, 225])) is none
   expect decode(with_checksum([header_start, 160, 160, 160, 161])) is none
   expect decode(with_checksum([128, 160, 160, 160, 161, 161, 161])) is none
+}
+
+test "a quiet time is a trial's fourth number, from 1 to 60,000" {
+  start: List<Symbol> = [trial_start, 160, 160, 160, 161, 162, 171]
+  trial = Trial { plan: 0, block: 1, number: 2, marker: 11, quiet_ms: 60_000, values: [] }
+  expect encode(:trial(trial)) == with_checksum(start + [234, 210, 160])
+  expect decode(with_checksum(start + [161])) == :trial(Trial { ..trial, quiet_ms: 1 })
+  expect decode(with_checksum(start + [160])) is none
+  expect decode(with_checksum(start + [234, 210, 161])) is none
+  expect decode(with_checksum(start + [161, 161])) is none  // There's a fifth number.
 }

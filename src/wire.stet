@@ -8,4 +8,7 @@ pub type Marker = u8 where 1 <= it <= 127
 // One value of a message. The eighth line is on, so it can't be taken for a marker.
 pub type Symbol = u8 where it >= 128
 
+// How long after its marker a trial's message starts. With 0, it follows at once.
+pub type QuietMillis = Int where 0 <= it <= 60_000
+
 pub fn read_marker(text: Str) -> Marker? { Marker.of(try text.to_int()) }
