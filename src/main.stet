@@ -85,9 +85,12 @@ fn run_schedule(file: cli.FileOrDash, options: ScheduleOptions) -> u8 {
   pulses = schedule.place(planned.cues, timing) catch no_room {
     for shortage in no_room.shortages {
       line = planned.lines[shortage.cue]
-      warn(
-        "line {line}: no room before this marker, which needs {millis.text(shortage.micros)} ms more"
-      )
+      what = match shortage.gap {
+        :before_marker => "this marker, which needs"
+        :before_details => "this trial's details, which need"
+      }
+
+      warn("line {line}: no room before {what} {millis.text(shortage.micros)} ms more")
     }
 
     return flawed

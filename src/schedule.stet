@@ -1,5 +1,5 @@
-// Places messages around markers whose times are fixed. All times are in microseconds.
-import ./wire { Marker, Symbol }
+// Places messages around markers whose times are fixed. Times are in microseconds, except quiet_ms.
+import ./wire { Marker, QuietMillis, Symbol }
 
 // About 31 years, which keeps the arithmetic on times well inside an Int.
 pub const max_micros = 1_000_000_000_000_000
@@ -12,29 +12,62 @@ pub type Span = Int where 1 <= it <= 60_000_000
 // Every value stays on the lines for `hold`, and then they are at 0 for at least `rest`.
 pub data Timing { hold: Span, rest: Span }
 
-// A marker, with the symbols to send right before it and right after it.
-pub data Cue { time: Time, marker: Marker, header: List<Symbol> = [], details: List<Symbol> = [] }
+// A marker, with the symbols to send right before it, and those to send after its quiet time.
+pub data Cue {
+  time: Time,
+  marker: Marker,
+  header: List<Symbol> = [],
+  quiet_ms: QuietMillis = 0,
+  details: List<Symbol> = [],
+}
 
 pub type Role = header | marker | details
 
 pub data Pulse { start: Int, value: u8, role: Role }
 
-// The gap before the marker of this cue is too short. For the first cue, it starts at time 0.
-pub data Shortage { cue: Size, micros: Int }
+// The gap before the first marker starts at time 0.
+pub type Gap = before_marker | before_details
+
+// This gap of this cue is too short.
+pub data Shortage { cue: Size, gap: Gap, micros: Int }
 
 pub data NoRoom { shortages: List<Shortage> }
 
 fn Timing.slot(self) -> Int { @hold + @rest }
 
-// Whether the gap before a marker holds the previous marker, that one's details and this one's
-// header, each value with its rest.
-spec fn has_room(cues: [Cue], at: Int, timing: Timing) -> Bool {
-  if at == 0 {
-    return cues[0].time >= cues[0].header.size * (timing.hold + timing.rest)
+spec fn details_time(cue: Cue, slot: Int) -> Int {
+  cue.time + if 1000 * cue.quiet_ms > slot { 1000 * cue.quiet_ms } else { slot }
+}
+
+// The trial whose quiet time this cue is a plain marker in, or else the cue itself.
+spec fn leader(cues: [Cue], at: Int, slot: Int) -> Int {
+  decreases at
+  claim result <= at and (result >= 0 or at < 0)
+
+  if not 0 < at < cues.size { return at }
+  trial = leader(cues, at - 1, slot)
+  is_inside = cues[at].header.size + cues[at].details.size == 0
+    and cues[trial].quiet_ms > 0
+    and cues[at].time < details_time(cues[trial], slot)
+  if is_inside { trial } else { at }
+}
+
+// Whether the gap before a marker holds this one's header and whatever is sent before that, each
+// value with its rest. After the last marker of a quiet time, the details need room too.
+spec fn has_room(cues: [Cue], at: Int, slot: Int) -> Bool {
+  free = if at == 0 {
+    0
+  } else if leader(cues, at, slot) < at {
+    cues[at - 1].time + slot
+  } else {
+    previous = cues[leader(cues, at - 1, slot)]
+    details_time(previous, slot) + previous.details.size * slot
   }
 
-  values = 1 + cues[at - 1].details.size + cues[at].header.size
-  cues[at].time - cues[at - 1].time >= values * (timing.hold + timing.rest)
+  free + cues[at].header.size * slot <= cues[at].time
+    and if leader(cues, at + 1, slot) == at + 1 {
+      cues[at].time + slot <= details_time(cues[leader(cues, at, slot)], slot)
+    }
 }
 
 spec fn is_spaced(pulses: [Pulse], slot: Int) -> Bool {
@@ -43,17 +76,46 @@ spec fn is_spaced(pulses: [Pulse], slot: Int) -> Bool {
 
 fn header_start(cue: Cue, timing: Timing) -> Int { cue.time - cue.header.size * timing.slot() }
 
+fn details_start(cue: Cue, timing: Timing) -> Int {
+  cue.time + max(cue.quiet_ms * 1000, timing.slot())
+}
+
 // When the lines are free again after the cue.
-fn free_time(cue: Cue, timing: Timing) -> Int { cue.time + (1 + cue.details.size) * timing.slot() }
+fn free_time(cue: Cue, timing: Timing) -> Int {
+  details_start(cue, timing) + cue.details.size * timing.slot()
+}
+
+// Only a plain marker may go ahead of a trial's details, and only if it brings no header.
+fn goes_ahead_of(trial: Cue, next: read Cue?, timing: Timing) -> Bool {
+  trial.quiet_ms > 0
+    and next is some(cue)
+    and cue.header.is_empty()
+    and cue.details.is_empty()
+    and cue.time < details_start(trial, timing)
+}
 
 fn shortages(cues: [Cue], timing: Timing) -> List<Shortage> {
-  claim result.is_empty() == every at in 0..cues.size { has_room(cues, at, timing) }
+  claim result.is_empty()
+    == every at in 0..cues.size { has_room(cues, at, timing.hold + timing.rest) }
 
-  var found = List<Shortage>()
+  var found = List<Shortage>(), free = 0
+  var waiting: Size = 0  // The cue whose details are the next to be sent.
   for at, cue in cues {
-    free = if at == 0 { 0 } else { free_time(cues[at - 1], timing) }
     micros = free - header_start(cue, timing)
-    if micros > 0 { found.push(Shortage { cue: at, micros }) }
+    if micros > 0 {
+      found.push(Shortage { cue: at, gap: :before_marker, micros })
+    }
+
+    free = cue.time + timing.slot()
+    if goes_ahead_of(cues[waiting], cues.get(at + 1), timing) { continue }
+
+    overrun = free - details_start(cues[waiting], timing)
+    if overrun > 0 {
+      found.push(Shortage { cue: waiting, gap: :before_details, micros: overrun })
+    }
+
+    free = free_time(cues[waiting], timing)
+    waiting = at + 1
   }
 
   found
@@ -81,19 +143,29 @@ spec fn back_to_back(symbols: [Symbol], role: Role, start: Int, slot: Int) -> [S
   range_list(0, symbols.size).map(at => Sent { start: start + at * slot, value: symbols[at], role })
 }
 
-// Each cue's header ends at its marker, and its details follow at once.
-pub spec fn to_send(cues: [Cue], slot: Int) -> [Sent] {
-  cues.flat_map(
-    cue => back_to_back(cue.header, :header, cue.time - cue.header.size * slot, slot)
-      + [Sent { start: cue.time, value: cue.marker, role: :marker }]
-      + back_to_back(cue.details, :details, cue.time + slot, slot)
-  )
+// A cue's header ends at its marker. A trial's details follow the last marker of its quiet time.
+spec fn sent_with(cues: [Cue], at: Int, slot: Int) -> [Sent] {
+  cue = cues.get(at) else return []
+  trial = cues[leader(cues, at, slot)]
+  back_to_back(cue.header, :header, cue.time - cue.header.size * slot, slot)
+    + [Sent { start: cue.time, value: cue.marker, role: :marker }]
+    + if leader(cues, at + 1, slot) == at + 1 {
+      back_to_back(trial.details, :details, details_time(trial, slot), slot)
+    } else {
+      []
+    }
 }
+
+spec fn sent_before(cues: [Cue], end: Int, slot: Int) -> [Sent] {
+  range_list(0, end).flat_map(at => sent_with(cues, at, slot))
+}
+
+pub spec fn to_send(cues: [Cue], slot: Int) -> [Sent] { sent_before(cues, cues.size, slot) }
 
 // Returns every value to send, in order of time.
 pub fn place(cues: [Cue], timing: Timing) -> List<Pulse> {
   // It's refused exactly when some gap lacks room.
-  claim succeeds == every at in 0..cues.size { has_room(cues, at, timing) }
+  claim succeeds == every at in 0..cues.size { has_room(cues, at, timing.hold + timing.rest) }
 
   // No marker is delayed, changed, dropped or added.
   claim if succeeds { markers_sent(result) == markers_planned(cues) }
@@ -104,7 +176,7 @@ pub fn place(cues: [Cue], timing: Timing) -> List<Pulse> {
   // No symbol is dropped to make room.
   claim if succeeds { result.size == value_count(cues) }
 
-  // Each message has its own symbols, in order, and is next to its own marker.
+  // Each message has its own symbols, in order, and is next to its own marker or its quiet time.
   claim if succeeds { as_sent(result) == to_send(cues, timing.hold + timing.rest) }
 
   // Nothing has to be sent before time 0.
@@ -117,17 +189,22 @@ pub fn place(cues: [Cue], timing: Timing) -> List<Pulse> {
 
   slot = timing.slot()
   var pulses = List<Pulse>()
+  var waiting: Size = 0  // The cue whose details are the next to be sent.
   for at, cue in cues {
     invariant markers_sent(pulses) == markers_planned(cues[..at])
     invariant pulses.size == value_count(cues[..at])
-    invariant as_sent(pulses) == to_send(cues[..at], slot)
+    invariant as_sent(pulses) == sent_before(cues, at, slot)
     invariant if at > 0 {
       ends_by(pulses, slot, cues[at - 1].time + (1 + cues[at - 1].details.size) * slot)
     }
 
     put_symbols(edit pulses, cue.header, :header, header_start(cue, timing), slot)
     put_marker(edit pulses, cue, slot)
-    put_symbols(edit pulses, cue.details, :details, cue.time + slot, slot)
+    if goes_ahead_of(cues[waiting], cues.get(at + 1), timing) { continue }
+
+    trial = cues[waiting]
+    put_symbols(edit pulses, trial.details, :details, details_start(trial, timing), slot)
+    waiting = at + 1
   }
 
   pulses

@@ -41,3 +41,50 @@ test "tied, unsorted, distant and no markers" {
   expect place(two_cues(10, max_micros), timing)[5].start == max_micros
   expect place([], timing).is_empty()
 }
+
+// A trial at time 0, whose details keep the lines busy from 1000 to 1020, and then these cues.
+fn quiet_trial_and(later: [Cue]) -> List<Cue> {
+  [Cue { time: 0, marker: 5, quiet_ms: 1, details: [201, 202] }] + later
+}
+
+fn plain(time: Time) -> Cue { Cue { time, marker: 2 } }
+
+test "plain markers that just fit in a quiet time go ahead of the details" {
+  expect place(quiet_trial_and([plain(10), plain(990), plain(1020)]), timing) == [
+    Pulse { start: 0, value: 5, role: :marker },
+    Pulse { start: 10, value: 2, role: :marker },
+    Pulse { start: 990, value: 2, role: :marker },
+    Pulse { start: 1000, value: 201, role: :details },
+    Pulse { start: 1010, value: 202, role: :details },
+    Pulse { start: 1020, value: 2, role: :marker },
+  ]
+}
+
+test "a short quiet time doesn't cut into its marker's rest" {
+  slow = Timing { hold: 600, rest: 401 }
+  expect place(quiet_trial_and([]), slow).map(pulse => pulse.start) == [0, 1001, 2002]
+}
+
+test "a plain marker that runs into the details is refused at the trial" {
+  expect shortages(quiet_trial_and([plain(500), plain(991)]), timing)
+    == [Shortage { cue: 0, gap: :before_details, micros: 1 }]
+  expect refusal(quiet_trial_and([plain(999)])) == [(0, 9)]
+  expect refusal(quiet_trial_and([plain(992), plain(995)])) == [(2, 7), (0, 5)]
+}
+
+test "markers in a quiet time still need room between them" {
+  expect refusal(quiet_trial_and([plain(9), plain(17)])) == [(1, 1), (2, 2)]
+}
+
+test "anything else has to wait for the details' last rest" {
+  expect shortages(quiet_trial_and([plain(1000)]), timing)
+    == [Shortage { cue: 1, gap: :before_marker, micros: 20 }]
+  expect refusal(quiet_trial_and([plain(500), plain(1019)])) == [(2, 1)]
+  expect refusal(quiet_trial_and([Cue { ..plain(500), header: [200] }])) == [(1, 530)]
+  expect refusal(quiet_trial_and([plain(100), Cue { time: 500, marker: 5, details: [203] }]))
+    == [(2, 520)]
+}
+
+test "so does a plain marker, if the trial has no quiet time" {
+  expect refusal([Cue { time: 0, marker: 5, details: [201, 202] }, plain(5)]) == [(1, 25)]
+}
