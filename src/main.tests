@@ -395,3 +395,47 @@ test "a plain marker that rises out of noise shows its flag" with scenarios {
     }
   })
 }
+
+const quiet_plan = "kind,time_ms,marker,quiet_ms,word\nblock,,,1200,a\ntrial,1000,11,,\n"
+
+// A schedule's rows for values that are sent back to back, with the default hold and rest.
+fn writes(start_ms: F64, role: Str, values: Str) -> Text {
+  var rows = "", time = start_ms
+  for value in values.words() {
+    rows.add("{time},{value},{role}\n{time + 10},0,rest\n")
+    time += 20
+  }
+
+  rows
+}
+
+test "details wait for their quiet time, which is inherited and may hold plain markers"
+    with scenarios {
+  with_tool(() => {
+    input = "{quiet_plan}plain,1100,2,,\nplain,2180,3,,\ntrial,3000,11,0,b\ntrial,4000.5,12,5,\n"
+    stdout = "time_ms,value,role\n"
+      + writes(620, "header", "129 167 225 180 161 163 132 247 239 242 228 132 225")
+      + writes(880, "header", "165 219 194 204 252 131")
+      + writes(1000, "marker", "11")
+      + writes(1100, "marker", "2")
+      + writes(2180, "marker", "3")
+      + writes(2200, "details", "130 167 225 180 161 161 171 233 160 166 161 247 169 248 131")
+      + writes(3000, "marker", "11")
+      + writes(3020, "details", "130 167 225 180 161 162 171 132 226 173 207 178 237 192 131")
+      + writes(4000.5, "marker", "12")
+      + writes(4020.5, "details", "130 167 225 180 161 163 172 165 173 211 219 253 198 131")
+    expect run_command("schedule -", input: input) == CommandResult { stdout }
+  })
+}
+
+test "schedule refuses a plain marker that runs into the details, or a header before them"
+    with scenarios {
+  with_tool(() => {
+    expect run_command("schedule -", input: "{quiet_plan}plain,2180.001,2,,\n")
+      == refusal(1, ["line 3: no room before this trial's details, which need 0.001 ms more"])
+
+    input = "{quiet_plan}block,,,,b\nplain,2000,1,,\ntrial,3000,11,,\n"
+    expect run_command("schedule -", input: input)
+      == refusal(1, ["line 5: no room before this marker, which needs 880 ms more"])
+  })
+}

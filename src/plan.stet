@@ -8,17 +8,18 @@ import ./layout
 import ./message { Detail, Header, Ordinal, PlanId, Trial }
 import ./millis
 import ./schedule { Cue, Time }
-import ./wire { Marker, Symbol }
+import ./wire { Marker, QuietMillis, Symbol }
 
 // `lines` has the line of the plan that each cue came from.
 pub data Plan { cues: List<Cue>, lines: List<Int> }
 
-const own_columns: List<Text> = ["kind", "time_ms", "marker"]
+const required_columns: List<Text> = ["kind", "time_ms", "marker"]
+const own_columns: List<Text> = required_columns + ["quiet_ms"]
 
 // A plain marker, such as a fixation cross, has no details.
 type Kind = block | trial(Stimulus) | plain(Stimulus)
 data Stimulus { time: Time, marker: Marker }
-data Row { line: Int, kind: Kind, values: List<Text> }
+data Row { line: Int, kind: Kind, quiet_ms: QuietMillis?, values: List<Text> }
 
 pub fn read(text: Str) -> Plan fails BadLine {
   // No number is sent both with details and without them.
@@ -54,7 +55,8 @@ fn read_rows(text: Str) -> (List<Text>, List<Row>) {
     if reader.row.all(cell => cell.is_blank()) { continue }
 
     values = detail_columns.map(at => Text(trimmed(reader.row[at])))
-    rows.push(Row { line: reader.line, kind: read_kind(reader), values })
+    kind = read_kind(reader)
+    rows.push(Row { line: reader.line, kind, quiet_ms: read_quiet_time(reader, kind), values })
   }
 
   (names, rows)
@@ -68,16 +70,17 @@ fn trimmed(cell: Str) -> Str {
 }
 
 fn detail_names(all_names: [Text]) -> List<Text> {
-  for name in own_columns {
+  for name in required_columns {
     if not all_names.has(name) {
       fail BadLine { line: 1, problem: "there's no column called {name}" }
     }
   }
 
   names = all_names.filter(name => not own_columns.has(name))
+  has_quiet_times = all_names.has("quiet_ms")
   for name in names {
     if name.is_empty() { fail BadLine { line: 1, problem: "a column has no name" } }
-    if columns.event_table.has(name) {
+    if columns.event_table.has(name) or (has_quiet_times and columns.responses.has(name)) {
       problem = "the event table has its own column called {name}, so rename this one"
       fail BadLine { line: 1, problem }
     }
@@ -113,6 +116,20 @@ fn read_stimulus(reader: csv.Reader) -> Stimulus {
   marker = wire.read_marker(own_cell(reader, "marker"))
     else fail BadLine { line, problem: "marker has to be a whole number from 1 to 127" }
   Stimulus { time, marker }
+}
+
+// Returns none if the cell is empty, or the plan has no such column.
+fn read_quiet_time(reader: csv.Reader, kind: Kind) -> QuietMillis? {
+  line = reader.line
+  cell = trimmed(try reader.get("quiet_ms"))
+  if cell == "" { return none }
+  if kind is :plain(_) {
+    fail BadLine { line, problem: "a plain marker has no quiet_ms, so leave it empty" }
+  }
+
+  quiet_ms = wire.read_quiet_millis(cell)
+    else fail BadLine { line, problem: "quiet_ms has to be a whole number from 0 to 60000" }
+  quiet_ms
 }
 
 fn check_blocks(rows: [Row]) {
@@ -192,7 +209,7 @@ spec fn is_cue_of(id: PlanId, names: [Text], rows: [Row], at: Int, cue: Cue) -> 
     and cue.marker == stimulus.marker
     and is_header_before(id, names, rows, at, cue.header)
     and if row.kind is :plain(_) {
-      cue.details.is_empty()
+      cue.details.is_empty() and cue.quiet_ms == 0
     } else {
       any trial: Trial {
         cue.details == layout.of_message(:trial(trial))
@@ -201,6 +218,8 @@ spec fn is_cue_of(id: PlanId, names: [Text], rows: [Row], at: Int, cue: Cue) -> 
           and trial.number == trial_count(rows[..at]) + 1
           and trial.marker == stimulus.marker
           and blocks_in(rows[..at]).last() is some(block)
+          and trial.quiet_ms == (row.quiet_ms else block.quiet_ms else 0)
+          and cue.quiet_ms == trial.quiet_ms
           and gives_back(trial.values, block.values, row.values)
       }
     }
@@ -237,9 +256,13 @@ fn with_messages(id: PlanId, names: [Text], rows: [Row]) -> Plan {
   trials_in_plan = Ordinal(rows.count(row => row.kind is :trial(_)))
   var plan = Plan { cues: [], lines: [] }, block = 0, number = 0
   var inherited = List<Text>(), unsent_header = List<Symbol>()
+  var inherited_quiet_ms: QuietMillis = 0
   for index, row in rows {
     invariant block == blocks_in(rows[..index]).size and number == trial_count(rows[..index])
-    invariant if blocks_in(rows[..index]).last() is some(latest) { inherited == latest.values }
+    invariant if blocks_in(rows[..index]).last() is some(latest) {
+      inherited == latest.values and inherited_quiet_ms == (latest.quiet_ms else 0)
+    }
+
     invariant is_header_before(id, names, rows, index, unsent_header)
     invariant plan.cues.size == marker_rows(rows, index).size
     invariant every cue, at in marker_rows(rows, index) {
@@ -250,6 +273,7 @@ fn with_messages(id: PlanId, names: [Text], rows: [Row]) -> Plan {
       :block => {
         block += 1
         inherited = row.values
+        inherited_quiet_ms = row.quiet_ms else 0
         details =
           List.filled_by(names.size, at => Detail { name: names[at], value: row.values[at] })
         unsent_header = message.encode(:header(Header { plan: id, block, trials_in_plan, details }))
@@ -257,8 +281,11 @@ fn with_messages(id: PlanId, names: [Text], rows: [Row]) -> Plan {
       :trial(Stimulus { time, marker }) => {
         number += 1
         values = own_values(row.values, inherited)
-        details = message.encode(:trial(Trial { plan: id, block, number, marker, values }))
-        plan.cues.push(Cue { time, marker, header: replace(edit unsent_header, []), details })
+        quiet_ms = row.quiet_ms else inherited_quiet_ms
+        details =
+          message.encode(:trial(Trial { plan: id, block, number, marker, quiet_ms, values }))
+        header = replace(edit unsent_header, [])
+        plan.cues.push(Cue { time, marker, header, quiet_ms, details })
         plan.lines.push(row.line)
       }
       :plain(Stimulus { time, marker }) => {

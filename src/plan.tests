@@ -137,3 +137,48 @@ test "a plan is refused just when any trial has any plain marker's number" (step
     none => expect row_mistake(rows) == "accepted"
   }
 }
+
+test "a trial's empty quiet_ms is its own block's, and isn't a detail" {
+  plan = read("""
+    kind,quiet_ms,time_ms,marker,word
+    block,1200,,,a
+    trial,,1,11,
+    trial,0,2,11,
+    trial, 60000 ,3,11,b
+    plain,,4,2,
+    trial,\u{a0},5,11,
+    block,,,,a
+    trial,,6,11,
+    """)
+
+  expect plan.cues.map(cue => Int(cue.quiet_ms)) == [1200, 0, 60_000, 0, 1200, 0]
+
+  trials = plan.cues.filter(cue => cue.marker == 11).map(cue => trial_in(cue))
+  expect trials.map(trial => Int(trial.quiet_ms)) == [1200, 0, 60_000, 1200, 0]
+  expect trials[2].values == ["b"]
+
+  details: List<Detail> = [Detail { name: "word", value: "a" }]
+  expect message.decode(plan.cues[0].header)
+    == :header(Header { plan: trials[0].plan, block: 1, trials_in_plan: 5, details })
+}
+
+fn quiet_mistake(rows: Str) -> Text { mistake("kind,time_ms,marker,quiet_ms\n{rows}") }
+
+test "quiet_ms is a whole number up to 60,000" {
+  cell = each("60001", "-1", "1.5", "5.0", "1e3", "5ms", "99999999999999999999")
+  problem = "quiet_ms has to be a whole number from 0 to 60000"
+  expect quiet_mistake("block,,,{cell}\ntrial,5,1,7") == "2: {problem}"
+  expect quiet_mistake("block,,,7\ntrial,5,1,{cell}") == "3: {problem}"
+}
+
+test "a plain marker has no quiet_ms, not even 0" {
+  expect quiet_mistake("block,,,\ntrial,5,1,\nplain,6,2,{each(0, 5)}")
+    == "4: a plain marker has no quiet_ms, so leave it empty"
+}
+
+test "a detail can have a response column's name only if the plan has no quiet_ms" {
+  name = each("response_marker", "rt_ms")
+  expect mistake("kind,time_ms,marker,{name}\nblock,,,\ntrial,5,1,x") == "accepted"
+  expect mistake("kind,time_ms,marker,{name},quiet_ms\nblock,,,,\ntrial,5,1,x,")
+    == "1: the event table has its own column called {name}, so rename this one"
+}

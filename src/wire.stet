@@ -12,3 +12,5 @@ pub type Symbol = u8 where it >= 128
 pub type QuietMillis = Int where 0 <= it <= 60_000
 
 pub fn read_marker(text: Str) -> Marker? { Marker.of(try text.to_int()) }
+
+pub fn read_quiet_millis(text: Str) -> QuietMillis? { QuietMillis.of(try text.to_int()) }
