@@ -1,8 +1,9 @@
 // Joins each marker to its trial's details, and those to their block's header.
 import ./filter { Pulse }
 import ./frames { Frame, Received }
-import ./layout
 import ./message { Detail, Header, PlanId, Trial }
+import ./pairing
+import ./recording { Rate }
 import ./wire { Marker }
 
 pub type Flag =
@@ -23,32 +24,19 @@ pub data Event {
   is_plain: Bool = false,  // The marker isn't meant to have details.
 }
 
-// A marker and the symbols of its details are sent one spacing apart. A message has at least 13
-// symbols, so a dropout that ends at the same place in the next trial leaves a gap of at least 15
-// spacings. This leaves a margin on both sides.
-const max_spacings_in_gap = 5
+// What the user has said about the recording.
+pub data Settings { glitch: Size, rate: Rate? = none, plain: List<Marker> = [] }
 
 // What the rest of the recording tells us about the frame that's being read.
 data Context { names: Map<PlanId, List<Text>>, header: Header? = none, previous: Trial? = none }
 
-// Whether this frame is a trial's message that came next after a marker, soon enough and with no
-// long pause, and names it.
-spec fn follows_its_marker(recorded: [Frame], at: Int) -> Bool {
-  1 <= at < recorded.size
-    and recorded[at - 1] is :marker(pulse)
-    and recorded[at] is :details(received)
-    and received.trial.marker == pulse.value
-    and received.start - pulse.onset <= 5 * received.spacing
-    and received.longest_gap <= 5 * received.spacing
-}
-
-// If the row has a marker and a trial, the trial's message followed that very marker.
-spec fn has_own_message(recorded: [Frame], event: Event) -> Bool {
+// If the row has a marker and a trial, the trial's message belongs to that very marker.
+spec fn has_own_message(recorded: [Frame], rate: Rate?, event: Event) -> Bool {
   if event.marker is some(pulse) and event.trial is some(trial) {
-    any at in 1..recorded.size {
-      follows_its_marker(recorded, at)
-        and recorded[at - 1] == :marker(pulse)
-        and recorded[at] is :details(received)
+    any at in 0..recorded.size {
+      recorded[at] == :marker(pulse)
+        and pairing.message_of(recorded, at, rate) is some(end)
+        and recorded[end] is :details(received)
         and received.trial == trial
     }
   } else {
@@ -96,46 +84,40 @@ spec fn is_flagged_or_whole(event: Event, plain_markers: [Marker]) -> Bool {
 }
 
 // Each marker begins a row, and so does each trial's message that has no marker.
-spec fn begins_row(recorded: [Frame], at: Int) -> Bool {
+spec fn begins_row(recorded: [Frame], at: Int, rate: Rate?) -> Bool {
   recorded.get(at) is some(:marker(_))
-    or (recorded.get(at) is some(:details(_)) and not follows_its_marker(recorded, at))
+    or (recorded.get(at) is some(:details(_)) and not pairing.has_marker(recorded, at, rate))
 }
 
-spec fn row_starts(recorded: [Frame], end: Int) -> [Int] {
-  range_list(0, end).filter(at => begins_row(recorded, at))
+spec fn row_starts(recorded: [Frame], end: Int, rate: Rate?) -> [Int] {
+  range_list(0, end).filter(at => begins_row(recorded, at, rate))
 }
 
 // Whether the row that begins at this frame has all that arrived for it, and just the flags that
 // README.md gives it.
-spec fn is_row_at(
-  recorded: [Frame],
-  at: Int,
-  plain_markers: [Marker],
-  glitch: Int,
-  event: Event,
-) -> Bool {
+spec fn is_row_at(recorded: [Frame], at: Int, settings: Settings, event: Event) -> Bool {
   frame = recorded.get(at) else return false
-  if event.flags.has(:short_marker) != is_short_at(recorded, at, glitch) { return false }
+  if event.flags.has(:short_marker) != is_short_at(recorded, at, settings) { return false }
 
   :marker(pulse) =
     frame else return shows_marker(none, event) and shows_message(recorded[..at], frame, event)
 
-  if follows_its_marker(recorded, at + 1) {
-    return shows_marker(pulse, event) and shows_message(recorded[..at], recorded[at + 1], event)
+  if pairing.message_of(recorded, at, settings.rate) is some(end) {
+    return shows_marker(pulse, event) and shows_message(recorded[..at], recorded[end], event)
   }
 
-  is_plain = any plain in plain_markers { plain == pulse.value }
+  is_plain = any plain in settings.plain { plain == pulse.value }
   is_damaged = recorded.get(at + 1) is some(:damaged(_))
   shows_marker(pulse, event) and shows_no_message(is_plain, is_damaged, event)
 }
 
 // Whether this frame is a marker that has its trial's message, and is shorter than every value of
 // that message by more than glitch + 1 samples.
-spec fn is_short_at(recorded: [Frame], at: Int, glitch: Int) -> Bool {
-  follows_its_marker(recorded, at + 1)
+spec fn is_short_at(recorded: [Frame], at: Int, settings: Settings) -> Bool {
+  pairing.message_of(recorded, at, settings.rate) is some(end)
     and recorded[at] is :marker(pulse)
-    and recorded[at + 1] is :details(received)
-    and pulse.end - pulse.onset + glitch + 1 < received.shortest_length
+    and recorded[end] is :details(received)
+    and pulse.end - pulse.onset + settings.glitch + 1 < received.shortest_length
 }
 
 spec fn shows_marker(marker: Pulse?, event: Event) -> Bool {
@@ -179,7 +161,7 @@ spec fn knows_only(context: Context, recorded: [Frame]) -> Bool {
   if context.header is some(header) { recorded.has(:header(header)) } else { true }
 }
 
-pub fn assemble(recorded: [Frame], plain_markers: [Marker], glitch: Size) -> List<Event> {
+pub fn assemble(recorded: [Frame], settings: Settings) -> List<Event> {
   // Every marker has one row, in order, whatever became of its details.
   claim markers_listed(result) == frames.markers_in(recorded)
 
@@ -187,14 +169,14 @@ pub fn assemble(recorded: [Frame], plain_markers: [Marker], glitch: Size) -> Lis
   claim trials_listed(result) == frames.trials_in(recorded)
 
   // No trial takes another's details, and none is incomplete without a flag.
-  claim every event in result { has_own_message(recorded, event) }
+  claim every event in result { has_own_message(recorded, settings.rate, event) }
   claim every event in result { has_own_details(recorded, event) }
-  claim every event in result { is_flagged_or_whole(event, plain_markers) }
+  claim every event in result { is_flagged_or_whole(event, settings.plain) }
 
   // What arrived does come back, and no row has a flag that it doesn't deserve.
-  claim result.size == row_starts(recorded, recorded.size).size
-  claim every row, at in row_starts(recorded, recorded.size) {
-    is_row_at(recorded, at, plain_markers, glitch, result[row])
+  claim result.size == row_starts(recorded, recorded.size, settings.rate).size
+  claim every row, at in row_starts(recorded, recorded.size, settings.rate) {
+    is_row_at(recorded, at, settings, result[row])
   }
 
   // short_marker comes after any other flags.
@@ -202,28 +184,31 @@ pub fn assemble(recorded: [Frame], plain_markers: [Marker], glitch: Size) -> Lis
     if event.flags.has(:short_marker) { event.flags.last() == :short_marker }
   }
 
+  message_at = pairing.find_messages(recorded, settings.rate)
   var events = List<Event>(), context = Context { names: names_by_plan(recorded) }
   for at, frame in recorded {
     invariant knows_only(context, recorded)
     invariant markers_listed(events) == frames.markers_in(recorded[..at])
     invariant context.header == frames.headers_in(recorded[..at]).last()
     invariant context.previous == frames.trials_in(recorded[..at]).last()
-    invariant events.size == row_starts(recorded, at).size
-    invariant every row, start in row_starts(recorded, at) {
-      is_row_at(recorded, start, plain_markers, glitch, events[row])
+    invariant events.size == row_starts(recorded, at, settings.rate).size
+    invariant every row, start in row_starts(recorded, at, settings.rate) {
+      is_row_at(recorded, start, settings, events[row])
     }
 
-    invariant trials_listed(events)
-      == frames.trials_in(recorded[..if follows_its_marker(recorded, at) { at + 1 } else { at }])
+    invariant trials_listed(events) == frames.trials_in(
+      recorded[..if pairing.has_marker(recorded, at, settings.rate) { at + 1 } else { at }]
+    )
     invariant every event in events { has_own_details(recorded, event) }
 
     match frame {
       :header(header) => context.header = header
-      :marker(pulse) =>
-        events.push(marker_event(pulse, recorded.get(at + 1), plain_markers, glitch, context))
+      :marker(pulse) => events.push(match message_at[at] {
+        some(end) => paired_event(pulse, recorded[end], settings, context)
+        none => lone_event(pulse, recorded.get(at + 1), settings)
+      })
       :details(received) => {
-        has_marker = recorded.get(at - 1) is some(:marker(pulse)) and belongs_to(received, pulse)
-        if not has_marker {
+        if pairing.find_marker(recorded, at, settings.rate) is none {
           var event = trial_event(received.trial, context)
           event.flags.push(:no_marker)
           events.push(event)
@@ -238,51 +223,38 @@ pub fn assemble(recorded: [Frame], plain_markers: [Marker], glitch: Size) -> Lis
   events
 }
 
-// Without the tests of time, a dropout from one trial into the next would join the two. It may even
-// start inside the message, and leave a good checksum, since a plan's messages all begin alike.
-fn belongs_to(received: Received, marker: Pulse) -> Bool {
-  longest_gap = max(received.start - marker.onset, received.longest_gap)
-  received.trial.marker == marker.value and longest_gap <= max_spacings_in_gap * received.spacing
-}
-
-// No gap from a marker to the end of its details could hold another trial. Even the shortest, with
-// its own marker, takes over twice as long at that spacing.
-pub proof fn no_gap_hides_a_trial(received: Received, marker: Pulse, lost: Trial) {
-  require received.spacing > 0 and belongs_to(received, marker)
-
-  spec length = (1 + layout.of_message(:trial(lost)).size) * received.spacing
-  claim 2 * (received.start - marker.onset) < length and 2 * received.longest_gap < length
-}
-
 // A sender holds a marker for as long as it holds each symbol. Even so, a glitch can cost the
 // marker its last samples, and sampling can cost it one more.
 fn is_cut_short(marker: Pulse, received: Received, glitch: Size) -> Bool {
   marker.length() + glitch + 1 < received.shortest_length
 }
 
-fn marker_event(
-  pulse: Pulse,
-  next: read Frame?,
-  plain_markers: [Marker],
-  glitch: Size,
-  context: Context,
-) -> Event {
-  var event = match next {
-    some(:details(received)) if belongs_to(received, pulse) => trial_event(received.trial, context)
-    _ if plain_markers.any(plain => plain == pulse.value) => Event { is_plain: true }
-    some(:damaged(_)) => Event { flags: [:damaged_details] }
-    else => Event { flags: [:no_details] }
-  }
-
-  event.marker = pulse
-  if not pulse.is_exact { event.flags.push(:uncertain_onset) }
-  if next is some(:details(received))
-      and belongs_to(received, pulse)
-      and is_cut_short(pulse, received, glitch) {
-    event.flags.push(:short_marker)
-  }
-
+// The row of a marker that has its own message.
+fn paired_event(pulse: Pulse, own_message: Frame, settings: Settings, context: Context) -> Event {
+  :details(received) = own_message else panic("a marker is only paired with a trial's message")
+  var event = trial_event(received.trial, context)
+  event.set_marker(pulse)
+  if is_cut_short(pulse, received, settings.glitch) { event.flags.push(:short_marker) }
   event
+}
+
+// The row of a marker that has no message.
+fn lone_event(pulse: Pulse, next: read Frame?, settings: Settings) -> Event {
+  var event = if settings.plain.any(plain => plain == pulse.value) {
+    Event { is_plain: true }
+  } else if next is some(:damaged(_)) {
+    Event { flags: [:damaged_details] }
+  } else {
+    Event { flags: [:no_details] }
+  }
+
+  event.set_marker(pulse)
+  event
+}
+
+fn Event.set_marker(edit self, pulse: Pulse) {
+  @marker = pulse
+  if not pulse.is_exact { @flags.push(:uncertain_onset) }
 }
 
 fn trial_event(trial: Trial, context: Context) -> Event {

@@ -15,8 +15,9 @@ fn details(
   take values: List<Text>,
   plan: PlanId = 1,
   longest_gap: Int = 10,
+  quiet_ms: Int = 0,
 ) -> Frame {
-  trial = Trial { plan, block, number, marker: 5, values }
+  trial = Trial { plan, block, number, marker: 5, quiet_ms, values }
   :details(Received { trial, start, spacing: 10, longest_gap, shortest_length: 8 })
 }
 
@@ -31,8 +32,8 @@ fn describe(event: Event) -> Text {
 }
 
 // Marker 9 is plain.
-fn rows(recorded: [Frame]) -> List<Text> {
-  assemble(recorded, [9], 2).map(event => describe(event))
+fn rows(recorded: [Frame], rate: Rate? = none) -> List<Text> {
+  assemble(recorded, Settings { glitch: 2, rate, plain: [9] }).map(event => describe(event))
 }
 
 test "a trial inherits from its header, and not from the trial before" {
@@ -112,7 +113,11 @@ test "a plain marker needs no details, but keeps any that are its own" {
   expect rows([marker(9, 100), :damaged(300), marker(9, 700, is_exact: false)])
     == ["@100 plain", "@700 plain uncertain_onset"]
 
-  events = assemble([header(1, "left"), marker(5, 100), details(1, 1, 110, [])], [5], 2)
+  events = assemble([header(1, "left"), marker(5, 100), details(1, 1, 110, [])], Settings {
+    glitch: 2,
+    plain: [5],
+  })
+
   expect events.map(event => describe(event)) == ["@100 #1 hand=left word="]
 }
 
@@ -142,6 +147,61 @@ test "a marker without its own message is never short" {
 }
 
 test "a trial's marker may be short even if its number was given as plain" {
-  events = assemble([header(1, "left"), marker(5, 100, length: 4), details(1, 1, 110, [])], [5], 2)
+  events = assemble(
+    [header(1, "left"), marker(5, 100, length: 4), details(1, 1, 110, [])],
+    Settings { glitch: 2, plain: [5] },
+  )
   expect events.map(event => describe(event)) == ["@100 #1 hand=left word= short_marker"]
+}
+
+// A trial's marker at sample 100, these frames, and then its message, whose quiet time is 500 ms.
+fn quiet_trial(between: [Frame], start: Size = 600, longest_gap: Int = 10) -> List<Frame> {
+  first: List<Frame> = [header(1, "left"), marker(5, 100)]
+  first + between + [details(1, 1, start, [], longest_gap: longest_gap, quiet_ms: 500)]
+}
+
+const joined = "@100 #1 hand=left word="
+const unjoined = "#1 hand=left word= no_marker"
+
+test "a message may be five spacings early or late for its quiet time, with no rounding" {
+  (rate, earliest, latest) = each((1000, 550, 650), (1001, 551, 650), (999, 550, 649))
+  for start in [earliest, latest] { expect rows(quiet_trial([], start), rate) == [joined] }
+  for start in [earliest - 1, latest + 1, 110] {
+    expect rows(quiet_trial([], start), rate) == ["@100 no_details", unjoined]
+  }
+}
+
+test "a quiet time doesn't excuse a pause in the message" {
+  expect rows(quiet_trial([], longest_gap: 50), 1000) == [joined]
+  expect rows(quiet_trial([], longest_gap: 51), 1000) == ["@100 no_details", unjoined]
+}
+
+test "other markers and damage may lie in a quiet time, and the markers keep their rows" {
+  expect rows(quiet_trial([marker(9, 200), marker(4, 300), :damaged(310), marker(3, 400)]), 1000)
+    == [joined, "@200 plain", "@300 damaged_details", "@400 no_details"]
+  expect rows(quiet_trial([:damaged(110)]), 1000) == [joined]
+}
+
+test "nothing may lie before a message that has no quiet time" {
+  expect rows([header(1, "left"), marker(5, 100), marker(9, 110), details(1, 1, 120, [])], 1000)
+    == ["@100 no_details", "@110 plain", unjoined]
+}
+
+test "a message can only belong to the latest marker with its number" {
+  expect rows(quiet_trial([marker(5, 300)]), 1000)
+    == ["@100 no_details", "@300 no_details", unjoined]
+  expect rows(quiet_trial([marker(5, 120)]), 1000) == ["@100 no_details", "@120 #1 hand=left word="]
+}
+
+test "a readable message parts a marker from any later one" {
+  expect rows(quiet_trial([header(1, "left")]), 1000) == ["@100 no_details", unjoined]
+  expect rows(quiet_trial([details(1, 7, 300, [], plan: 2)]), 1000)
+    == ["@100 no_details", "#7 no_header no_marker", unjoined]
+}
+
+test "a trial with a quiet time gets the other flags too" {
+  short = marker(5, 400, is_exact: false, length: 4)
+  recorded = [details(1, 1, 110, []), short, marker(9, 500), details(1, 1, 900, [], quiet_ms: 500)]
+  expect rows(recorded, 1000)[1..]
+    == ["@400 #1 no_header out_of_order uncertain_onset short_marker", "@500 plain"]
 }

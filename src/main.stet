@@ -4,10 +4,11 @@ import io
 import system
 import ./bad_line { BadLine }
 import ./event_table
-import ./events
+import ./events { Settings }
 import ./filter { Filter }
 import ./frames
 import ./millis
+import ./pairing
 import ./plan
 import ./recording
 import ./schedule { Span, Timing }
@@ -28,14 +29,15 @@ data ScheduleOptions {
 } where is_span(hold) and is_span(rest), "--hold and --rest have to be from 1us to 60s"
 
 data SimulateOptions {
-  rate: simulate.Rate,  // samples a second
-  glitch: Size = 2,     // how many samples the lines take to settle
+  rate: recording.Rate,  // samples a second
+  glitch: Size = 2,      // how many samples the lines take to settle
 }
 
 data DecodeOptions {
-  glitch: Size = 2,     // the most samples that the lines take to settle
-  plain: List<Marker>,  // a marker that has no details
-  raw: Bool,            // read a byte for each sample, and not a line of text
+  glitch: Size = 2,       // the most samples that the lines take to settle
+  rate: recording.Rate?,  // samples a second, which are needed to measure quiet times
+  plain: List<Marker>,    // a marker that has no details
+  raw: Bool,              // read a byte for each sample, and not a line of text
 }
 
 Command is cli.Cli
@@ -50,6 +52,9 @@ const success: u8 = 0
 const flawed: u8 = 1  // The plan has no room, or the recording is incomplete.
 const bad_input: u8 = 2
 const output_lost: u8 = 3
+
+// The recording can't be decoded with these options.
+data BadOptions { problem: Text }
 
 data OutputLost { reason: io.Error }
 
@@ -132,7 +137,12 @@ fn read_recording(file: cli.FileOrDash, options: DecodeOptions) -> Filter {
 fn run_decode(file: cli.FileOrDash, options: DecodeOptions) -> u8 {
   lines = read_recording(file, options)
   recorded = frames.split(lines.pulses)
-  rows = events.assemble(recorded, options.plain, options.glitch)
+  if options.rate is none and pairing.needs_rate(recorded) {
+    fail BadOptions { problem: "this recording has quiet times, so give its --rate" }
+  }
+
+  settings = Settings { glitch: options.glitch, rate: options.rate, plain: options.plain }
+  rows = events.assemble(recorded, settings)
   print_all(event_table.text(rows))
 
   var problems = warnings.list(recorded, lines.all_noise())
@@ -158,6 +168,7 @@ fn main() -> u8 {
   run(command) catch e {
     (code, message) = match e {
       BadLine(bad) => (bad_input, "line {bad.line}: {bad.problem}")
+      BadOptions(bad) => (bad_input, bad.problem)
       io.Error(error) => (bad_input, "{error}")
       OutputLost(lost) => (output_lost, "the output is incomplete: {lost.reason}")
     }

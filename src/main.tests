@@ -439,3 +439,62 @@ test "schedule refuses a plain marker that runs into the details, or a header be
       == refusal(1, ["line 5: no room before this marker, which needs 880 ms more"])
   })
 }
+
+// A recording of this size. Each burst has a position, and values to put in every other sample.
+fn bursts(size: Size, placed: [(Int, Str)]) -> Text {
+  var samples = List.filled(size, Text("0"))
+  for (start, values) in placed {
+    for at, value in values.words().list() { samples[start + 2 * at] = value }
+  }
+
+  samples.join("\n")
+}
+
+test "a message is its marker's within five spacings of its quiet time" with scenarios {
+  with_tool(() => {
+    input = bursts(300, [
+      (4, "129 227 175 192 161 164 132 247 239 242 228 132 225 178 220 186 251 193 131"),
+      (42, "1"),
+      (50, "11"),
+      (80, "130 227 175 192 161 161 171 180 206 214 166 227 164 131"),
+      (119, "11"),
+      (150, "130 227 175 192 161 162 171 180 206 181 187 169 189 131"),
+      (200, "11"),
+      (210, "130 227 175 192 161 163 171 180 205 243 249 248 234 131"),
+      (261, "11"),
+      (270, "130 227 175 192 161 164 171 180 206 246 225 202 175 131"),
+    ])
+
+    outcome = run_command("decode - --glitch 0 --rate 1000 --plain 1", input: input)
+    expect outcome.exit_code == 1
+    expect outcome.stdout == word_table([
+      "42,42,1,,,plain,",
+      "50,50,11,1,1,ok,a",
+      "119,119,11,,,no_details,",
+      ",,,1,2,no_marker,a",
+      "200,200,11,1,3,ok,a",
+      "261,261,11,,,no_details,",
+      ",,,1,4,no_marker,a",
+    ])
+  })
+}
+
+test "a quiet time can't be decoded without --rate" with scenarios {
+  with_tool(() => {
+    input = bursts(92, [
+      (4, "129 199 241 167 161 161 132 247 239 242 228 132 225 164 163 169 185 201 131"),
+      (42, "11"),
+      (62, "130 199 241 167 161 161 171 180 200 223 235 251 241 131"),
+    ])
+
+    expect run_command("decode - --glitch 0", input: input)
+      == refusal(2, ["this recording has quiet times, so give its --rate"])
+    expect run_command("decode - --glitch 0 --rate 0", input: input).exit_code == 2
+  })
+}
+
+test "--rate makes no difference to a recording without quiet times" with scenarios {
+  with_tool(() => {
+    expect decoded(recording_of(plan_text), "--rate 7") == CommandResult { stdout: full_table }
+  })
+}

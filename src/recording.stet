@@ -1,6 +1,9 @@
 // Reads a recording that has one sample on each line of text.
 import ./bad_line { BadLine }
 
+// Samples a second. At the top of this range, the latest time's position still fits in an Int.
+pub type Rate = Int where 1 <= it <= 1_000_000_000
+
 pub type Parser { line: Int = 0, first_blank_line: Int? = none }
 
 pub fn Parser.new() -> Parser { Parser {} }

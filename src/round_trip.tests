@@ -2,7 +2,7 @@
 import csv
 import random
 import ./event_table
-import ./events { Event }
+import ./events { Event, Settings }
 import ./filter { Filter }
 import ./frames
 import ./plan
@@ -86,7 +86,7 @@ fn decode(samples: [u8], glitch: Size) -> (List<Event>, List<Text>) {
   var lines = Filter.new(glitch)
   for sample in samples { lines.add(sample) }
   recorded = frames.split(lines.pulses)
-  (events.assemble(recorded, [], glitch), warnings.list(recorded, lines.all_noise()))
+  (events.assemble(recorded, Settings { glitch }), warnings.list(recorded, lines.all_noise()))
 }
 
 test "a plan comes back whole, at its exact samples, despite glitches" (

@@ -1,9 +1,7 @@
 // Works out what an amplifier would record of a schedule, so that settings can be tried beforehand.
+import ./recording { Rate }
 import ./schedule_file { Write }
 import ./wire { rest }
-
-// Samples a second. At the top of this range, the latest time's position still fits in an Int.
-pub type Rate = Int where 1 <= it <= 1_000_000_000
 
 // The same value in `count` samples in a row.
 pub data Run { value: u8, count: Int }
