@@ -2,12 +2,24 @@
 import csv
 import ./columns
 import ./events { Event }
+import ./millis
 
-pub fn text(rows: [Event]) -> Text {
+// A detail has the name of a column that the responses need.
+pub data NameClash { name: Text }
+
+pub fn text(rows: [Event], has_responses: Bool = false) -> Text {
   names = detail_names(rows)
+  response_columns = if has_responses { columns.responses } else { List<Text>() }
+  if names.first_where(name => response_columns.has(name)) is some(name) { fail NameClash { name } }
+
   var out = csv.Writer.for_programs(',', line_ending: :lf)
-  out.write_row(columns.event_table + names)
-  for event in rows { out.write_row(own_cells(event) + detail_cells(event, names)) }
+  out.write_row(columns.event_table + response_columns + names)
+  for event in rows {
+    var cells = own_cells(event)
+    if has_responses { cells += response_cells(event) }
+    out.write_row(cells + detail_cells(event, names))
+  }
+
   out.take_text()
 }
 
@@ -38,8 +50,14 @@ fn own_cells(event: Event) -> List<Text> {
 
 fn status(event: Event) -> Text {
   var words = event.flags.map(flag => Text(flag.name))
-  if event.is_plain { words.insert(0, "plain") }
+  if event.label is some(label) { words.insert(0, label.name) }
   if words.is_empty() { "ok" } else { words.join(" ") }
+}
+
+// These are in the order of `columns.responses`.
+fn response_cells(event: Event) -> List<Text> {
+  response = event.response else return ["", ""]
+  ["{response.marker}", millis.text(response.micros)]
 }
 
 fn detail_cells(event: Event, names: [Text]) -> List<Text> {

@@ -24,7 +24,8 @@ test "the status has every flag of a row, in order, whatever else the row has" {
   pulse = Pulse { value: 5, onset: 10, settled: 12, end: 20, is_exact: each(true, false) }
   trial = Trial { plan: 0, block: 1, number: 2, marker: 5, values: [] }
   row = each(
-    Event { marker: pulse, is_plain: true },
+    Event { marker: pulse, label: :plain },
+    Event { marker: pulse, label: :response },
     Event { marker: pulse },
     Event { marker: pulse, trial },
     Event { trial },
@@ -35,8 +36,10 @@ test "the status has every flag of a row, in order, whatever else the row has" {
     picked = Flag.all.filter(flag => ((chosen >> Int(flag)) & 1) == 1)
     for flags in [picked, picked.reversed()] {
       names = flags.map(flag => " {flag.name}").join("")
-      expected = if row.is_plain {
+      expected = if row.label == :plain {
         "plain{names}"
+      } else if row.label == :response {
+        "response{names}"
       } else if names == "" {
         "ok"
       } else {

@@ -15,17 +15,34 @@ pub type Flag =
   | out_of_order     // The trial's number isn't above the one before, so its details may be stale.
   | short_marker     // A dropout may have hidden the marker's start, so its position may be late.
 
+// The kinds of marker that aren't meant to have details.
+pub type Label = plain | response
+
+// A response's marker, and how long after its trial's marker it came.
+pub data Response { marker: u8, micros: Int }
+
 // A row of the event table. It has a marker, a trial or both.
 pub data Event {
   marker: Pulse? = none,
   trial: Trial? = none,
   details: List<Detail> = [],
   flags: List<Flag> = [],
-  is_plain: Bool = false,  // The marker isn't meant to have details.
+  label: Label? = none,
+  response: Response? = none,
 }
 
 // What the user has said about the recording.
-pub data Settings { glitch: Size, rate: Rate? = none, plain: List<Marker> = [] }
+pub data Settings {
+  glitch: Size,
+  rate: Rate? = none,
+  plain: List<Marker> = [],
+  responses: List<Marker> = [],
+}
+
+fn Settings.label(self, pulse: Pulse) -> Label? {
+  if @responses.any(marker => marker == pulse.value) { return :response }
+  if @plain.any(marker => marker == pulse.value) { :plain } else { none }
+}
 
 // What the rest of the recording tells us about the frame that's being read.
 data Context { names: Map<PlanId, List<Text>>, header: Header? = none, previous: Trial? = none }
@@ -75,12 +92,18 @@ spec fn has_own_details(recorded: [Frame], event: Event) -> Bool {
   }
 }
 
-// A row that has no flag is complete, or else is a marker that the user said is plain.
-spec fn is_flagged_or_whole(event: Event, plain_markers: [Marker]) -> Bool {
+spec fn given_label(pulse: Pulse, settings: Settings) -> Label? {
+  if any marker in settings.responses { marker == pulse.value } { return :response }
+  if any marker in settings.plain { marker == pulse.value } { :plain } else { none }
+}
+
+// A row that has no flag is complete, or else is a marker that the user said is plain or a
+// response.
+spec fn is_flagged_or_whole(event: Event, settings: Settings) -> Bool {
   if not event.flags.is_empty() { return true }
   event.marker is some(pulse)
     and pulse.is_exact
-    and (event.trial is not none or any plain in plain_markers { plain == pulse.value })
+    and (event.trial is not none or given_label(pulse, settings) is not none)
 }
 
 // Each marker begins a row, and so does each trial's message that has no marker.
@@ -98,6 +121,7 @@ spec fn row_starts(recorded: [Frame], end: Int, rate: Rate?) -> [Int] {
 spec fn is_row_at(recorded: [Frame], at: Int, settings: Settings, event: Event) -> Bool {
   frame = recorded.get(at) else return false
   if event.flags.has(:short_marker) != is_short_at(recorded, at, settings) { return false }
+  if not shows_response(recorded, at, settings, event) { return false }
 
   :marker(pulse) =
     frame else return shows_marker(none, event) and shows_message(recorded[..at], frame, event)
@@ -106,9 +130,8 @@ spec fn is_row_at(recorded: [Frame], at: Int, settings: Settings, event: Event) 
     return shows_marker(pulse, event) and shows_message(recorded[..at], recorded[end], event)
   }
 
-  is_plain = any plain in settings.plain { plain == pulse.value }
   is_damaged = recorded.get(at + 1) is some(:damaged(_))
-  shows_marker(pulse, event) and shows_no_message(is_plain, is_damaged, event)
+  shows_marker(pulse, event) and shows_no_message(given_label(pulse, settings), is_damaged, event)
 }
 
 // Whether this frame is a marker that has its trial's message, and is shorter than every value of
@@ -120,6 +143,36 @@ spec fn is_short_at(recorded: [Frame], at: Int, settings: Settings) -> Bool {
     and pulse.end - pulse.onset + settings.glitch + 1 < received.shortest_length
 }
 
+// Whether the row has the first response between its marker and its own message, or else none.
+spec fn shows_response(recorded: [Frame], at: Int, settings: Settings, event: Event) -> Bool {
+  end = pairing.message_of(recorded, at, settings.rate) else return event.response is none
+  recorded[at] is :marker(pulse) and shows_quiet_time(pulse, recorded[at + 1..end], settings, event)
+}
+
+spec fn is_response(frame: Frame, settings: Settings) -> Bool {
+  frame is :marker(pulse) and given_label(pulse, settings) == :response
+}
+
+spec fn shows_quiet_time(
+  stimulus: Pulse,
+  between: [Frame],
+  settings: Settings,
+  event: Event,
+) -> Bool {
+  first =
+    between.find_where(frame => is_response(frame, settings)) else return event.response is none
+  between[first] is :marker(pulse)
+    and event.response is some(response)
+    and response.marker == pulse.value
+    and settings.rate is some(rate)
+    and is_rounded_time(response.micros, pulse.onset - stimulus.onset, rate)
+}
+
+// Whether these samples take this long, to the nearest microsecond, with a half rounded up.
+spec fn is_rounded_time(micros: Int, samples: Int, rate: Int) -> Bool {
+  -rate < 2 * (micros * rate - samples * 1_000_000) <= rate
+}
+
 spec fn shows_marker(marker: Pulse?, event: Event) -> Bool {
   event.marker == marker
     and event.flags.has(:no_marker) == (marker is none)
@@ -129,7 +182,8 @@ spec fn shows_marker(marker: Pulse?, event: Event) -> Bool {
 spec fn shows_message(earlier: [Frame], frame: Frame, event: Event) -> Bool {
   :details(Received { trial, .. }) = frame else return false
   event.trial == trial
-    and not (event.is_plain or event.flags.has(:no_details) or event.flags.has(:damaged_details))
+    and event.label is none
+    and not (event.flags.has(:no_details) or event.flags.has(:damaged_details))
     and event.flags.has(:out_of_order) == is_stale(trial, frames.trials_in(earlier).last())
     and inherits(trial, frames.headers_in(earlier).last(), event)
 }
@@ -145,11 +199,11 @@ spec fn inherits(trial: Trial, latest: Header?, event: Event) -> Bool {
   not event.flags.has(:no_header) and is_merge_of(event.details, trial, header)
 }
 
-spec fn shows_no_message(is_plain: Bool, is_damaged: Bool, event: Event) -> Bool {
+spec fn shows_no_message(label: Label?, is_damaged: Bool, event: Event) -> Bool {
   event.trial is none
-    and event.is_plain == is_plain
-    and event.flags.has(:damaged_details) == (not is_plain and is_damaged)
-    and event.flags.has(:no_details) == (not is_plain and not is_damaged)
+    and event.label == label
+    and event.flags.has(:damaged_details) == (label is none and is_damaged)
+    and event.flags.has(:no_details) == (label is none and not is_damaged)
     and not (event.flags.has(:no_header) or event.flags.has(:out_of_order))
 }
 
@@ -171,7 +225,7 @@ pub fn assemble(recorded: [Frame], settings: Settings) -> List<Event> {
   // No trial takes another's details, and none is incomplete without a flag.
   claim every event in result { has_own_message(recorded, settings.rate, event) }
   claim every event in result { has_own_details(recorded, event) }
-  claim every event in result { is_flagged_or_whole(event, settings.plain) }
+  claim every event in result { is_flagged_or_whole(event, settings) }
 
   // What arrived does come back, and no row has a flag that it doesn't deserve.
   claim result.size == row_starts(recorded, recorded.size, settings.rate).size
@@ -204,7 +258,7 @@ pub fn assemble(recorded: [Frame], settings: Settings) -> List<Event> {
     match frame {
       :header(header) => context.header = header
       :marker(pulse) => events.push(match message_at[at] {
-        some(end) => paired_event(pulse, recorded[end], settings, context)
+        some(end) => paired_event(pulse, recorded[at + 1..end], recorded[end], settings, context)
         none => lone_event(pulse, recorded.get(at + 1), settings)
       })
       :details(received) => {
@@ -229,19 +283,39 @@ fn is_cut_short(marker: Pulse, received: Received, glitch: Size) -> Bool {
   marker.length() + glitch + 1 < received.shortest_length
 }
 
-// The row of a marker that has its own message.
-fn paired_event(pulse: Pulse, own_message: Frame, settings: Settings, context: Context) -> Event {
+// The row of a marker that has its own message, with these frames between the two.
+fn paired_event(
+  pulse: Pulse,
+  between: [Frame],
+  own_message: Frame,
+  settings: Settings,
+  context: Context,
+) -> Event {
   :details(received) = own_message else panic("a marker is only paired with a trial's message")
   var event = trial_event(received.trial, context)
   event.set_marker(pulse)
+  first =
+    between.find_where(frame => frame is :marker(other) and settings.label(other) == :response)
+  if first is some(at) and between[at] is :marker(response) {
+    rate = settings.rate else panic("without a rate, nothing lies between a marker and its message")
+    micros = to_micros(response.onset - pulse.onset, rate)
+    event.response = Response { marker: response.value, micros }
+  }
+
   if is_cut_short(pulse, received, settings.glitch) { event.flags.push(:short_marker) }
   event
 }
 
+fn to_micros(samples: Size, rate: Rate) -> Int {
+  claim is_rounded_time(result, samples, rate)
+
+  samples.mul_div(1_000_000, rate, :half_up) else panic("no trial lasts for 290,000 years")
+}
+
 // The row of a marker that has no message.
 fn lone_event(pulse: Pulse, next: read Frame?, settings: Settings) -> Event {
-  var event = if settings.plain.any(plain => plain == pulse.value) {
-    Event { is_plain: true }
+  var event = if settings.label(pulse) is some(label) {
+    Event { label }
   } else if next is some(:damaged(_)) {
     Event { flags: [:damaged_details] }
   } else {

@@ -26,14 +26,16 @@ fn describe(event: Event) -> Text {
   if event.marker is some(pulse) { words.push("@{pulse.onset}") }
   if event.trial is some(trial) { words.push("#{trial.number}") }
   for detail in event.details { words.push("{detail.name}={detail.value}") }
-  if event.is_plain { words.push("plain") }
+  if event.label is some(label) { words.push(label.name) }
+  if event.response is some(response) { words.push("{response.marker}+{response.micros}us") }
   for flag in event.flags { words.push(flag.name) }
   words.join(" ")
 }
 
-// Marker 9 is plain.
+// Marker 9 is plain, and 100 and 101 are responses.
 fn rows(recorded: [Frame], rate: Rate? = none) -> List<Text> {
-  assemble(recorded, Settings { glitch: 2, rate, plain: [9] }).map(event => describe(event))
+  assemble(recorded, Settings { glitch: 2, rate, plain: [9], responses: [100, 101] })
+    .map(event => describe(event))
 }
 
 test "a trial inherits from its header, and not from the trial before" {
@@ -204,4 +206,31 @@ test "a trial with a quiet time gets the other flags too" {
   recorded = [details(1, 1, 110, []), short, marker(9, 500), details(1, 1, 900, [], quiet_ms: 500)]
   expect rows(recorded, 1000)[1..]
     == ["@400 #1 no_header out_of_order uncertain_onset short_marker", "@500 plain"]
+}
+
+test "a trial's response is the first between its marker and its message" {
+  expect rows(quiet_trial([marker(9, 200), marker(101, 300), marker(100, 400)]), 1000)
+    == ["{joined} 101+200000us", "@200 plain", "@300 response", "@400 response"]
+
+  outside = [marker(100, 50)] + quiet_trial([]) + [marker(100, 900), :damaged(910)]
+  expect rows(outside, 1000) == ["@50 response", joined, "@900 response"]
+}
+
+test "a trial has no response without both its marker and its message" {
+  expect rows(quiet_trial([marker(100, 300)], 700), 1000)
+    == ["@100 no_details", "@300 response", unjoined]
+}
+
+test "a reaction time runs between onsets, and not from or to where a marker settled" {
+  stimulus = Frame.marker(Pulse { value: 5, onset: 100, settled: 101, end: 108, is_exact: true })
+  press = Frame.marker(Pulse { value: 100, onset: 300, settled: 302, end: 308, is_exact: true })
+  expect rows([header(1, "left"), stimulus, press, details(1, 1, 600, [], quiet_ms: 500)], 1000)[0]
+    == "{joined} 100+200000us"
+}
+
+test "a reaction time is rounded to the nearest microsecond, with halves up" {
+  expect to_micros(20, 512) == 39_063 and to_micros(12, 512) == 23_438
+  expect to_micros(1, 3) == 333_333 and to_micros(2, 3) == 666_667
+  expect to_micros(499, 1_000_000_000) == 0
+  expect to_micros(60_000_000_500, 1_000_000_000) == 60_000_001
 }

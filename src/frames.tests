@@ -72,3 +72,7 @@ test "damage is placed at its first symbol's onset" {
   expect split([Pulse { value: 200, onset: 7, settled: 9, end: 12, is_exact: true }])
     == [:damaged(7)]
 }
+
+test "an older recording's header may have names that a plan with quiet times can't" {
+  expect kinds(header_with(["quiet_ms", "response_marker", "rt_ms"])) == "header"
+}

@@ -34,11 +34,14 @@ data SimulateOptions {
 }
 
 data DecodeOptions {
-  glitch: Size = 2,       // the most samples that the lines take to settle
-  rate: recording.Rate?,  // samples a second, which are needed to measure quiet times
-  plain: List<Marker>,    // a marker that has no details
-  raw: Bool,              // read a byte for each sample, and not a line of text
+  glitch: Size = 2,        // the most samples that the lines take to settle
+  rate: recording.Rate?,   // samples a second, which are needed to measure quiet times
+  plain: List<Marker>,     // a marker that has no details
+  response: List<Marker>,  // a response's marker, which is timed from its trial's
+  raw: Bool,               // read a byte for each sample, and not a line of text
 }
+  where response.is_empty() or rate is not none, "--response needs --rate",
+    not response.any(marker => plain.has(marker)), "a marker can't be both --response and --plain"
 
 Command is cli.Cli
 ScheduleOptions is cli.Cli
@@ -53,9 +56,7 @@ const flawed: u8 = 1  // The plan has no room, or the recording is incomplete.
 const bad_input: u8 = 2
 const output_lost: u8 = 3
 
-// The recording can't be decoded with these options.
-data BadOptions { problem: Text }
-
+data RateMissing {}
 data OutputLost { reason: io.Error }
 
 fn warn(message: Str) { Log.line("trigline: {system.unquoted_line(message)}") }
@@ -137,13 +138,17 @@ fn read_recording(file: cli.FileOrDash, options: DecodeOptions) -> Filter {
 fn run_decode(file: cli.FileOrDash, options: DecodeOptions) -> u8 {
   lines = read_recording(file, options)
   recorded = frames.split(lines.pulses)
-  if options.rate is none and pairing.needs_rate(recorded) {
-    fail BadOptions { problem: "this recording has quiet times, so give its --rate" }
+  if options.rate is none and pairing.needs_rate(recorded) { fail RateMissing {} }
+
+  settings = Settings {
+    glitch: options.glitch,
+    rate: options.rate,
+    plain: options.plain,
+    responses: options.response,
   }
 
-  settings = Settings { glitch: options.glitch, rate: options.rate, plain: options.plain }
   rows = events.assemble(recorded, settings)
-  print_all(event_table.text(rows))
+  print_all(event_table.text(rows, has_responses: not options.response.is_empty()))
 
   var problems = warnings.list(recorded, lines.all_noise())
   flagged = rows.count(row => not row.flags.is_empty())
@@ -168,7 +173,9 @@ fn main() -> u8 {
   run(command) catch e {
     (code, message) = match e {
       BadLine(bad) => (bad_input, "line {bad.line}: {bad.problem}")
-      BadOptions(bad) => (bad_input, bad.problem)
+      RateMissing(_) => (bad_input, "this recording has quiet times, so give its --rate")
+      event_table.NameClash(clash) =>
+        (bad_input, "--response needs the column {clash.name}, but a detail has that name")
       io.Error(error) => (bad_input, "{error}")
       OutputLost(lost) => (output_lost, "the output is incomplete: {lost.reason}")
     }

@@ -498,3 +498,103 @@ test "--rate makes no difference to a recording without quiet times" with scenar
     expect decoded(recording_of(plan_text), "--rate 7") == CommandResult { stdout: full_table }
   })
 }
+
+test "each trial gets the first response in its quiet time, and every response has a row"
+    with scenarios {
+  with_tool(() => {
+    input = bursts(292, [
+      (26, "129 237 243 169 161 163 132 247 239 242 228 132 225 204 239 195 170 255 131"),
+      (64, "11"),
+      (65, "11"),
+      (72, "2"),
+      (73, "2"),
+      (84, "101"),
+      (100, "100"),
+      (116, "130 237 243 169 161 161 171 210 164 201 224 180 176 190 131"),
+      (152, "100"),
+      (160, "11"),
+      (161, "11"),
+      (212, "130 237 243 169 161 162 171 210 164 132 226 181 217 200 172 166 131"),
+      (256, "12"),
+      (257, "12"),
+      (259, "130 237 243 169 161 163 172 189 205 223 190 165 131"),
+      (288, "100"),
+    ])
+
+    options = "--glitch 0 --rate 512 --plain 2 --response 100 --response 101"
+    expect run_command("decode - {options}", input: input) == CommandResult {
+      stdout: """
+        sample,settled,marker,block,trial,status,response_marker,rt_ms,word
+        64,64,11,1,1,ok,101,39.063,a
+        72,72,2,,,plain,,,
+        84,84,101,,,response,,,
+        100,100,100,,,response,,,
+        152,152,100,,,response,,,
+        160,160,11,1,2,ok,,,b
+        256,256,12,1,3,ok,,,a
+        288,288,100,,,response,,,
+
+        """,
+    }
+  })
+}
+
+test "a dropout from one quiet time into the next joins neither details nor a response"
+    with scenarios {
+  with_tool(() => {
+    input = bursts(284, [
+      (12, "129 237 196 250 161 163 132 247 239 242 228 132 225 195 168 167 223 203 131"),
+      (50, "11"),
+      (70, "100"),
+      (160, "100"),
+      (170, "130 237 196 250 161 162 171 200 132 226 171 175 166 231 246 131"),
+      (210, "11"),
+      (235, "100"),
+      (250, "130 237 196 250 161 163 171 200 132 227 182 211 244 234 176 131"),
+    ])
+
+    expect run_command("decode - --glitch 0 --rate 1000 --response 100", input: input)
+      == CommandResult {
+        exit_code: 1,
+        stdout: """
+          sample,settled,marker,block,trial,status,response_marker,rt_ms,word
+          50,50,11,,,no_details,,,
+          70,70,100,,,response,,,
+          160,160,100,,,response,,,
+          ,,,1,2,no_marker,,,b
+          210,210,11,1,3,ok,100,25,c
+          235,235,100,,,response,,,
+
+          """,
+        stderr: messages([
+          "before sample 170: no details arrived for trial 1",
+          "flagged 2 of 6 events",
+        ]),
+      }
+  })
+}
+
+test "--response needs --rate, and a marker that isn't plain" with scenarios {
+  (options, problem) = each(
+    ("--response 100", "--response needs --rate"),
+    ("--rate 1000 --plain 1 --plain 2 --response 3 --response 2", "both --response and --plain"),
+    ("--rate 1000 --response 0", "--response"),
+    ("--rate 1000 --response 128", "--response"),
+  )
+
+  with_tool(() => {
+    outcome = decoded(recording_of(plan_text), options)
+    expect outcome.exit_code == 2 and outcome.stdout == "" and outcome.stderr.contains(problem)
+  })
+}
+
+test "a detail can have a response column's name only without --response" with scenarios {
+  name = each("response_marker", "rt_ms")
+  with_tool(() => {
+    samples = recording_of(plan_text.replace("word", name))
+    expect decoded(samples, "--rate 1000")
+      == CommandResult { stdout: full_table.replace("word", name) }
+    expect decoded(samples, "--rate 1000 --response 100")
+      == refusal(2, ["--response needs the column {name}, but a detail has that name"])
+  })
+}
