@@ -8,12 +8,13 @@ import ./wire { Marker }
 
 pub type Flag =
   | uncertain_onset  // The marker didn't rise cleanly from a rest.
-  | no_details       // No message of this marker's followed it.
+  | no_details  // No message of this marker's followed it.
   | damaged_details  // The message after the marker can't be read.
-  | no_marker        // The details arrived, but their marker didn't.
-  | no_header        // The trial has its own details, but nothing to inherit from.
-  | out_of_order     // The trial's number isn't above the one before, so its details may be stale.
-  | short_marker     // A dropout may have hidden the marker's start, so its position may be late.
+  | no_marker  // The details arrived, but their marker didn't.
+  | no_header  // The trial has its own details, but nothing to inherit from.
+  | out_of_order  // The trial's number isn't above the one before, so its details may be stale.
+  | uncertain_response  // A flagged marker may have been the response, or may have moved it.
+  | short_marker  // A dropout may have hidden the marker's start, so its position may be late.
 
 // The kinds of marker that aren't meant to have details.
 pub type Label = plain | response
@@ -143,29 +144,41 @@ spec fn is_short_at(recorded: [Frame], at: Int, settings: Settings) -> Bool {
     and pulse.end - pulse.onset + settings.glitch + 1 < received.shortest_length
 }
 
-// Whether the row has the first response between its marker and its own message, or else none.
+// Only a marker that has its own message can have a response, or be uncertain of one.
 spec fn shows_response(recorded: [Frame], at: Int, settings: Settings, event: Event) -> Bool {
-  end = pairing.message_of(recorded, at, settings.rate) else return event.response is none
-  recorded[at] is :marker(pulse) and shows_quiet_time(pulse, recorded[at + 1..end], settings, event)
+  end = pairing.message_of(recorded, at, settings.rate)
+    else return event.response is none and not event.flags.has(:uncertain_response)
+  between = recorded[at + 1..end]
+  recorded[at] is :marker(pulse)
+    and is_first_response(event.response, pulse, between, settings)
+    and event.flags.has(:uncertain_response) == is_response_uncertain(between, settings)
 }
 
 spec fn is_response(frame: Frame, settings: Settings) -> Bool {
   frame is :marker(pulse) and given_label(pulse, settings) == :response
 }
 
-spec fn shows_quiet_time(
+spec fn is_first_response(
+  found: Response?,
   stimulus: Pulse,
   between: [Frame],
   settings: Settings,
-  event: Event,
 ) -> Bool {
-  first =
-    between.find_where(frame => is_response(frame, settings)) else return event.response is none
+  first = between.find_where(frame => is_response(frame, settings)) else return found is none
   between[first] is :marker(pulse)
-    and event.response is some(response)
+    and found is some(response)
     and response.marker == pulse.value
     and settings.rate is some(rate)
     and is_rounded_time(response.micros, pulse.onset - stimulus.onset, rate)
+}
+
+// Whether responses were asked for, and an inexact or unknown marker has none before it.
+spec fn is_response_uncertain(between: [Frame], settings: Settings) -> Bool {
+  settings.responses.size > 0 and any at, frame in between {
+    frame is :marker(pulse)
+      and (not pulse.is_exact or given_label(pulse, settings) is none)
+      and every earlier in 0..at { not is_response(between[earlier], settings) }
+  }
 }
 
 // Whether these samples take this long, to the nearest microsecond, with a half rounded up.
@@ -238,6 +251,14 @@ pub fn assemble(recorded: [Frame], settings: Settings) -> List<Event> {
     if event.flags.has(:short_marker) { event.flags.last() == :short_marker }
   }
 
+  // uncertain_response comes after any but that.
+  claim every event in result {
+    if event.flags.has(:uncertain_response) {
+      from_end = if event.flags.has(:short_marker) { 2 } else { 1 }
+      event.flags.get(event.flags.size - from_end) == :uncertain_response
+    }
+  }
+
   message_at = pairing.find_messages(recorded, settings.rate)
   var events = List<Event>(), context = Context { names: names_by_plan(recorded) }
   for at, frame in recorded {
@@ -294,16 +315,31 @@ fn paired_event(
   :details(received) = own_message else panic("a marker is only paired with a trial's message")
   var event = trial_event(received.trial, context)
   event.set_marker(pulse)
-  first =
-    between.find_where(frame => frame is :marker(other) and settings.label(other) == :response)
-  if first is some(at) and between[at] is :marker(response) {
-    rate = settings.rate else panic("without a rate, nothing lies between a marker and its message")
-    micros = to_micros(response.onset - pulse.onset, rate)
-    event.response = Response { marker: response.value, micros }
-  }
-
+  if not settings.responses.is_empty() { event.set_response(pulse, between, settings) }
   if is_cut_short(pulse, received, settings.glitch) { event.flags.push(:short_marker) }
   event
+}
+
+fn Event.set_response(edit self, stimulus: Pulse, between: [Frame], settings: Settings) {
+  first =
+    between.find_where(frame => frame is :marker(pulse) and settings.label(pulse) == :response)
+  if first is some(at) and between[at] is :marker(pulse) {
+    rate = settings.rate else panic("without a rate, nothing lies between a marker and its message")
+    @response = Response {
+      marker: pulse.value,
+      micros: to_micros(pulse.onset - stimulus.onset, rate),
+    }
+  }
+
+  end = if first is some(at) { at + 1 } else { between.size }
+  if between[..end].any(frame => is_flagged_marker(frame, settings)) {
+    @flags.push(:uncertain_response)
+  }
+}
+
+// A marker in a quiet time has no message, and the frame after it only decides which flag it gets.
+fn is_flagged_marker(frame: Frame, settings: Settings) -> Bool {
+  frame is :marker(pulse) and not lone_event(pulse, none, settings).flags.is_empty()
 }
 
 fn to_micros(samples: Size, rate: Rate) -> Int {

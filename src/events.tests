@@ -32,9 +32,9 @@ fn describe(event: Event) -> Text {
   words.join(" ")
 }
 
-// Marker 9 is plain, and 100 and 101 are responses.
-fn rows(recorded: [Frame], rate: Rate? = none) -> List<Text> {
-  assemble(recorded, Settings { glitch: 2, rate, plain: [9], responses: [100, 101] })
+// Marker 9 is plain.
+fn rows(recorded: [Frame], rate: Rate? = none, responses: [Marker] = []) -> List<Text> {
+  assemble(recorded, Settings { glitch: 2, rate, plain: [9], responses })
     .map(event => describe(event))
 }
 
@@ -208,23 +208,26 @@ test "a trial with a quiet time gets the other flags too" {
     == ["@400 #1 no_header out_of_order uncertain_onset short_marker", "@500 plain"]
 }
 
+// Markers 100 and 101 are responses, and a sample takes a millisecond.
+fn timed_rows(recorded: [Frame]) -> List<Text> { rows(recorded, 1000, [100, 101]) }
+
 test "a trial's response is the first between its marker and its message" {
-  expect rows(quiet_trial([marker(9, 200), marker(101, 300), marker(100, 400)]), 1000)
+  expect timed_rows(quiet_trial([marker(9, 200), marker(101, 300), marker(100, 400)]))
     == ["{joined} 101+200000us", "@200 plain", "@300 response", "@400 response"]
 
   outside = [marker(100, 50)] + quiet_trial([]) + [marker(100, 900), :damaged(910)]
-  expect rows(outside, 1000) == ["@50 response", joined, "@900 response"]
+  expect timed_rows(outside) == ["@50 response", joined, "@900 response"]
 }
 
 test "a trial has no response without both its marker and its message" {
-  expect rows(quiet_trial([marker(100, 300)], 700), 1000)
+  expect timed_rows(quiet_trial([marker(100, 300)], 700))
     == ["@100 no_details", "@300 response", unjoined]
 }
 
 test "a reaction time runs between onsets, and not from or to where a marker settled" {
   stimulus = Frame.marker(Pulse { value: 5, onset: 100, settled: 101, end: 108, is_exact: true })
   press = Frame.marker(Pulse { value: 100, onset: 300, settled: 302, end: 308, is_exact: true })
-  expect rows([header(1, "left"), stimulus, press, details(1, 1, 600, [], quiet_ms: 500)], 1000)[0]
+  expect timed_rows([header(1, "left"), stimulus, press, details(1, 1, 600, [], quiet_ms: 500)])[0]
     == "{joined} 100+200000us"
 }
 
@@ -233,4 +236,28 @@ test "a reaction time is rounded to the nearest microsecond, with halves up" {
   expect to_micros(1, 3) == 333_333 and to_micros(2, 3) == 666_667
   expect to_micros(499, 1_000_000_000) == 0
   expect to_micros(60_000_000_500, 1_000_000_000) == 60_000_001
+}
+
+test "a flagged marker makes the response uncertain, unless it comes after it" {
+  flagged = each(marker(4, 300), marker(9, 300, is_exact: false))
+  expect timed_rows(quiet_trial([flagged, marker(100, 400)]))[0]
+    == "{joined} 100+300000us uncertain_response"
+  expect timed_rows(quiet_trial([marker(9, 200), flagged]))[0] == "{joined} uncertain_response"
+  expect timed_rows(quiet_trial([marker(100, 200), flagged]))[0] == "{joined} 100+100000us"
+  expect rows(quiet_trial([flagged]), 1000)[0] == joined
+}
+
+test "so does the response's own flag, but not a later one's, or damage" {
+  unclear = marker(101, 300, is_exact: false)
+  expect timed_rows(quiet_trial([unclear]))
+    == ["{joined} 101+200000us uncertain_response", "@300 response uncertain_onset"]
+  expect timed_rows(quiet_trial([:damaged(150), marker(100, 200), unclear]))[0]
+    == "{joined} 100+100000us"
+}
+
+test "uncertain_response comes after any flag but short_marker" {
+  short = marker(5, 400, is_exact: false, length: 4)
+  recorded = [details(1, 1, 110, []), short, marker(4, 500), details(1, 1, 900, [], quiet_ms: 500)]
+  expect timed_rows(recorded)[1]
+    == "@400 #1 no_header out_of_order uncertain_onset uncertain_response short_marker"
 }

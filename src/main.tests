@@ -598,3 +598,42 @@ test "a detail can have a response column's name only without --response" with s
       == refusal(2, ["--response needs the column {name}, but a detail has that name"])
   })
 }
+
+test "a flagged marker up to a trial's response flags the trial, which keeps its cells"
+    with scenarios {
+  with_tool(() => {
+    input = bursts(284, [
+      (12, "129 237 196 250 161 163 132 247 239 242 228 132 225 195 168 167 223 203 131"),
+      (50, "11"),
+      (70, "102"),
+      (71, "100"),
+      (90, "130 237 196 250 161 161 171 200 181 184 187 236 240 131"),
+      (130, "11"),
+      (140, "100"),
+      (150, "7"),
+      (160, "200"),
+      (170, "130 237 196 250 161 162 171 200 132 226 171 175 166 231 246 131"),
+      (210, "11"),
+      (220, "7"),
+      (250, "130 237 196 250 161 163 171 200 132 227 182 211 244 234 176 131"),
+    ])
+
+    expect run_command("decode - --glitch 0 --rate 1000 --response 100", input: input)
+      == CommandResult {
+        exit_code: 1,
+        stdout: """
+          sample,settled,marker,block,trial,status,response_marker,rt_ms,word
+          50,50,11,1,1,uncertain_response,100,21,a
+          70,70,102,,,no_details,,,
+          71,71,100,,,response uncertain_onset,,,
+          130,130,11,1,2,ok,100,10,b
+          140,140,100,,,response,,,
+          150,150,7,,,damaged_details,,,
+          210,210,11,1,3,uncertain_response,,,c
+          220,220,7,,,no_details,,,
+
+          """,
+        stderr: messages(["sample 160: a message is damaged", "flagged 6 of 8 events"]),
+      }
+  })
+}
