@@ -5,11 +5,13 @@ import ./event_table
 import ./events { Event, Settings }
 import ./filter { Filter }
 import ./frames
+import ./message { Trial }
 import ./plan
 import ./schedule { Timing }
 import ./schedule_file
 import ./simulate
 import ./warnings
+import ./wire { QuietMillis }
 
 // There are few of each, so that neighboring trials often look alike.
 table Word | text: Str {
@@ -83,10 +85,14 @@ fn with_glitches(clean: [u8], glitch: Int, seed: u64) -> List<u8> {
 }
 
 fn decode(samples: [u8], glitch: Size) -> (List<Event>, List<Text>) {
-  var lines = Filter.new(glitch)
+  decode_with(samples, Settings { glitch })
+}
+
+fn decode_with(samples: [u8], settings: Settings) -> (List<Event>, List<Text>) {
+  var lines = Filter.new(settings.glitch)
   for sample in samples { lines.add(sample) }
   recorded = frames.split(lines.pulses)
-  (events.assemble(recorded, Settings { glitch }), warnings.list(recorded, lines.all_noise()))
+  (events.assemble(recorded, settings), warnings.list(recorded, lines.all_noise()))
 }
 
 test "a plan comes back whole, at its exact samples, despite glitches" (
@@ -299,5 +305,166 @@ test "a marker is flagged just when it's over glitch + 1 samples short of its me
     is_short = shortest - marker_length > glitch + 1
     expect rows.map(row => row.flags.map(flag => flag.name).join(" "))
       == [if is_short { "short_marker" } else { "" }]
+  }
+}
+
+// What may happen in a quiet time. Only a mask is in the plan.
+table Happening | marker: u8 {
+  mask          | 2
+  left_button   | 100
+  right_button  | 101
+}
+
+// Each comes this many microseconds after the rest before it, and is left out if it doesn't fit.
+type Happenings = List<(Happening, u16)> where it.size <= 4
+
+data QuietStep { code: Code, word: Word, quiet_ms: QuietMillis, happenings: Happenings, delay: u16 }
+type QuietSteps = List<QuietStep> where 1 <= it.size <= 4
+
+// What a trial's row should have. A response is its marker and its sample.
+data QuietTrial { onset: Int, word: Text, response: (u8, Int)? = none }
+
+// `markers` has the value and the sample of every marker, of any kind.
+data Session { samples: List<u8>, trials: List<QuietTrial>, markers: List<(u8, Int)> }
+
+fn sample_at(micros: Int) -> Int { micros.ceil_div(sample_micros) }
+
+// With no delay, a trial follows the one before as closely as it can.
+fn session_for(steps: QuietSteps, timing: Timing) -> Session {
+  slot = timing.hold + timing.rest
+  var text = "kind,time_ms,marker,quiet_ms,word\nblock,,,,\n", time = 20 * slot
+  var trials = List<QuietTrial>(), sent = List<(u8, Int)>()
+  for at, step in steps {
+    time += step.delay
+    text.add("trial,{time}e-3,{step.code},{step.quiet_ms},\"{step.word.text}\"\n")
+    sent.push((u8(step.code), time))
+    var trial = QuietTrial { onset: sample_at(time), word: step.word.text }
+
+    message_start = time + max(1000 * step.quiet_ms, slot)
+    for (happening, wait) in step.happenings {
+      time += slot + wait
+      if time + slot > message_start { break }
+      sent.push((happening.marker, time))
+      if happening is :mask {
+        text.add("plain,{time}e-3,{happening.marker},,\n")
+      } else {
+        trial.response = trial.response else (happening.marker, sample_at(time))
+      }
+    }
+
+    trials.push(trial)
+    time = message_start + message_size(step, at + 1) * slot
+  }
+
+  var samples = record(text, timing)
+  for (marker, start) in sent.filter(((marker, _)) => marker >= 100) {
+    for edit sample in samples[sample_at(start)..sample_at(start + timing.hold)] { sample = marker }
+  }
+
+  Session { samples, trials, markers: sent.map(((marker, start)) => (marker, sample_at(start))) }
+}
+
+fn message_size(step: QuietStep, number: Int) -> Int {
+  values: List<Text> = if step.word is :empty { [] } else { [step.word.text] }
+  trial = Trial { plan: 0, block: 1, number, marker: 11, quiet_ms: step.quiet_ms, values }
+  message.encode(:trial(trial)).size
+}
+
+fn decode_session(samples: [u8], glitch: Size) -> (List<Event>, List<Text>) {
+  decode_with(samples, Settings { glitch, rate: 512, plain: [2], responses: [100, 101] })
+}
+
+test "a good recording gives back the plan, and each trial's first response in its quiet time" (
+  steps: QuietSteps,
+  glitch: Small,
+  more_hold: u16,
+  more_rest: u16,
+  seed: u64,
+) {
+  session = session_for(steps, longer_timing(glitch, more_hold, more_rest))
+  (rows, problems) = decode_session(with_glitches(session.samples, glitch, seed), glitch)
+  expect problems.is_empty() and rows.all(row => row.flags.is_empty())
+  expect rows.filter_map(row => row.marker).map(pulse => (pulse.value, Int(pulse.onset)))
+    == session.markers
+
+  trial_rows = rows.filter(row => row.label is none)
+  expect trial_rows.size == session.trials.size
+  for at, row in trial_rows {
+    sent = session.trials[at]
+    expect row.trial?.number == at + 1 and row.marker?.onset == sent.onset
+    expect row.details.map(detail => detail.value) == [sent.word]
+    expect row.response.map(response => (response.marker, F64(response.micros)))
+      == sent.response.map(
+        ((marker, onset)) => (marker, (F64(onset - sent.onset) * 1953.125).round())
+      )
+  }
+}
+
+// An unflagged trial has its own details, and any response is one from before the next trial.
+fn check_dropouts(session: Session, dropouts: [(Int, Int)]) {
+  var samples = copy session.samples
+  for (start, end) in dropouts {
+    for edit sample in samples[start..end] { sample = 0 }
+  }
+
+  (rows, problems) = decode_session(samples, 1)
+  whole = rows.filter(row => row.flags.is_empty() and row.label is none)
+  for row in whole {
+    onset = row.marker?.onset else panic("an unflagged row has a marker")
+    at = session.trials.find_where(sent => sent.onset <= onset < sent.onset + 3)
+      else panic("no trial was sent at sample {onset}")
+    expect row.trial?.number == at + 1
+    expect row.details.map(detail => detail.value) == [session.trials[at].word]
+
+    response = row.response else continue
+    pressed = onset + (response.micros * 512 + 500_000) / 1_000_000
+    expect pressed < (session.trials.get(at + 1)?.onset else samples.size)
+    expect session.markers.any(
+      ((marker, start)) => marker == response.marker and start <= pressed < start + 3
+    )
+  }
+
+  if problems.is_empty() and rows.all(row => row.flags.is_empty()) {
+    expect whole.size == session.trials.size
+  }
+}
+
+// Where the lines change. A dropout that ends anywhere else in a rest does no different harm.
+fn changes_in(samples: [u8]) -> List<Int> {
+  List.filled_by(samples.size, at => at).filter(at => samples.get(at - 1) != samples[at])
+}
+
+test "however long the quiet times, dropouts give no unflagged trial another's details or response" (
+  steps: QuietSteps,
+  seed: u64,
+) {
+  session = session_for(steps, timing_for(1))
+  changes = changes_in(session.samples)
+  var rng = random.new(seed)
+  for round in 0..6 {
+    var dropouts = List<(Int, Int)>()
+    for _ in 0..=round % 3 {
+      ends = List.filled_by(2, _ => changes[rng.below(changes.size)] + rng.below(3)).sorted()
+      dropouts.push((ends[0], ends[1]))
+    }
+
+    check_dropouts(session, dropouts)
+  }
+}
+
+test "nor does any one dropout, among close trials whose quiet times differ or are the same" {
+  happenings: Happenings = [(:mask, 0), (:left_button, 0), (:right_button, 0)]
+  steps = [100, 100, 0, 400].map(quiet_ms => QuietStep {
+    code: 11,
+    word: :empty,
+    quiet_ms,
+    happenings,
+    delay: 0,
+  })
+
+  session = session_for(steps, timing_for(1))
+  rests = changes_in(session.samples).filter(at => session.samples[at] == 0)
+  for first, start in rests {
+    for end in rests[first..] { check_dropouts(session, [(start, end)]) }
   }
 }
