@@ -1,4 +1,6 @@
 // Joins each marker to its trial's details, and those to their block's header.
+part events_proofs
+
 import ./filter { Pulse }
 import ./frames { Frame, Received }
 import ./message { Detail, Header, PlanId, Trial }
@@ -120,6 +122,7 @@ spec fn row_starts(recorded: [Frame], end: Int, rate: Rate?) -> [Int] {
 // Whether the row that begins at this frame has all that arrived for it, and just the flags that
 // README.md gives it.
 spec fn is_row_at(recorded: [Frame], at: Int, settings: Settings, event: Event) -> Bool {
+  opaque
   frame = recorded.get(at) else return false
   if event.flags.has(:short_marker) != is_short_at(recorded, at, settings) { return false }
   if not shows_response(recorded, at, settings, event) { return false }
@@ -164,6 +167,7 @@ spec fn is_first_response(
   between: [Frame],
   settings: Settings,
 ) -> Bool {
+  opaque
   first = between.find_where(frame => is_response(frame, settings)) else return found is none
   between[first] is :marker(pulse)
     and found is some(response)
@@ -174,6 +178,7 @@ spec fn is_first_response(
 
 // Whether responses were asked for, and an inexact or unknown marker has none before it.
 spec fn is_response_uncertain(between: [Frame], settings: Settings) -> Bool {
+  opaque
   settings.responses.size > 0 and any at, frame in between {
     frame is :marker(pulse)
       and (not pulse.is_exact or given_label(pulse, settings) is none)
@@ -220,6 +225,15 @@ spec fn shows_no_message(label: Label?, is_damaged: Bool, event: Event) -> Bool 
     and not (event.flags.has(:no_header) or event.flags.has(:out_of_order))
 }
 
+// short_marker comes after any other flags, and uncertain_response after any but that.
+spec fn has_flags_in_order(event: Event) -> Bool {
+  is_short = event.flags.has(:short_marker)
+  (if is_short { event.flags.last() == :short_marker })
+    and if event.flags.has(:uncertain_response) {
+      event.flags.get(event.flags.size - if is_short { 2 } else { 1 }) == :uncertain_response
+    }
+}
+
 spec fn markers_listed(events: [Event]) -> [Pulse] { events.filter_map(event => event.marker) }
 
 spec fn trials_listed(events: [Event]) -> [Trial] { events.filter_map(event => event.trial) }
@@ -246,18 +260,7 @@ pub fn assemble(recorded: [Frame], settings: Settings) -> List<Event> {
     is_row_at(recorded, at, settings, result[row])
   }
 
-  // short_marker comes after any other flags.
-  claim every event in result {
-    if event.flags.has(:short_marker) { event.flags.last() == :short_marker }
-  }
-
-  // uncertain_response comes after any but that.
-  claim every event in result {
-    if event.flags.has(:uncertain_response) {
-      from_end = if event.flags.has(:short_marker) { 2 } else { 1 }
-      event.flags.get(event.flags.size - from_end) == :uncertain_response
-    }
-  }
+  claim every event in result { has_flags_in_order(event) }
 
   message_at = pairing.find_messages(recorded, settings.rate)
   var events = List<Event>(), context = Context { names: names_by_plan(recorded) }
@@ -271,21 +274,30 @@ pub fn assemble(recorded: [Frame], settings: Settings) -> List<Event> {
       is_row_at(recorded, start, settings, events[row])
     }
 
-    invariant trials_listed(events) == frames.trials_in(
-      recorded[..if pairing.has_marker(recorded, at, settings.rate) { at + 1 } else { at }]
-    )
+    invariant trials_listed(events) == trials_with_rows(recorded, at, settings.rate)
+    invariant every event in events { has_flags_in_order(event) }
     invariant every event in events { has_own_details(recorded, event) }
 
+    proof one_more_trial(recorded, at, settings.rate)
     match frame {
       :header(header) => context.header = header
-      :marker(pulse) => events.push(match message_at[at] {
-        some(end) => paired_event(pulse, recorded[at + 1..end], recorded[end], settings, context)
-        none => lone_event(pulse, recorded.get(at + 1), settings)
-      })
+      :marker(pulse) if message_at[at] is some(end) => {
+        event = paired_event(pulse, recorded[at + 1..end], recorded[end], settings, context)
+        prove shows_response(recorded, at, settings, event)
+        prove shows_message(recorded[..at], recorded[end], event)
+        prove is_row_at(recorded, at, settings, event)
+        events.push(event)
+      }
+      :marker(pulse) => {
+        event = lone_event(pulse, recorded.get(at + 1), settings)
+        prove is_row_at(recorded, at, settings, event)
+        events.push(event)
+      }
       :details(received) => {
         if pairing.find_marker(recorded, at, settings.rate) is none {
           var event = trial_event(received.trial, context)
           event.flags.push(:no_marker)
+          prove is_row_at(recorded, at, settings, event)
           events.push(event)
         }
 
@@ -321,6 +333,18 @@ fn paired_event(
 }
 
 fn Event.set_response(edit self, stimulus: Pulse, between: [Frame], settings: Settings) {
+  claim if old @response is none { is_first_response(@response, stimulus, between, settings) }
+  claim if settings.responses.size > 0 {
+    @flags
+      == if is_response_uncertain(between, settings) {
+        old @flags + [:uncertain_response]
+      } else {
+        old @flags
+      }
+  }
+
+  claim self == Event { ..old self, response: @response, flags: @flags }
+
   first =
     between.find_where(frame => frame is :marker(pulse) and settings.label(pulse) == :response)
   if first is some(at) and between[at] is :marker(pulse) {

@@ -52,19 +52,19 @@ spec fn leader(cues: [Cue], at: Int, slot: Int) -> Int {
   if is_inside { trial } else { at }
 }
 
-// Whether the gap before a marker holds this one's header and whatever is sent before that, each
-// value with its rest. After the last marker of a quiet time, the details need room too.
-spec fn has_room(cues: [Cue], at: Int, slot: Int) -> Bool {
-  free = if at == 0 {
-    0
-  } else if leader(cues, at, slot) < at {
-    cues[at - 1].time + slot
-  } else {
-    previous = cues[leader(cues, at - 1, slot)]
-    details_time(previous, slot) + previous.details.size * slot
-  }
+// When the last rest ends, of all that's sent before this cue's header and marker.
+spec fn free_before(cues: [Cue], at: Int, slot: Int) -> Int {
+  previous = cues.get(at - 1) else return 0
+  if leader(cues, at, slot) < at { return previous.time + slot }
 
-  free + cues[at].header.size * slot <= cues[at].time
+  trial = cues[leader(cues, at - 1, slot)]
+  details_time(trial, slot) + trial.details.size * slot
+}
+
+// Whether there's room for this cue's header before its marker, and for the marker and its rest
+// before any details that come next.
+spec fn has_room(cues: [Cue], at: Int, slot: Int) -> Bool {
+  free_before(cues, at, slot) + cues[at].header.size * slot <= cues[at].time
     and if leader(cues, at + 1, slot) == at + 1 {
       cues[at].time + slot <= details_time(cues[leader(cues, at, slot)], slot)
     }
@@ -101,6 +101,11 @@ fn shortages(cues: [Cue], timing: Timing) -> List<Shortage> {
   var found = List<Shortage>(), free = 0
   var waiting: Size = 0  // The cue whose details are the next to be sent.
   for at, cue in cues {
+    spec slot = timing.hold + timing.rest
+
+    invariant waiting == leader(cues, at, slot) and free == free_before(cues, at, slot)
+    invariant found.is_empty() == every earlier in 0..at { has_room(cues, earlier, slot) }
+
     micros = free - header_start(cue, timing)
     if micros > 0 {
       found.push(Shortage { cue: at, gap: :before_marker, micros })
@@ -157,6 +162,7 @@ spec fn sent_with(cues: [Cue], at: Int, slot: Int) -> [Sent] {
 }
 
 spec fn sent_before(cues: [Cue], end: Int, slot: Int) -> [Sent] {
+  opaque
   range_list(0, end).flat_map(at => sent_with(cues, at, slot))
 }
 
@@ -192,12 +198,13 @@ pub fn place(cues: [Cue], timing: Timing) -> List<Pulse> {
   var waiting: Size = 0  // The cue whose details are the next to be sent.
   for at, cue in cues {
     invariant markers_sent(pulses) == markers_planned(cues[..at])
-    invariant pulses.size == value_count(cues[..at])
+    invariant waiting == leader(cues, at, slot)
+    invariant pulses.size
+      == value_count(cues[..at]) - if waiting < at { cues[waiting].details.size } else { 0 }
     invariant as_sent(pulses) == sent_before(cues, at, slot)
-    invariant if at > 0 {
-      ends_by(pulses, slot, cues[at - 1].time + (1 + cues[at - 1].details.size) * slot)
-    }
+    invariant ends_by(pulses, slot, free_before(cues, at, slot))
 
+    prove sent_before(cues, at + 1, slot) == sent_before(cues, at, slot) + sent_with(cues, at, slot)
     put_symbols(edit pulses, cue.header, :header, header_start(cue, timing), slot)
     put_marker(edit pulses, cue, slot)
     if goes_ahead_of(cues[waiting], cues.get(at + 1), timing) { continue }
