@@ -120,3 +120,10 @@ pub proof fn no_gap_hides_a_trial(received: Received, marker: Pulse, rate: Rate?
   claim 2 * lateness(received, marker, rate else 0) < 1000 * length
     and 2 * received.longest_gap < length
 }
+
+// No trial has another's marker before its own message, so no response can count for two trials.
+pub proof fn pairs_never_overlap(recorded: [Frame], first: Size, later: Size, rate: Rate?) {
+  claim if first < later and message_of(recorded, later, rate) is not none {
+    if message_of(recorded, first, rate) is some(end) { end < later }
+  }
+}

@@ -1,4 +1,6 @@
 // Places messages around markers whose times are fixed. Times are in microseconds, except quiet_ms.
+part schedule_proofs
+
 import ./wire { Marker, QuietMillis, Symbol }
 
 // About 31 years, which keeps the arithmetic on times well inside an Int.
@@ -168,6 +170,19 @@ spec fn sent_before(cues: [Cue], end: Int, slot: Int) -> [Sent] {
 
 pub spec fn to_send(cues: [Cue], slot: Int) -> [Sent] { sent_before(cues, cues.size, slot) }
 
+spec fn is_marker_of(sent: Sent, cue: Cue) -> Bool {
+  sent == Sent { start: cue.time, value: cue.marker, role: :marker }
+}
+
+// Whether this value and its rest are clear of the trial's quiet time, unless it's the trial's own
+// marker or a plain one.
+spec fn keeps_quiet(sent: Sent, trial: Cue, cues: [Cue], slot: Int) -> Bool {
+  sent.start + slot <= trial.time
+    or sent.start >= trial.time + 1000 * trial.quiet_ms
+    or is_marker_of(sent, trial)
+    or any plain in cues { plain.details.size == 0 and is_marker_of(sent, plain) }
+}
+
 // Returns every value to send, in order of time.
 pub fn place(cues: [Cue], timing: Timing) -> List<Pulse> {
   // It's refused exactly when some gap lacks room.
@@ -188,6 +203,15 @@ pub fn place(cues: [Cue], timing: Timing) -> List<Pulse> {
   // Nothing has to be sent before time 0.
   claim if succeeds {
     every pulse in result { pulse.start >= 0 }
+  }
+
+  // Nothing but the plan's plain markers is sent during a trial's quiet time.
+  claim if succeeds {
+    every trial in cues {
+      if trial.details.size > 0 {
+        every sent in as_sent(result) { keeps_quiet(sent, trial, cues, timing.hold + timing.rest) }
+      }
+    }
   }
 
   short = shortages(cues, timing)
@@ -212,6 +236,14 @@ pub fn place(cues: [Cue], timing: Timing) -> List<Pulse> {
     trial = cues[waiting]
     put_symbols(edit pulses, trial.details, :details, details_start(trial, timing), slot)
     waiting = at + 1
+  }
+
+  prove every at, trial in cues {
+    if trial.details.size > 0 {
+      every sent in to_send(cues, slot) { keeps_quiet(sent, trial, cues, slot) }
+    }
+  } by {
+    all_cues_keep_quiet(cues, at, cues.size, slot)
   }
 
   pulses
