@@ -59,7 +59,6 @@ pub fn find_messages(recorded: [Frame], rate: Rate?) -> List<Int?> {
 
   var found: List<Int?> = List.filled(recorded.size, none)
   for at in 0..recorded.size {
-    invariant found.size == recorded.size
     invariant every marker_at, so_far in found {
       so_far
         == if message_of(recorded, marker_at, rate) is some(end) and end < at {

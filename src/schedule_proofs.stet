@@ -1,32 +1,13 @@
 // Lemmas for the proof that quiet times stay quiet.
 part of schedule
 
-// Whether all of these values, with their rests, are within start..end.
-spec fn lie_within(all: [Sent], start: Int, end: Int, slot: Int) -> Bool {
-  every sent in all { start <= sent.start and sent.start + slot <= end }
-}
-
-proof fn stays_in_its_turn(cues: [Cue], at: Int, slot: Int) {
-  require slot > 0 and 0 <= at < cues.size and has_room(cues, at, slot)
-  claim lie_within(
-    sent_with(cues, at, slot),
-    free_before(cues, at, slot),
-    free_before(cues, at + 1, slot),
-    slot,
-  )
-  claim free_before(cues, at, slot) <= cues[at].time < free_before(cues, at + 1, slot)
-}
-
 proof fn turns_are_in_order(cues: [Cue], first: Int, later: Int, slot: Int) {
   require slot > 0 and 0 <= first <= later <= cues.size
   require every at in 0..cues.size { has_room(cues, at, slot) }
   decreases later
   claim free_before(cues, first, slot) <= free_before(cues, later, slot)
 
-  if first < later {
-    turns_are_in_order(cues, first, later - 1, slot)
-    stays_in_its_turn(cues, later - 1, slot)
-  }
+  if first < later { turns_are_in_order(cues, first, later - 1, slot) }
 }
 
 proof fn is_inside_or_waits(cues: [Cue], trial: Int, later: Int, slot: Int) {
@@ -36,10 +17,7 @@ proof fn is_inside_or_waits(cues: [Cue], trial: Int, later: Int, slot: Int) {
   claim leader(cues, later, slot) == trial
     or details_time(cues[trial], slot) <= free_before(cues, later, slot)
 
-  if trial < later {
-    is_inside_or_waits(cues, trial, later - 1, slot)
-    stays_in_its_turn(cues, later - 1, slot)
-  }
+  if trial < later { is_inside_or_waits(cues, trial, later - 1, slot) }
 }
 
 proof fn one_cue_keeps_quiet(cues: [Cue], trial: Int, other: Int, slot: Int) {
@@ -50,10 +28,8 @@ proof fn one_cue_keeps_quiet(cues: [Cue], trial: Int, other: Int, slot: Int) {
   require every at in 0..cues.size { has_room(cues, at, slot) }
   claim every sent in sent_with(cues, other, slot) { keeps_quiet(sent, cues[trial], cues, slot) }
 
-  stays_in_its_turn(cues, other, slot)
   if other < trial {
     turns_are_in_order(cues, other + 1, trial, slot)
-    stays_in_its_turn(cues, trial, slot)
   } else {
     is_inside_or_waits(cues, trial, other, slot)
   }
