@@ -1,7 +1,11 @@
 # Notes
 
 ## Open questions
-None.
+- **Is a flag what you want where `--window` meets rule 11?** If a dropout hides the next trial's
+  marker, nothing ends the window, and an `ok` trial would get the next one's response. Rule 11 comes
+  first. So the window also ends at another trial's message, and a row that would be `ok` gets
+  `uncertain_response` if a trial's marker may have been lost before its response. It keeps its cells,
+  since the response may well be its own.
 
 ## Rules that must always hold
 1. Every marker goes out at exactly the time that I planned, and no message overlaps one.
@@ -21,7 +25,11 @@ None.
 10. Nothing but my own plain markers is scheduled during a trial's quiet time.
 11. However long the quiet times, a dropout never gives an `ok` trial another trial's details or
     response.
-12. A good recording gives back my whole plan, and each trial's first response in its quiet time.
+12. A good recording gives back my whole plan. Without `--window`, it gives each trial's first
+    response in its quiet time.
+13. No `rt_ms` is ever greater than my window.
+14. A good recording gives each trial the first response in its window, whether that came before or
+    after its details.
 
 ## Other rules
 - The eighth line is kept for messages, so that no part of one can be taken for a marker.
@@ -51,6 +59,9 @@ None.
   between a trial and its damaged message, the trial has `no_details`.
 - The event table has no column for `quiet_ms`, unless an older recording has a detail of that name.
 - `--response` refuses a detail called `response_marker` or `rt_ms` only if some row has it.
+- A marker is in a window if its `sample` is, even if it settles later.
+- A marker that has its own message ends the window before it, even if its number was given as
+  `--plain` or `--response`. A damaged message doesn't end a window.
 - A dropout over a marker's end gives `short_marker` too, though the row's position is right.
 - A trial's value isn't sent if it's the same as its block's, so a `no_header` row lacks it.
 - A trial with damaged details inherits nothing either, since it may have overridden any value.
