@@ -34,12 +34,16 @@ pub data Event {
   response: Response? = none,
 }
 
+// How long after its marker a trial's response may come.
+pub type WindowMillis = Int where 1 <= it <= 60_000
+
 // What the user has said about the recording.
 pub data Settings {
   glitch: Size,
   rate: Rate? = none,
   plain: List<Marker> = [],
   responses: List<Marker> = [],
+  window_ms: WindowMillis? = none,
 }
 
 fn Settings.label(self, pulse: Pulse) -> Label? {
@@ -164,12 +168,12 @@ spec fn is_response(frame: Frame, settings: Settings) -> Bool {
 spec fn is_first_response(
   found: Response?,
   stimulus: Pulse,
-  between: [Frame],
+  window: [Frame],
   settings: Settings,
 ) -> Bool {
   opaque
-  first = between.find_where(frame => is_response(frame, settings)) else return found is none
-  between[first] is :marker(pulse)
+  first = window.find_where(frame => is_response(frame, settings)) else return found is none
+  window[first] is :marker(pulse)
     and found is some(response)
     and response.marker == pulse.value
     and settings.rate is some(rate)
@@ -177,12 +181,12 @@ spec fn is_first_response(
 }
 
 // Whether responses were asked for, and an inexact or unknown marker has none before it.
-spec fn is_response_uncertain(between: [Frame], settings: Settings) -> Bool {
+spec fn is_response_uncertain(window: [Frame], settings: Settings) -> Bool {
   opaque
-  settings.responses.size > 0 and any at, frame in between {
+  settings.responses.size > 0 and any at, frame in window {
     frame is :marker(pulse)
       and (not pulse.is_exact or given_label(pulse, settings) is none)
-      and every earlier in 0..at { not is_response(between[earlier], settings) }
+      and every earlier in 0..at { not is_response(window[earlier], settings) }
   }
 }
 
@@ -282,7 +286,8 @@ pub fn assemble(recorded: [Frame], settings: Settings) -> List<Event> {
     match frame {
       :header(header) => context.header = header
       :marker(pulse) if message_at[at] is some(end) => {
-        event = paired_event(pulse, recorded[at + 1..end], recorded[end], settings, context)
+        window = recorded[at + 1..window_end(recorded, message_at, at, end, settings)]
+        event = paired_event(pulse, window, recorded[end], settings, context)
         prove shows_response(recorded, at, settings, event)
         prove shows_message(recorded[..at], recorded[end], event)
         prove is_row_at(recorded, at, settings, event)
@@ -316,10 +321,35 @@ fn is_cut_short(marker: Pulse, received: Received, glitch: Size) -> Bool {
   marker.length() + glitch + 1 < received.shortest_length
 }
 
-// The row of a marker that has its own message, with these frames between the two.
+// The first frame after a trial's marker that can't be its response, nor can any later one. Unless
+// the user gave a window, that's the trial's own message.
+fn window_end(
+  recorded: [Frame],
+  message_at: [Int?],
+  marker_at: Size,
+  own_message_at: Size,
+  settings: Settings,
+) -> Int {
+  window_ms = settings.window_ms else return own_message_at
+  rate = settings.rate else panic("a window is only given with a rate")
+  :marker(stimulus) = recorded[marker_at] else panic("a window starts at a marker")
+  for at in marker_at + 1..recorded.size {
+    :marker(pulse) = recorded[at] else continue
+
+    // A window is seldom a whole number of samples, so this counts in thousandths of one.
+    if 1000 * (pulse.onset - stimulus.onset) > window_ms * rate { return at }
+
+    is_trials = settings.label(pulse) is none or message_at[at] is not none
+    if at > own_message_at and is_trials { return at }
+  }
+
+  recorded.size
+}
+
+// The row of a marker that has its own message, with these frames in its response window.
 fn paired_event(
   pulse: Pulse,
-  between: [Frame],
+  window: [Frame],
   own_message: Frame,
   settings: Settings,
   context: Context,
@@ -327,16 +357,16 @@ fn paired_event(
   :details(received) = own_message else panic("a marker is only paired with a trial's message")
   var event = trial_event(received.trial, context)
   event.set_marker(pulse)
-  if not settings.responses.is_empty() { event.set_response(pulse, between, settings) }
+  if not settings.responses.is_empty() { event.set_response(pulse, window, settings) }
   if is_cut_short(pulse, received, settings.glitch) { event.flags.push(:short_marker) }
   event
 }
 
-fn Event.set_response(edit self, stimulus: Pulse, between: [Frame], settings: Settings) {
-  claim if old @response is none { is_first_response(@response, stimulus, between, settings) }
+fn Event.set_response(edit self, stimulus: Pulse, window: [Frame], settings: Settings) {
+  claim if old @response is none { is_first_response(@response, stimulus, window, settings) }
   claim if settings.responses.size > 0 {
     @flags
-      == if is_response_uncertain(between, settings) {
+      == if is_response_uncertain(window, settings) {
         old @flags + [:uncertain_response]
       } else {
         old @flags
@@ -345,23 +375,22 @@ fn Event.set_response(edit self, stimulus: Pulse, between: [Frame], settings: Se
 
   claim self == Event { ..old self, response: @response, flags: @flags }
 
-  first =
-    between.find_where(frame => frame is :marker(pulse) and settings.label(pulse) == :response)
-  if first is some(at) and between[at] is :marker(pulse) {
-    rate = settings.rate else panic("without a rate, nothing lies between a marker and its message")
+  first = window.find_where(frame => frame is :marker(pulse) and settings.label(pulse) == :response)
+  if first is some(at) and window[at] is :marker(pulse) {
+    rate = settings.rate else panic("without a rate, nothing lies in a window")
     @response = Response {
       marker: pulse.value,
       micros: to_micros(pulse.onset - stimulus.onset, rate),
     }
   }
 
-  end = if first is some(at) { at + 1 } else { between.size }
-  if between[..end].any(frame => is_flagged_marker(frame, settings)) {
+  end = if first is some(at) { at + 1 } else { window.size }
+  if window[..end].any(frame => is_flagged_marker(frame, settings)) {
     @flags.push(:uncertain_response)
   }
 }
 
-// A marker in a quiet time has no message, and the frame after it only decides which flag it gets.
+// A marker in a window has no message, and the frame after it only decides which flag it gets.
 fn is_flagged_marker(frame: Frame, settings: Settings) -> Bool {
   frame is :marker(pulse) and not lone_event(pulse, none, settings).flags.is_empty()
 }

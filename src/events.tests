@@ -261,3 +261,72 @@ test "uncertain_response comes after any flag but short_marker" {
   expect timed_rows(recorded)[1]
     == "@400 #1 no_header out_of_order uncertain_onset uncertain_response short_marker"
 }
+
+// As timed_rows, but a response may come up to a second after its trial's marker.
+fn window_rows(recorded: [Frame], rate: Rate = 1000) -> List<Text> {
+  settings = Settings { glitch: 2, rate, plain: [9], responses: [100, 101], window_ms: 1000 }
+  assemble(recorded, settings).map(event => describe(event))
+}
+
+// The last of its plan's nine trials, with its marker at sample 100, and then these frames.
+fn last_trial(later: [Frame]) -> List<Frame> {
+  first: List<Frame> = [header(1, "left"), marker(5, 100), details(1, 9, 110, [])]
+  first + later
+}
+
+const last_joined = "@100 #9 hand=left word="
+
+test "a window runs between onsets, and isn't rounded to the microsecond" {
+  settling =
+    Frame.marker(Pulse { value: 100, onset: 1100, settled: 1102, end: 1108, is_exact: true })
+  expect window_rows(last_trial([settling]))[0] == "{last_joined} 100+1000000us"
+
+  rate = 1_000_000_000
+  expect window_rows(last_trial([marker(100, 100 + rate)]), rate)[0]
+    == "{last_joined} 100+1000000us"
+  expect window_rows(last_trial([marker(100, 101 + rate)]), rate)[0] == last_joined
+}
+
+test "the marker that ends a window doesn't flag its trial, but a plain one inside it can" {
+  expect window_rows(last_trial([marker(4, 400, is_exact: false), marker(100, 500)]))[0]
+    == last_joined
+  expect window_rows(last_trial([marker(9, 1100, is_exact: false)]))[0]
+    == "{last_joined} uncertain_response"
+  expect window_rows(last_trial([marker(9, 1101, is_exact: false)]))[0] == last_joined
+}
+
+test "an unknown marker before the trial's message doesn't end its window, and nor does damage" {
+  first: List<Frame> = [header(1, "left"), marker(5, 100), marker(4, 200)]
+  expect window_rows(first + [details(1, 9, 600, [], quiet_ms: 500), marker(100, 900)])[0]
+    == "{last_joined} 100+800000us uncertain_response"
+  expect window_rows(last_trial([:damaged(400), marker(100, 900)]))[0]
+    == "{last_joined} 100+800000us"
+}
+
+test "a trial's marker ends the window before it, even if it was given as plain or a response" {
+  (plain, response) = each((Marker(5), Marker(101)), (Marker(9), Marker(5)))
+  settings = Settings {
+    glitch: 2,
+    rate: 1000,
+    plain: [plain],
+    responses: [100, response],
+    window_ms: 1000,
+  }
+
+  recorded = [
+    header(1, "left"),
+    marker(5, 100),
+    details(1, 8, 110, []),
+    marker(5, 400),
+    details(1, 9, 410, []),
+    marker(100, 700),
+  ]
+
+  expect assemble(recorded, settings).map(event => describe(event))
+    == ["@100 #8 hand=left word=", "@400 #9 hand=left word= 100+300000us", "@700 response"]
+}
+
+test "a window gives no response to a row that lacks its marker or its message" {
+  expect window_rows(quiet_trial([marker(100, 300)], 700) + [marker(100, 900)])
+    == ["@100 no_details", "@300 response", unjoined, "@900 response"]
+}

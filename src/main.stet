@@ -4,7 +4,7 @@ import io
 import system
 import ./bad_line { BadLine }
 import ./event_table
-import ./events { Settings }
+import ./events { Settings, WindowMillis }
 import ./filter { Filter }
 import ./frames
 import ./millis
@@ -38,9 +38,11 @@ data DecodeOptions {
   rate: recording.Rate?,   // samples a second, which are needed to measure quiet times
   plain: List<Marker>,     // a marker that has no details
   response: List<Marker>,  // a response's marker, which is timed from its trial's
+  window: WindowMillis?,   // how many milliseconds after its marker a trial's response may come
   raw: Bool,               // read a byte for each sample, and not a line of text
 }
   where response.is_empty() or rate is not none, "--response needs --rate",
+    window is none or not response.is_empty(), "--window needs --response",
     not response.any(marker => plain.has(marker)), "a marker can't be both --response and --plain"
 
 Command is cli.Cli
@@ -145,6 +147,7 @@ fn run_decode(file: cli.FileOrDash, options: DecodeOptions) -> u8 {
     rate: options.rate,
     plain: options.plain,
     responses: options.response,
+    window_ms: options.window,
   }
 
   rows = events.assemble(recorded, settings)

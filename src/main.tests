@@ -637,3 +637,224 @@ test "a flagged marker up to a trial's response flags the trial, which keeps its
       }
   })
 }
+
+test "with --window, a trial gets its first response, before or after its details" with scenarios {
+  with_tool(() => {
+    input = bursts(477, [
+      (12, "129 219 165 199 161 163 132 247 239 242 228 132 225 173 255 247 171 223 131"),
+      (50, "11"),
+      (70, "130 219 165 199 161 161 171 180 179 223 248 174 199 131"),
+      (110, "2"),
+      (125, "101"),
+      (135, "100"),
+      (200, "12"),
+      (212, "100"),
+      (220, "130 219 165 199 161 162 172 180 132 226 182 183 177 252 180 131"),
+      (280, "101"),
+      (350, "11"),
+      (370, "130 219 165 199 161 163 171 180 178 253 179 173 201 131"),
+    ])
+
+    options = "--glitch 0 --rate 1000 --plain 2 --response 100 --response 101 --window 100"
+    expect run_command("decode - {options}", input: input) == CommandResult {
+      stdout: """
+        sample,settled,marker,block,trial,status,response_marker,rt_ms,word
+        50,50,11,1,1,ok,101,75,a
+        110,110,2,,,plain,,,
+        125,125,101,,,response,,,
+        135,135,100,,,response,,,
+        200,200,12,1,2,ok,100,12,b
+        212,212,100,,,response,,,
+        280,280,101,,,response,,,
+        350,350,11,1,3,ok,,,a
+
+        """,
+    }
+  })
+}
+
+test "a response at exactly the window's end counts, and the next sample doesn't" with scenarios {
+  with_tool(() => {
+    input = bursts(337, [
+      (12, "129 202 194 242 161 163 132 247 239 242 228 132 225 167 215 161 178 235 131"),
+      (50, "11"),
+      (52, "130 202 194 242 161 161 171 192 189 211 203 255 131"),
+      (114, "100"),
+      (150, "11"),
+      (152, "130 202 194 242 161 162 171 186 255 170 180 220 131"),
+      (215, "100"),
+      (250, "11"),
+      (252, "130 202 194 242 161 163 171 188 235 191 167 253 131"),
+      (313, "100"),
+    ])
+
+    options = "--glitch 0 --rate 512 --response 100 --window 125"
+    expect run_command("decode - {options}", input: input) == CommandResult {
+      stdout: """
+        sample,settled,marker,block,trial,status,response_marker,rt_ms,word
+        50,50,11,1,1,ok,100,125,a
+        114,114,100,,,response,,,
+        150,150,11,1,2,ok,,,a
+        215,215,100,,,response,,,
+        250,250,11,1,3,ok,100,123.047,a
+        313,313,100,,,response,,,
+
+        """,
+    }
+  })
+}
+
+test "the next trial's marker ends a window, but a header or a plain marker doesn't"
+    with scenarios {
+  with_tool(() => {
+    input = bursts(317, [
+      (12, "129 188 221 203 161 163 132 247 239 242 228 132 225 173 216 196 178 192 131"),
+      (50, "11"),
+      (52, "130 188 221 203 161 161 171 163 201 255 186 187 131"),
+      (120, "11"),
+      (122, "130 188 221 203 161 162 171 171 209 204 176 184 131"),
+      (182, "129 188 221 203 162 163 132 247 239 242 228 132 226 205 169 188 190 255 131"),
+      (220, "1"),
+      (235, "100"),
+      (250, "12"),
+      (252, "130 188 221 203 162 163 172 197 238 200 193 227 131"),
+      (300, "101"),
+    ])
+
+    options = "--glitch 0 --rate 1000 --plain 1 --response 100 --response 101 --window 60000"
+    expect run_command("decode - {options}", input: input) == CommandResult {
+      stdout: """
+        sample,settled,marker,block,trial,status,response_marker,rt_ms,word
+        50,50,11,1,1,ok,,,a
+        120,120,11,1,2,ok,100,115,a
+        220,220,1,,,plain,,,
+        235,235,100,,,response,,,
+        250,250,12,2,3,ok,101,50,b
+        300,300,101,,,response,,,
+
+        """,
+    }
+  })
+}
+
+test "markers outside the window neither answer a trial nor flag it, even in its quiet time"
+    with scenarios {
+  with_tool(() => {
+    input = bursts(289, [
+      (12, "129 242 198 169 161 162 132 247 239 242 228 132 225 161 252 237 206 178 131"),
+      (50, "11"),
+      (85, "7"),
+      (95, "100"),
+      (110, "130 242 198 169 161 161 171 209 172 193 192 193 161 221 131"),
+      (170, "11"),
+      (180, "7"),
+      (200, "100"),
+      (230, "130 242 198 169 161 162 171 209 172 196 239 206 211 243 131"),
+    ])
+
+    options = "--glitch 0 --rate 1000 --response 100 --window 30"
+    expect run_command("decode - {options}", input: input) == CommandResult {
+      exit_code: 1,
+      stdout: """
+        sample,settled,marker,block,trial,status,response_marker,rt_ms,word
+        50,50,11,1,1,ok,,,a
+        85,85,7,,,no_details,,,
+        95,95,100,,,response,,,
+        170,170,11,1,2,uncertain_response,100,30,a
+        180,180,7,,,no_details,,,
+        200,200,100,,,response,,,
+
+        """,
+      stderr: messages(["flagged 3 of 6 events"]),
+    }
+  })
+}
+
+test "a flagged marker after the details makes the response uncertain, unless it follows it"
+    with scenarios {
+  with_tool(() => {
+    input = bursts(227, [
+      (12, "129 243 253 179 161 162 132 247 239 242 228 132 225 193 207 245 160 228 131"),
+      (50, "11"),
+      (52, "130 243 253 179 161 161 171 185 189 241 218 245 131"),
+      (100, "2"),
+      (101, "100"),
+      (150, "11"),
+      (152, "130 243 253 179 161 162 171 193 235 239 196 246 131"),
+      (200, "100"),
+      (210, "2"),
+      (211, "100"),
+    ])
+
+    options = "--glitch 0 --rate 1000 --plain 2 --response 100 --window 90"
+    expect run_command("decode - {options}", input: input) == CommandResult {
+      exit_code: 1,
+      stdout: """
+        sample,settled,marker,block,trial,status,response_marker,rt_ms,word
+        50,50,11,1,1,uncertain_response,100,51,a
+        100,100,2,,,plain,,,
+        101,101,100,,,response uncertain_onset,,,
+        150,150,11,1,2,ok,100,50,a
+        200,200,100,,,response,,,
+        210,210,2,,,plain,,,
+        211,211,100,,,response uncertain_onset,,,
+
+        """,
+      stderr: messages(["flagged 3 of 7 events"]),
+    }
+  })
+}
+
+test "a trial with damaged details ends the window before it, and has no response" with scenarios {
+  with_tool(() => {
+    input = bursts(267, [
+      (12, "129 241 163 241 161 163 132 247 239 242 228 132 225 171 194 201 181 186 131"),
+      (50, "11"),
+      (52, "130 241 163 241 161 161 171 184 204 179 197 194 131"),
+      (120, "12"),
+      (122, "130 241 163 241 160 162 172 200 238 163 203 226 131"),
+      (170, "100"),
+      (200, "11"),
+      (202, "130 241 163 241 161 163 171 174 217 169 214 224 131"),
+      (245, "100"),
+    ])
+
+    options = "--glitch 0 --rate 1000 --response 100 --window 500"
+    expect run_command("decode - {options}", input: input) == CommandResult {
+      exit_code: 1,
+      stdout: """
+        sample,settled,marker,block,trial,status,response_marker,rt_ms,word
+        50,50,11,1,1,ok,,,a
+        120,120,12,,,damaged_details,,,
+        170,170,100,,,response,,,
+        200,200,11,1,3,ok,100,45,a
+        245,245,100,,,response,,,
+
+        """,
+      stderr: messages([
+        "sample 122: a message is damaged",
+        "before sample 202: no details arrived for trial 2",
+        "flagged 1 of 5 events",
+      ]),
+    }
+  })
+}
+
+test "--window needs --response, and a whole number from 1 to 60000" with scenarios {
+  with_tool(() => {
+    samples = recording_of(plan_text)
+    bad_values = ["60001", "0", "-1", "1.5", "100ms", "1e2", "99999999999999999999", ""]
+    without_response = ["--window 100", "--rate 1000 --plain 2 --window 100"]
+    for options in bad_values.map(value => "--rate 1000 --response 100 --window {value}") {
+      check_window_refused(decoded(samples, options))
+    }
+
+    for options in without_response { check_window_refused(decoded(samples, options)) }
+    expect decoded(samples, "--rate 1000 --response 100 --window 1").exit_code == 0
+  })
+}
+
+fn check_window_refused(outcome: CommandResult) {
+  expect outcome.exit_code == 2 and outcome.stdout == ""
+  expect outcome.stderr.lines()[0].contains("--window")
+}
