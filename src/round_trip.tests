@@ -2,7 +2,7 @@
 import csv
 import random
 import ./event_table
-import ./events { Event, Settings }
+import ./events { Event, Settings, WindowMillis }
 import ./filter { Filter }
 import ./frames
 import ./message { Trial }
@@ -308,7 +308,7 @@ test "a marker is flagged just when it's over glitch + 1 samples short of its me
   }
 }
 
-// What may happen in a quiet time. Only a mask is in the plan.
+// What may happen in a quiet time, or after a message. Only a mask is in the plan.
 table Happening | marker: u8 {
   mask          | 2
   left_button   | 100
@@ -329,8 +329,11 @@ data Session { samples: List<u8>, trials: List<QuietTrial>, markers: List<(u8, I
 
 fn sample_at(micros: Int) -> Int { micros.ceil_div(sample_micros) }
 
-// With no delay, a trial follows the one before as closely as it can.
-fn session_for(steps: QuietSteps, timing: Timing) -> Session {
+// What comes after a trial's message. A new block's header follows the happenings.
+data Aftermath { happenings: Happenings, ends_block: Bool }
+
+// With no delay and no aftermath, a trial follows the one before as closely as it can.
+fn session_for(steps: QuietSteps, timing: Timing, aftermaths: [Aftermath] = []) -> Session {
   slot = timing.hold + timing.rest
   var text = "kind,time_ms,marker,quiet_ms,word\nblock,,,,\n", time = 20 * slot
   var trials = List<QuietTrial>(), sent = List<(u8, Int)>()
@@ -354,9 +357,23 @@ fn session_for(steps: QuietSteps, timing: Timing) -> Session {
 
     trials.push(trial)
     time = message_start + message_size(step, at + 1) * slot
+
+    aftermath = aftermaths.get(at) else continue
+    for (happening, wait) in aftermath.happenings {
+      time += wait
+      sent.push((happening.marker, time))
+      if happening is :mask { text.add("plain,{time}e-3,{happening.marker},,\n") }
+      time += slot
+    }
+
+    if aftermath.ends_block and at + 1 < steps.size {
+      text.add("block,,,,\n")
+      time += 20 * slot
+    }
   }
 
   var samples = record(text, timing)
+  samples.grow_to(sample_at(time) + 10, 0)  // The last press may follow all that's scheduled.
   for (marker, start) in sent.filter(((marker, _)) => marker >= 100) {
     for edit sample in samples[sample_at(start)..sample_at(start + timing.hold)] { sample = marker }
   }
@@ -370,8 +387,12 @@ fn message_size(step: QuietStep, number: Int) -> Int {
   message.encode(:trial(trial)).size
 }
 
-fn decode_session(samples: [u8], glitch: Size) -> (List<Event>, List<Text>) {
-  decode_with(samples, Settings { glitch, rate: 512, plain: [2], responses: [100, 101] })
+fn decode_session(
+  samples: [u8],
+  glitch: Size,
+  window_ms: WindowMillis? = none,
+) -> (List<Event>, List<Text>) {
+  decode_with(samples, Settings { glitch, rate: 512, plain: [2], responses: [100, 101], window_ms })
 }
 
 test "a good recording gives back the plan, and each trial's first response in its quiet time" (
@@ -466,5 +487,61 @@ test "nor does any one dropout, among close trials whose quiet times differ or a
   rests = changes_in(session.samples).filter(at => session.samples[at] == 0)
   for first, start in rests {
     for end in rests[first..] { check_dropouts(session, [(start, end)]) }
+  }
+}
+
+// The quiet times are short, so that a window often reaches past a message and into later trials.
+type ShortQuiet = Int where 0 <= it <= 200
+data LateStep { step: QuietStep, quiet_ms: ShortQuiet, aftermath: Aftermath }
+type LateSteps = List<LateStep> where 1 <= it.size <= 4
+
+fn late_session(steps: LateSteps, timing: Timing) -> Session {
+  quiet_steps = steps.map(late => QuietStep { ..late.step, quiet_ms: late.quiet_ms })
+  session_for(quiet_steps, timing, steps.map(late => late.aftermath))
+}
+
+// The marker and the time in ms of the first press after this trial and before the next.
+fn first_press(session: Session, trial_at: Int) -> (u8, F64)? {
+  onset = session.trials[trial_at].onset
+  next = session.trials.get(trial_at + 1)?.onset else session.samples.size
+  (marker, start) =
+    try session.markers.first_where(((marker, start)) => marker >= 100 and onset < start < next)
+  (marker, F64(start - onset) * 1.953125)
+}
+
+test "a good recording gives each trial the first response in its window, and no later one" (
+  steps: LateSteps,
+  drawn_window: WindowMillis,
+  glitch: Small,
+  more_hold: u16,
+  seed: u64,
+) {
+  session = late_session(steps, longer_timing(glitch, more_hold, 0))
+  samples = with_glitches(session.samples, glitch, seed)
+  presses = List.filled_by(session.trials.size, at => first_press(session, at))
+
+  // Windows that just miss a response, and just reach it, are the likeliest to go wrong.
+  var windows: List<Int> = [drawn_window, 60_000]
+  for (_, ms) in presses.filter_map(press => press) {
+    windows.extend([ms.floor(), ms.ceil()].map(whole => whole.to_int() else panic("it's finite")))
+  }
+
+  for window_ms in windows {
+    (rows, problems) = decode_session(samples, glitch, WindowMillis(window_ms))
+    expect problems.is_empty() and rows.all(row => row.flags.is_empty())
+    expect rows.filter_map(row => row.marker).map(pulse => (pulse.value, Int(pulse.onset)))
+      == session.markers
+
+    found = rows.filter(row => row.label is none).map(row => row.response)
+    expect found.all(response => (response?.micros else 0) <= 1000 * window_ms)
+    expect found.size == presses.size
+    for at, press in presses {
+      expect found[at].map(response => (response.marker, F64(response.micros)))
+        == if press is some((marker, ms)) and ms <= F64(window_ms) {
+          some((marker, (1000.0 * ms).round()))
+        } else {
+          none
+        }
+    }
   }
 }
