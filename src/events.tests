@@ -330,3 +330,9 @@ test "a window gives no response to a row that lacks its marker or its message" 
   expect window_rows(quiet_trial([marker(100, 300)], 700) + [marker(100, 900)])
     == ["@100 no_details", "@300 response", unjoined, "@900 response"]
 }
+
+test "another trial's message ends a window, though its marker was lost" {
+  first: List<Frame> = [header(1, "left"), marker(5, 100), details(1, 1, 110, [])]
+  expect window_rows(first + [details(1, 2, 510, []), marker(100, 900)])
+    == [joined, "#2 hand=left word= no_marker", "@900 response"]
+}
