@@ -62,6 +62,11 @@
 - A marker is in a window if its `sample` is, even if it settles later.
 - A marker that has its own message ends the window before it, even if its number was given as
   `--plain` or `--response`. A damaged message doesn't end a window.
+- A marker without a readable message is only proof that a trial wasn't lost if a readable message
+  has its number, or damage comes right after it, and it isn't the first part of a split marker.
+- A run that stops early looks like one that lost its last trials. So a response after its last
+  message gives `uncertain_response`.
+- A row that has another flag never gets `uncertain_response` for a lost trial, since it isn't `ok`.
 - A dropout over a marker's end gives `short_marker` too, though the row's position is right.
 - A trial's value isn't sent if it's the same as its block's, so a `no_header` row lacks it.
 - A trial with damaged details inherits nothing either, since it may have overridden any value.

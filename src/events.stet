@@ -1,5 +1,5 @@
 // Joins each marker to its trial's details, and those to their block's header.
-part events_proofs
+part events_lost_markers, events_proofs
 
 import ./filter { Pulse }
 import ./frames { Frame, Received }
@@ -15,7 +15,7 @@ pub type Flag =
   | no_marker  // The details arrived, but their marker didn't.
   | no_header  // The trial has its own details, but nothing to inherit from.
   | out_of_order  // The trial's number isn't above the one before, so its details may be stale.
-  | uncertain_response  // A flagged marker may have been the response, or may have moved it.
+  | uncertain_response  // A flagged or lost marker casts doubt on the response, or on its time.
   | short_marker  // A dropout may have hidden the marker's start, so its position may be late.
 
 // The kinds of marker that aren't meant to have details.
@@ -52,7 +52,12 @@ fn Settings.label(self, pulse: Pulse) -> Label? {
 }
 
 // What the rest of the recording tells us about the frame that's being read.
-data Context { names: Map<PlanId, List<Text>>, header: Header? = none, previous: Trial? = none }
+data Context {
+  names: Map<PlanId, List<Text>>,
+  trial_markers: Set<u8>,
+  header: Header? = none,
+  previous: Trial? = none,
+}
 
 // If the row has a marker and a trial, the trial's message belongs to that very marker.
 spec fn has_own_message(recorded: [Frame], rate: Rate?, event: Event) -> Bool {
@@ -267,7 +272,12 @@ pub fn assemble(recorded: [Frame], settings: Settings) -> List<Event> {
   claim every event in result { has_flags_in_order(event) }
 
   message_at = pairing.find_messages(recorded, settings.rate)
-  var events = List<Event>(), context = Context { names: names_by_plan(recorded) }
+  var events = List<Event>()
+  var context = Context {
+    names: names_by_plan(recorded),
+    trial_markers: trial_markers_in(recorded),
+  }
+
   for at, frame in recorded {
     invariant knows_only(context, recorded)
     invariant markers_listed(events) == frames.markers_in(recorded[..at])
@@ -287,7 +297,13 @@ pub fn assemble(recorded: [Frame], settings: Settings) -> List<Event> {
       :header(header) => context.header = header
       :marker(pulse) if message_at[at] is some(end) => {
         window = recorded[at + 1..window_end(recorded, message_at, at, end, settings)]
-        event = paired_event(pulse, window, recorded[end], settings, context)
+        var event = paired_event(pulse, window, recorded[end], settings, context)
+        if event.flags.is_empty()
+            and find_response(window, settings) is some(first)
+            and may_be_anothers(recorded, message_at, end, at + 1 + first, settings, context) {
+          event.flags.push(:uncertain_response)
+        }
+
         prove shows_response(recorded, at, settings, event)
         prove shows_message(recorded[..at], recorded[end], event)
         prove is_row_at(recorded, at, settings, event)
@@ -377,7 +393,7 @@ fn Event.set_response(edit self, stimulus: Pulse, window: [Frame], settings: Set
 
   claim self == Event { ..old self, response: @response, flags: @flags }
 
-  first = window.find_where(frame => frame is :marker(pulse) and settings.label(pulse) == :response)
+  first = find_response(window, settings)
   if first is some(at) and window[at] is :marker(pulse) {
     rate = settings.rate else panic("without a rate, nothing lies in a window")
     @response = Response {
@@ -390,6 +406,10 @@ fn Event.set_response(edit self, stimulus: Pulse, window: [Frame], settings: Set
   if window[..end].any(frame => is_flagged_marker(frame, settings)) {
     @flags.push(:uncertain_response)
   }
+}
+
+fn find_response(window: [Frame], settings: Settings) -> Int? {
+  window.find_where(frame => frame is :marker(pulse) and settings.label(pulse) == :response)
 }
 
 // A marker in a window has no message, and the frame after it only decides which flag it gets.

@@ -336,3 +336,86 @@ test "another trial's message ends a window, though its marker was lost" {
   expect window_rows(first + [details(1, 2, 510, []), marker(100, 900)])
     == [joined, "#2 hand=left word= no_marker", "@900 response"]
 }
+
+// The row of this trial of nine, whose marker is at 100 and is followed by its message, the frames
+// `before`, a response at 500 and the frames `after`.
+fn late_row(number: Int, before: [Frame], after: [Frame]) -> Text {
+  first: List<Frame> = [header(1, "left"), marker(5, 100), details(1, number, 110, [])]
+  window_rows(first + before + [marker(100, 500)] + after)[0]
+    .trim_prefix("@100 #{number} hand=left word= ")
+}
+
+// A marker at this sample, and its message.
+fn whole_trial(number: Int, onset: Size, plan: PlanId = 1) -> List<Frame> {
+  [marker(5, onset), details(1, number, onset + 10, [], plan: plan)]
+}
+
+const certain = "100+400000us"
+const uncertain = "100+400000us uncertain_response"
+
+test "a response after the details is uncertain if a trial may have been lost before it" {
+  expect late_row(1, [], whole_trial(2, 510)) == certain
+  expect late_row(1, [], whole_trial(3, 900)) == uncertain
+  expect late_row(1, [:damaged(400)], whole_trial(3, 900)) == uncertain
+  expect late_row(1, [], [:damaged(600)] + whole_trial(3, 900)) == uncertain
+  expect late_row(1, [header(2, "right")], whole_trial(2, 900)) == certain
+  expect late_row(8, [], []) == uncertain
+  expect late_row(9, [], []) == certain
+}
+
+test "a response before the details, or none, is never in doubt for a lost trial" {
+  expect window_rows(quiet_trial([marker(100, 500)]) + whole_trial(3, 900))[0]
+    == "{joined} {certain}"
+  expect window_rows(quiet_trial([]) + whole_trial(3, 900))[0] == joined
+}
+
+test "a row that's already flagged gets no other flag for a lost trial" {
+  expect window_rows(
+    [marker(5, 100), details(1, 1, 110, []), marker(100, 500)] + whole_trial(3, 900)
+  )[0] == "@100 #1 {certain} no_header"
+}
+
+test "a response is certain if the next trial's lost marker wasn't due yet" {
+  expect late_row(1, [], [details(1, 2, 551, [])]) == certain
+  expect late_row(1, [], [details(1, 2, 550, [])]) == uncertain
+  expect late_row(1, [], [details(1, 2, 851, [], quiet_ms: 300)]) == certain
+  expect late_row(1, [], [details(1, 2, 850, [], quiet_ms: 300)]) == uncertain
+  expect late_row(1, [], [details(1, 3, 2000, [])]) == uncertain
+  expect late_row(1, [], [marker(4, 600), :damaged(610), details(1, 3, 2000, [])]) == certain
+
+  // This may be the marker of trial 3, whose sender stalled.
+  expect late_row(1, [], [marker(5, 600), details(1, 3, 2000, [])]) == uncertain
+}
+
+test "it's also certain if each trial that lost its message has a marker after the response" {
+  expect late_row(1, [], [marker(5, 600)] + whole_trial(3, 900)) == certain
+  expect late_row(1, [], [marker(4, 600), :damaged(610)] + whole_trial(3, 900)) == certain
+  expect late_row(1, [], [marker(5, 600)] + whole_trial(4, 900)) == uncertain
+  expect late_row(7, [], [marker(5, 600), marker(5, 900)]) == certain
+}
+
+test "no stray, plain or split marker makes up for a lost one" {
+  expect late_row(1, [], [marker(4, 600)] + whole_trial(3, 900)) == uncertain
+  expect late_row(1, [], [marker(9, 600), :damaged(610)] + whole_trial(3, 900)) == uncertain
+  expect late_row(1, [], [marker(5, 895, length: 3)] + whole_trial(3, 900)) == uncertain
+}
+
+test "a lost trial may be the last of one run, or the first of the next" {
+  plan = each(PlanId(1), PlanId(2))
+  start = header(1, "left", plan: plan)
+  expect late_row(9, [], [start] + whole_trial(1, 900, plan)) == certain
+  expect late_row(9, [start], whole_trial(1, 900, plan)) == certain
+  expect late_row(9, [], whole_trial(1, 900, plan)) == certain
+  expect late_row(9, [], [start] + whole_trial(2, 900, plan)) == certain
+
+  expect late_row(8, [], [start] + whole_trial(1, 900, plan)) == uncertain
+  expect late_row(8, [], whole_trial(1, 900, plan)) == uncertain
+  expect late_row(9, [], whole_trial(2, 900, plan)) == uncertain
+  expect late_row(9, [start], whole_trial(2, 900, plan)) == uncertain
+  expect late_row(1, [start], whole_trial(2, 900, plan)) == uncertain
+  expect late_row(9, [start], []) == uncertain
+}
+
+test "a stuck sender's next trial isn't taken for a lost one" {
+  expect late_row(3, [], whole_trial(3, 900)) == certain
+}

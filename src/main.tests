@@ -858,3 +858,23 @@ fn check_window_refused(outcome: CommandResult) {
   expect outcome.exit_code == 2 and outcome.stdout == ""
   expect outcome.stderr.lines()[0].contains("--window")
 }
+
+test "a dropout over the next trial doesn't give its response to an ok row" with scenarios {
+  with_tool(() => {
+    options = "--rate 1000 --response 100 --window 1000"
+    columns = "sample,settled,marker,block,trial,status,response_marker,rt_ms,word\n"
+    var samples = two_trials([(1000, zeros(10))]) + List.filled(10, u8(100))
+    expect decoded(samples, options) == CommandResult {
+      exit_code: 1,
+      stdout: "{columns}500,500,22,1,1,ok,,,RED\n,,,1,2,no_marker,,,BLUE\n1380,1380,100,,,response,,,\n",
+      stderr: messages(["flagged 1 of 3 events"]),
+    }
+
+    for edit sample in samples[1000..1380] { sample = 0 }
+    expect decoded(samples, options) == CommandResult {
+      exit_code: 1,
+      stdout: "{columns}500,500,22,1,1,uncertain_response,100,880,RED\n1380,1380,100,,,response,,,\n",
+      stderr: messages(["at the end: no details arrived for trial 2", "flagged 1 of 2 events"]),
+    }
+  })
+}

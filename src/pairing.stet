@@ -8,7 +8,7 @@ import ./recording { Rate }
 // A marker and the symbols of its details are sent at least one spacing apart. A message has at
 // least 13 symbols, so after a dropout that ends in the next trial, whatever its quiet time, the
 // message is at least 14 spacings late. This leaves a margin on both sides.
-const max_spacings_in_gap = 5
+pub const max_spacings_in_gap = 5
 
 // Whether the message names the marker, has no long pause, and starts when it's due.
 pub spec fn are_pair(recorded: [Frame], marker_at: Int, message_at: Int, rate: Rate?) -> Bool {
@@ -108,6 +108,12 @@ fn is_on_time(received: Received, marker: Pulse, rate: Rate?) -> Bool {
 
   // A quiet time is seldom a whole number of samples, so this counts in thousandths of one.
   rate is some(known) and (1000 * wait - received.trial.quiet_ms * known).abs() <= 1000 * limit
+}
+
+// Whether this pulse came before any marker could that's on time for the message.
+pub fn is_too_early(pulse: Pulse, received: Received, rate: Rate) -> Bool {
+  wait = received.start - pulse.onset
+  1000 * wait - received.trial.quiet_ms * rate > 1000 * max_spacings_in_gap * received.spacing
 }
 
 // Neither a message's lateness nor a gap inside it could hold another trial. Even the shortest,
