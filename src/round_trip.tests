@@ -422,13 +422,13 @@ test "a good recording gives back the plan, and each trial's first response in i
 }
 
 // An unflagged trial has its own details, and any response is one from before the next trial.
-fn check_dropouts(session: Session, dropouts: [(Int, Int)]) {
+fn check_dropouts(session: Session, dropouts: [(Int, Int)], window_ms: WindowMillis? = none) {
   var samples = copy session.samples
   for (start, end) in dropouts {
     for edit sample in samples[start..end] { sample = 0 }
   }
 
-  (rows, problems) = decode_session(samples, 1)
+  (rows, problems) = decode_session(samples, 1, window_ms)
   whole = rows.filter(row => row.flags.is_empty() and row.label is none)
   for row in whole {
     onset = row.marker?.onset else panic("an unflagged row has a marker")
@@ -455,11 +455,7 @@ fn changes_in(samples: [u8]) -> List<Int> {
   List.filled_by(samples.size, at => at).filter(at => samples.get(at - 1) != samples[at])
 }
 
-test "however long the quiet times, dropouts give no unflagged trial another's details or response" (
-  steps: QuietSteps,
-  seed: u64,
-) {
-  session = session_for(steps, timing_for(1))
+fn check_random_dropouts(session: Session, seed: u64, window_ms: WindowMillis? = none) {
   changes = changes_in(session.samples)
   var rng = random.new(seed)
   for round in 0..6 {
@@ -469,8 +465,15 @@ test "however long the quiet times, dropouts give no unflagged trial another's d
       dropouts.push((ends[0], ends[1]))
     }
 
-    check_dropouts(session, dropouts)
+    check_dropouts(session, dropouts, window_ms)
   }
+}
+
+test "however long the quiet times, dropouts give no unflagged trial another's details or response" (
+  steps: QuietSteps,
+  seed: u64,
+) {
+  check_random_dropouts(session_for(steps, timing_for(1)), seed)
 }
 
 test "nor does any one dropout, among close trials whose quiet times differ or are the same" {
@@ -543,5 +546,59 @@ test "a good recording gives each trial the first response in its window, and no
           none
         }
     }
+  }
+}
+
+test "however long the window, dropouts give no unflagged trial another's details or response" (
+  steps: LateSteps,
+  long_steps: QuietSteps,
+  window_ms: WindowMillis,
+  seed: u64,
+) {
+  check_random_dropouts(late_session(steps, timing_for(1)), seed, window_ms)
+  check_random_dropouts(session_for(long_steps, timing_for(1)), seed, 60_000)
+}
+
+// Every other trial is a miss, so its window is still open when the next trial's response comes.
+fn session_with_misses(quiet_ms: ShortQuiet) -> Session {
+  steps = List.filled_by(4, at => {
+    happenings: Happenings = if at % 2 == 1 { [(:mask, 0), (:left_button, 0)] } else { [] }
+    LateStep {
+      step: QuietStep { code: 11, word: :empty, quiet_ms: 0, happenings, delay: 0 },
+      quiet_ms,
+      aftermath: Aftermath { happenings, ends_block: at == 2 },
+    }
+  })
+
+  late_session(steps, timing_for(1))
+}
+
+test "nor does any one dropout, when the trial before it is a miss" {
+  session = session_with_misses(each(0, 100))
+  rests = changes_in(session.samples).filter(at => session.samples[at] == 0)
+  for first, start in rests {
+    for end in rests[first..] { check_dropouts(session, [(start, end)], 60_000) }
+  }
+}
+
+test "nor does the loss of any set of whole markers and messages" {
+  session = session_with_misses(each(0, 100))
+  var lines = Filter.new(1)
+  for sample in session.samples { lines.add(sample) }
+
+  // The first header stays, or no row of its block would be unflagged.
+  starts = lines.pulses.filter(pulse => pulse.value is 11 | 129 | 130)[1..]
+  stretches: List<(Int, Int)> = starts.map(start => {
+    last = lines.pulses.first_where(pulse => pulse.onset >= start.onset and pulse.value is 11 | 131)
+    (Int(start.onset), Int(last?.end else panic("every message ends")))
+  })
+
+  for chosen in 0..1 << stretches.size {
+    var dropouts = List<(Int, Int)>()
+    for at, stretch in stretches {
+      if ((chosen >> at) & 1) == 1 { dropouts.push(stretch) }
+    }
+
+    check_dropouts(session, dropouts, 60_000)
   }
 }
