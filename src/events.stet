@@ -160,10 +160,72 @@ spec fn is_short_at(recorded: [Frame], at: Int, settings: Settings) -> Bool {
 spec fn shows_response(recorded: [Frame], at: Int, settings: Settings, event: Event) -> Bool {
   end = pairing.message_of(recorded, at, settings.rate)
     else return event.response is none and not event.flags.has(:uncertain_response)
-  between = recorded[at + 1..end]
+  window = recorded[at + 1..window_limit(recorded, at, end, settings)]
+  is_doubtful = (every flag in event.flags { flag == :uncertain_response })
+    and window.find_where(frame => is_response(frame, settings)) is some(first)
+    and may_follow_lost_marker(
+      recorded,
+      end,
+      at + 1 + first,
+      frames.headers_in(recorded[..at]).last(),
+      settings,
+    )
   recorded[at] is :marker(pulse)
-    and is_first_response(event.response, pulse, between, settings)
-    and event.flags.has(:uncertain_response) == is_response_uncertain(between, settings)
+    and is_first_response(event.response, pulse, window, settings)
+    and event.flags.has(:uncertain_response)
+      == (is_response_uncertain(window, settings) or is_doubtful)
+}
+
+// Whether this frame is too late for the trial's window, or shows that the next trial has begun.
+spec fn closes_window(
+  recorded: [Frame],
+  marker_at: Int,
+  own_message_at: Int,
+  at: Int,
+  settings: Settings,
+) -> Bool {
+  window_ms = settings.window_ms else return at == own_message_at
+  match recorded.get(at) {
+    some(:marker(pulse)) => {
+      is_late = recorded.get(marker_at) is some(:marker(stimulus))
+        and settings.rate is some(rate)
+        and (pulse.onset - stimulus.onset) * 1000 > window_ms * rate
+      is_trials = given_label(pulse, settings) is none
+        or pairing.message_of(recorded, at, settings.rate) is not none
+      is_late or (own_message_at < at and is_trials)
+    }
+    some(:details(_)) => own_message_at < at
+    else => false
+  }
+}
+
+// The first frame that closes the trial's window, or else the end of the recording.
+spec fn window_limit(
+  recorded: [Frame],
+  marker_at: Int,
+  own_message_at: Int,
+  settings: Settings,
+) -> Int {
+  opaque
+
+  claim if 0 <= marker_at < recorded.size {
+    marker_at < result <= recorded.size
+      and (result == recorded.size
+        or closes_window(recorded, marker_at, own_message_at, result, settings))
+      and every at in marker_at + 1..result {
+        not closes_window(recorded, marker_at, own_message_at, at, settings)
+      }
+  }
+
+  range_list(0, recorded.size).find_where(
+    at => marker_at < at and closes_window(recorded, marker_at, own_message_at, at, settings)
+  ) else recorded.size
+}
+
+spec fn is_within_window(event: Event, settings: Settings) -> Bool {
+  if event.response is some(response) and settings.window_ms is some(window_ms) {
+    response.micros <= 1000 * window_ms
+  }
 }
 
 spec fn is_response(frame: Frame, settings: Settings) -> Bool {
@@ -243,6 +305,11 @@ spec fn has_flags_in_order(event: Event) -> Bool {
     }
 }
 
+spec fn lists_messages(message_at: [Int?], recorded: [Frame], rate: Rate?) -> Bool {
+  message_at.size == recorded.size
+    and every at, found in message_at { found == pairing.message_of(recorded, at, rate) }
+}
+
 spec fn markers_listed(events: [Event]) -> [Pulse] { events.filter_map(event => event.marker) }
 
 spec fn trials_listed(events: [Event]) -> [Trial] { events.filter_map(event => event.trial) }
@@ -271,6 +338,9 @@ pub fn assemble(recorded: [Frame], settings: Settings) -> List<Event> {
 
   claim every event in result { has_flags_in_order(event) }
 
+  // No reaction time is greater than the user's window, even once it's rounded.
+  claim every event in result { is_within_window(event, settings) }
+
   message_at = pairing.find_messages(recorded, settings.rate)
   var events = List<Event>()
   var context = Context {
@@ -291,6 +361,7 @@ pub fn assemble(recorded: [Frame], settings: Settings) -> List<Event> {
     invariant trials_listed(events) == trials_with_rows(recorded, at, settings.rate)
     invariant every event in events { has_flags_in_order(event) }
     invariant every event in events { has_own_details(recorded, event) }
+    invariant every event in events { is_within_window(event, settings) }
 
     proof one_more_trial(recorded, at, settings.rate)
     match frame {
@@ -346,10 +417,18 @@ fn window_end(
   own_message_at: Size,
   settings: Settings,
 ) -> Int {
+  proved require marker_at < own_message_at < recorded.size
+  proved require lists_messages(message_at, recorded, settings.rate)
+  claim result == window_limit(recorded, marker_at, own_message_at, settings)
+
   window_ms = settings.window_ms else return own_message_at
   rate = settings.rate else panic("a window is only given with a rate")
   :marker(stimulus) = recorded[marker_at] else panic("a window starts at a marker")
   for at in marker_at + 1..recorded.size {
+    invariant every earlier in marker_at + 1..at {
+      not closes_window(recorded, marker_at, own_message_at, earlier, settings)
+    }
+
     // Another trial's message shows that its marker has been sent, even if a dropout hid it.
     if at > own_message_at and recorded[at] is :details(_) { return at }
     :marker(pulse) = recorded[at] else continue
@@ -409,6 +488,8 @@ fn Event.set_response(edit self, stimulus: Pulse, window: [Frame], settings: Set
 }
 
 fn find_response(window: [Frame], settings: Settings) -> Int? {
+  claim result == window.find_where(frame => is_response(frame, settings))
+
   window.find_where(frame => frame is :marker(pulse) and settings.label(pulse) == :response)
 }
 

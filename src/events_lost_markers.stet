@@ -2,6 +2,101 @@
 // in the window before. The messages are numbered, so they tell how many markers there should be.
 part of events
 
+// Whether fewer trials are known to have begun after the response than were sent since the trial's
+// own message, so that one of them may have begun before it.
+spec fn may_follow_lost_marker(
+  recorded: [Frame],
+  own_message_at: Int,
+  response_at: Int,
+  latest: Header?,
+  settings: Settings,
+) -> Bool {
+  opaque
+  if not 0 <= own_message_at < response_at < recorded.size { return false }
+  :details(own) = recorded[own_message_at] else return false
+  header = latest else return false
+
+  stop = count_limit(recorded, response_at, own.trial)
+  next = recorded.get(stop)
+  seen = range_list(response_at + 1, stop)
+    .count(at => stands_for_trial(recorded, at, own.spacing, settings))
+  unseen = if is_due_after(recorded, response_at, stop, settings.rate) { 1 } else { 0 }
+  seen + unseen < trials_since(own.trial, header, recorded[own_message_at + 1..response_at], next)
+}
+
+spec fn is_other_runs(frame: Frame, trial: Trial) -> Bool {
+  frame is :header(header) and not (header.plan == trial.plan and header.block > trial.block)
+}
+
+spec fn ends_count(frame: Frame, trial: Trial) -> Bool {
+  frame is :details(_) or is_other_runs(frame, trial)
+}
+
+// Where the next trial's message or the next run is, or else the end of the recording.
+spec fn count_limit(recorded: [Frame], response_at: Int, trial: Trial) -> Int {
+  opaque
+
+  claim if 0 <= response_at < recorded.size {
+    response_at < result <= recorded.size
+      and (result == recorded.size or ends_count(recorded[result], trial))
+      and every at in response_at + 1..result { not ends_count(recorded[at], trial) }
+  }
+
+  range_list(0, recorded.size)
+      .find_where(at => response_at < at and ends_count(recorded[at], trial))
+    else recorded.size
+}
+
+spec fn trials_since(trial: Trial, header: Header, between: [Frame], next: Frame?) -> Int {
+  opaque
+  new_run = between.find_last_where(frame => is_other_runs(frame, trial))
+  if next is some(:details(Received { trial: later, .. })) {
+    is_same_run = new_run is none and later.plan == trial.plan
+    if is_same_run and later.number == trial.number { return 1 }
+    if is_same_run and later.number > trial.number { return later.number - trial.number }
+    header.trials_in_plan - trial.number + later.number
+  } else if new_run is some(at) and between[at] is :header(other) {
+    header.trials_in_plan - trial.number + other.trials_in_plan
+  } else {
+    header.trials_in_plan - trial.number
+  }
+}
+
+spec fn is_trial_number(recorded: [Frame], value: u8) -> Bool {
+  any frame in recorded {
+    frame is :details(received) and received.trial.marker == value
+  }
+}
+
+spec fn lists_trial_numbers(markers: Set<u8>, recorded: [Frame]) -> Bool {
+  every value: u8 { markers.has(value) == is_trial_number(recorded, value) }
+}
+
+spec fn stands_for_trial(recorded: [Frame], at: Int, spacing: Int, settings: Settings) -> Bool {
+  some(:marker(pulse)) = recorded.get(at) else return false
+  if pairing.message_of(recorded, at, settings.rate) is not none { return true }
+  if given_label(pulse, settings) is not none { return false }
+  match recorded.get(at + 1) {
+    some(:damaged(_)) => true
+    some(:marker(other))
+      if other.value == pulse.value and other.onset <= pulse.onset + 5 * spacing => false
+    else => is_trial_number(recorded, pulse.value)
+  }
+}
+
+// Whether this is a message that has no marker since the response, and is over five spacings too
+// late to be a marker's that came before it.
+spec fn is_due_after(recorded: [Frame], response_at: Int, at: Int, rate: Rate?) -> Bool {
+  0 <= response_at < at < recorded.size
+    and recorded[response_at] is :marker(response)
+    and recorded[at] is :details(received)
+    and rate is some(known)
+    and pairing.lateness(received, response, known) > 5000 * received.spacing
+    and every frame in recorded[response_at + 1..at] {
+      if frame is :marker(pulse) { pulse.value != received.trial.marker }
+    }
+}
+
 // Whether a later trial may have begun between this trial's message and its response.
 fn may_be_anothers(
   recorded: [Frame],
@@ -11,6 +106,12 @@ fn may_be_anothers(
   settings: Settings,
   context: Context,
 ) -> Bool {
+  proved require lists_messages(message_at, recorded, settings.rate)
+  proved require lists_trial_numbers(context.trial_markers, recorded)
+  proved require response_at < recorded.size and recorded[response_at] is :marker(_)
+  claim result
+    == may_follow_lost_marker(recorded, own_message_at, response_at, context.header, settings)
+
   if response_at < own_message_at { return false }
   :details(own) = recorded[own_message_at] else panic("a marker is only paired with a message")
   header = context.header else panic("a row that has no flag has its header")
@@ -20,6 +121,10 @@ fn may_be_anothers(
   while recorded.get(stop) is some(frame)
       and frame is not :details(_)
       and not starts_run(frame, own.trial) {
+    invariant response_at < stop <= count_limit(recorded, response_at, own.trial)
+    invariant found == range_list(response_at + 1, stop)
+      .count(at => stands_for_trial(recorded, at, own.spacing, settings))
+
     if message_at[stop] is not none
         or is_lone_trial(frame, recorded.get(stop + 1), own.spacing, settings, context) {
       found += 1
@@ -44,6 +149,8 @@ fn starts_run(frame: Frame, trial: Trial) -> Bool {
 // How many trials came after this one, through the one whose message is `next`, or else through
 // the end of the run. Another run may have started among the frames that are `between`.
 fn trials_sent(trial: Trial, header: Header, between: [Frame], next: read Frame?) -> Int {
+  claim result == trials_since(trial, header, between, next)
+
   left_in_run = header.trials_in_plan - trial.number
   new_run = between.last_where(frame => starts_run(frame, trial))
   some(:details(received)) = next else {
@@ -89,8 +196,12 @@ fn is_lost_after(response: Frame, between: [Frame], next: read Frame?, settings:
 
 // The numbers that the readable messages give for their markers.
 fn trial_markers_in(recorded: [Frame]) -> Set<u8> {
+  claim lists_trial_numbers(result, recorded)
+
   var markers = Set<u8>()
-  for frame in recorded {
+  for at, frame in recorded {
+    invariant lists_trial_numbers(markers, recorded[..at])
+
     if frame is :details(received) { markers.add(received.trial.marker) }
   }
 

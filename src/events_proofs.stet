@@ -57,3 +57,19 @@ proof fn one_more_trial(recorded: [Frame], at: Int, rate: Rate?) {
     prove before is none or recorded[at] is not :details(_)
   }
 }
+
+// A window ends by the marker of any later trial, so no response can count for two trials.
+pub proof fn windows_never_overlap(
+  recorded: [Frame],
+  first: Size,
+  later: Size,
+  settings: Settings,
+) {
+  claim if first < later and pairing.message_of(recorded, later, settings.rate) is not none {
+    if pairing.message_of(recorded, first, settings.rate) is some(end) {
+      window_limit(recorded, first, end, settings) <= later
+    }
+  }
+
+  pairing.pairs_never_overlap(recorded, first, later, settings.rate)
+}

@@ -27,7 +27,7 @@ pub spec fn are_pair(recorded: [Frame], marker_at: Int, message_at: Int, rate: R
 }
 
 // How long after its quiet time a message starts, in thousandths of a sample.
-spec fn lateness(received: Received, marker: Pulse, rate: Int) -> Int {
+pub spec fn lateness(received: Received, marker: Pulse, rate: Int) -> Int {
   1000 * (received.start - marker.onset) - received.trial.quiet_ms * rate
 }
 
