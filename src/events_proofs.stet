@@ -73,3 +73,49 @@ pub proof fn windows_never_overlap(
 
   pairing.pairs_never_overlap(recorded, first, later, settings.rate)
 }
+
+// Suppose that a late response is followed by a whole trial of the same run, with only plain
+// markers and responses before it. The response is in doubt just when that trial isn't the next.
+pub proof fn doubted_just_when_a_trial_is_skipped(
+  recorded: [Frame],
+  own_message_at: Size,
+  response_at: Size,
+  next_marker_at: Size,
+  next_message_at: Size,
+  header: Header,
+  settings: Settings,
+) {
+  require own_message_at < response_at < next_marker_at < next_message_at < recorded.size
+  require pairing.message_of(recorded, next_marker_at, settings.rate) == next_message_at
+  require every at in response_at + 1..next_message_at {
+    at == next_marker_at
+      or (recorded[at] is :marker(pulse) and given_label(pulse, settings) is not none)
+  }
+
+  claim if recorded[own_message_at] is :details(own)
+      and recorded[next_message_at] is :details(next)
+      and next.trial.plan == own.trial.plan
+      and next.trial.number > own.trial.number
+      and (every at in own_message_at + 1..response_at {
+        not is_other_runs(recorded[at], own.trial)
+      }) {
+    may_follow_lost_marker(recorded, own_message_at, response_at, header, settings)
+      == (next.trial.number > own.trial.number + 1)
+  }
+
+  :details(own) = recorded[own_message_at] else return
+  prove count_limit(recorded, response_at, own.trial) == next_message_at
+  prove not is_due_after(recorded, response_at, next_message_at, settings.rate)
+  prove every at in response_at + 1..next_message_at {
+    stands_for_trial(recorded, at, own.spacing, settings) == (at == next_marker_at)
+  }
+
+  positions = range_list(response_at + 1, next_message_at)
+  count_differs_at(
+    positions,
+    next_marker_at - response_at - 1,
+    at => stands_for_trial(recorded, at, own.spacing, settings),
+    _ => false,
+  )
+  prove positions.count(at => stands_for_trial(recorded, at, own.spacing, settings)) == 1
+}
