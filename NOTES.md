@@ -5,7 +5,8 @@
   marker, nothing ends the window, and an `ok` trial would get the next one's response. Rule 11 comes
   first. So the window also ends at another trial's message, and a row that would be `ok` gets
   `uncertain_response` if a trial's marker may have been lost before its response. It keeps its cells,
-  since the response may well be its own.
+  since the response may well be its own. Two rare losses leave no sign, and README.md gives them
+  under `--window`.
 
 ## Rules that must always hold
 1. Every marker goes out at exactly the time that I planned, and no message overlaps one.
