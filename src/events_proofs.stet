@@ -70,8 +70,6 @@ pub proof fn windows_never_overlap(
       window_limit(recorded, first, end, settings) <= later
     }
   }
-
-  pairing.pairs_never_overlap(recorded, first, later, settings.rate)
 }
 
 // Suppose that a late response is followed by a whole trial of the same run, with only plain
@@ -104,7 +102,6 @@ pub proof fn doubted_just_when_a_trial_is_skipped(
   }
 
   :details(own) = recorded[own_message_at] else return
-  prove count_limit(recorded, response_at, own.trial) == next_message_at
   prove not is_due_after(recorded, response_at, next_message_at, settings.rate)
   prove every at in response_at + 1..next_message_at {
     stands_for_trial(recorded, at, own.spacing, settings) == (at == next_marker_at)
@@ -117,5 +114,4 @@ pub proof fn doubted_just_when_a_trial_is_skipped(
     at => stands_for_trial(recorded, at, own.spacing, settings),
     _ => false,
   )
-  prove positions.count(at => stands_for_trial(recorded, at, own.spacing, settings)) == 1
 }
