@@ -84,3 +84,81 @@ README.md or NOTES.md names each of these, and I saw each. The first three go fu
   - A cut from one trial to the same place in the next gives the first the second's details.
   - A lost header is replaced by that of another plan with the same id.
   - A trial with a `--plain` number and a damaged message is listed as `plain`.
+
+## 2027-01-08, a second review, at 69bfd23
+The code hasn't changed since the review above, so its bugs and gaps stand, and aren't repeated here.
+
+### What was tried
+All of it went through the built program.
+- 120,000 decodes with `--raw` of 3,000 generated sessions, each of one run. They had `--glitch` from
+  0 to 5, holds and rests down to the shortest allowed, and lines that bounced or lagged one by one.
+  The faults were lines stuck on or off, bursts of noise, dropouts that give 0 or repeat the last
+  sample, and recordings that start late or stop early. All 6,000 good decodes were right and had no
+  flag. No `ok` row had another trial's details, and no trial was lost with exit 0. Two `ok` rows had
+  a lost trial's response, where a stuck line made stray markers, which is a gap above. Three
+  took noise or a repeated glitch for a response, each with exit 1.
+- Stuck senders, interleaved plans, invisible characters, names that differ only by a space, and odd
+  ways to write `time_ms`, `--hold`, `--glitch` and `--rate`.
+- Links, pipes, folders, closed input and output, a file name that isn't UTF-8, and text with `--raw`.
+- 99,999 refusals and 300,003 warnings all reached a slow reader. 7.2 million random samples took
+  3 s and 1.5 GB with `--glitch 0`, and 13 MB with the default.
+
+### Bugs
+These use the helpers above, and one that sends A's message again in place of B's:
+
+    stuck() { awk '{ s[NR] = $0; print (NR > 3010 && NR <= 4000 ? s[NR - 2000] : $0) }'; }
+
+**1. A cell with only a direction mark looks empty, but wipes out its block's value.** Such marks
+come with text that's pasted from Hebrew or Arabic documents. This one is U+200F.
+
+    record block,,,RED trial,1000,11,$'\xe2\x80\x8f' | tmp/main decode -
+
+- Right answer: `1000,1002,11,1,1,ok,RED`, as it is for U+200B. NOTES.md says that a cell with only
+  spaces or zero-width characters is empty, so the trial inherits.
+- The program printed `1000,1002,11,1,1,ok,` and the invisible mark, and exited with 0. So the trial
+  loses its condition unnoticed. The same goes for U+200E, U+061C, U+202A with U+202C, and U+FE0F.
+
+**2. A stuck sender gives an `ok` trial the previous trial's details, if their first copy is damaged.**
+This takes two faults. Here a press damages A's message, and the sender repeats it after B's marker.
+
+    abc | stuck | fill 1200 1210 100 | decode
+
+- Right answer: the row at 3000 is B's, so it isn't `ok` with A's details. Without the press, it's
+  `out_of_order`. Rule 5 allows just two limits, and here nothing is cut out and there's one plan.
+- The program printed `3000,3002,11,1,1,ok,,,A`. It exits with 1, flags the row at 1000 and says that
+  trial 2's details didn't arrive, but casts no doubt on the wrong row.
+
+**3. Minor: if the lines are slow to change, one dropout leaves an `ok` row later than README.md says.**
+The sender is evenly timed. The lines take two samples to leave B's marker, and two to begin the next
+value, which is within `--glitch 2`. A dropout hides the marker's first seven samples.
+
+    abc | fill 3010 3012 11 | fill 3020 3022 0 | fill 2990 3007 0 | tmp/main decode -
+
+- Right answer: by README.md, an `ok` row is at most glitch + 2 samples late, which is 4.
+- The program printed `3007,3007,11,1,2,ok,B`, which is 7 late, and exited with 0. With only the first
+  lag, a row can be 5 late. It does follow the owner's rule for `short_marker`, so it may be the
+  promise that has to change. Generated sessions broke the bound in 300 of 18,000 such dropouts.
+
+### Gaps for the owner to decide
+I saw each of these. README.md doesn't warn of the first three.
+
+- **A recording that stops inside the last trial's window makes it a miss.**
+  `abc | fill 5900 5910 100 | head -n 5500 | decode` leaves C `ok` with no response, and exits with 0,
+  though only 500 ms of its 5000 were recorded.
+- **A dropout inside a held press makes two presses of it.**
+  `abc | fill 1600 1700 100 | fill 1640 1650 0 | decode` has two `response` rows, and exits with 0.
+- **If the eighth line fails during a header, a letter can become a response.** Without it, `d` is 100.
+  `record block,,, trial,1000,11,A block,,,d trial,3000,11,B | fill 2860 2870 100 | decode` gives
+  A `ok,100,1860`, though nobody pressed. The exit code is 1, for the header.
+- **A marker that you didn't list makes an `ok` miss, if it comes after the details.**
+  `abc | fill 1600 1610 101 | fill 1800 1810 100 | decode` flags only the row of the 101. The ticket
+  asks for this, but in a quiet time the same marker would flag the trial.
+- **Lost trials aren't always named, or named clearly.** Each of these exits with 1.
+  - If none of a plan's headers arrived, its last trials go unnamed, as C does in
+    `abc | fill 0 1000 0 | head -n 4000 | decode`.
+  - So do the first run's B and C in
+    `{ abc | head -n 2000; record block,,, trial,1000,12,X; abc | fill 0 1000 0; } | decode`.
+  - A run that's abandoned for another plan is reported "at the end", as if the last run were short:
+    `{ abc | head -n 4000; record block,,, trial,1000,12,X; } | decode`.
+- **A plain marker at time 0 is accepted, but never comes back clean from `simulate`.**
+  `record plain,0,3, block,,, trial,1000,11,A | decode --plain 3` gives sample 2 and `uncertain_onset`.
