@@ -878,3 +878,116 @@ test "a dropout over the next trial doesn't give its response to an ok row" with
     }
   })
 }
+
+// What `simulate` records of this plan at 1000 Hz.
+fn simulated(plan_file: Str) -> List<u8> {
+  schedule_text = run_command("schedule -", input: plan_file).stdout
+  recorded = run_command("simulate - --rate 1000", input: schedule_text).stdout
+  recorded.lines().map(line => u8(line.to_int() else panic("samples are numbers")))
+}
+
+const word_columns = "kind,time_ms,marker,word"
+const abc_plan = "{word_columns}\nblock,,,\ntrial,1000,11,A\ntrial,3000,11,B\ntrial,5000,11,C\n"
+const long_window = "--rate 1000 --response 100 --window 5000"
+
+fn fill(edit samples: [u8], value: u8) {
+  for edit sample in samples { sample = value }
+}
+
+test "a dropout over the next run's first block doesn't give its response to an ok row"
+    with scenarios {
+  with_tool(() => {
+    first = simulated("{word_columns}\nblock,,,\ntrial,1000,11,A\n")
+    second = simulated("{word_columns}\nblock,,,\ntrial,1000,12,B\nblock,,,\ntrial,3000,13,C\n")
+    var samples = first[..2000] + second
+    fill(edit samples[3600..3610], 100)
+    fill(edit samples[2500..3400], 0)
+    expect decoded(samples, long_window).stdout.lines()[1]
+      == "1000,1002,11,1,1,uncertain_response,100,2600,A"
+  })
+}
+
+test "nor does one before a restart whose header is damaged or lost" with scenarios {
+  (start, end) = each((4800, 4830), (4000, 4990))
+  with_tool(() => {
+    whole = simulated(abc_plan)
+    var samples = whole[..4000] + whole
+    fill(edit samples[3600..3610], 100)
+    fill(edit samples[2900..3400], 0)
+    fill(edit samples[start..end], 0)
+    expect decoded(samples, long_window).stdout.lines()[1]
+      == "1000,1002,11,1,1,uncertain_response,100,2600,A"
+  })
+}
+
+fn decoded_with_short_window(input: Str) -> CommandResult {
+  run_command("decode - --glitch 0 --rate 1000 --response 100 --window 150", input: input)
+}
+
+fn response_table(rows: [Str]) -> Text {
+  "sample,settled,marker,block,trial,status,response_marker,rt_ms,word\n{rows.join("\n")}\n"
+}
+
+test "a run's last response is certain only if the next run has its first block" with scenarios {
+  with_tool(() => {
+    arrived: List<(Int, Str)> = [
+      (14, "129 217 233 192 161 161 132 247 239 242 228 132 189 239 202 193 167 131"),
+      (50, "11 130 217 233 192 161 161 171 132 193 207 163 166 249 206 131"),
+      (195, "100"),
+      (214, "129 236 249 178 162 162 132 247 239 242 228 132 186 254 251 226 220 131"),
+      (250, "13 130 236 249 178 162 162 173 132 195 197 203 176 235 179 131"),
+    ]
+
+    expect decoded_with_short_window(bursts(401, arrived)) == CommandResult {
+      exit_code: 1,
+      stdout: response_table([
+        "50,50,11,1,1,uncertain_response,100,145,A",
+        "195,195,100,,,response,,,",
+        "250,250,13,2,2,ok,,,C",
+      ]),
+      stderr: messages([
+        "before sample 252: no details arrived for trial 1",
+        "flagged 1 of 3 events",
+      ]),
+    }
+
+    others: List<(Int, Str)> = [
+      (95, "100"),
+      (114, "129 236 249 178 161 162 132 247 239 242 228 132 161 181 184 168 191 131"),
+      (150, "12 130 236 249 178 161 161 172 132 194 191 185 194 191 172 131"),
+    ]
+
+    expect decoded_with_short_window(bursts(401, arrived + others)) == CommandResult {
+      stdout: response_table([
+        "50,50,11,1,1,ok,100,45,A",
+        "95,95,100,,,response,,,",
+        "150,150,12,1,1,ok,100,45,B",
+        "195,195,100,,,response,,,",
+        "250,250,13,2,2,ok,,,C",
+      ]),
+    }
+  })
+}
+
+test "a restart with a damaged header casts doubt only on the response before it" with scenarios {
+  with_tool(() => {
+    outcome = decoded_with_short_window(bursts(620, [
+      (14, "129 183 200 196 161 163 132 247 239 242 228 132 210 201 198 185 210 131"),
+      (50, "11 130 183 200 196 161 161 171 132 193 202 245 218 211 185 131"),
+      (195, "100"),
+      (214, "129 183 200 196 161 163 132 247 0 0 228 132 210 201 198 185 210 131"),
+      (250, "11 130 183 200 196 161 161 171 132 193 202 245 218 211 185 131"),
+      (350, "11 130 183 200 196 161 162 171 132 194 176 190 233 163 237 131"),
+      (450, "11 130 183 200 196 161 163 171 132 195 191 163 242 188 190 131"),
+    ]))
+
+    expect outcome.exit_code == 1
+    expect outcome.stdout == response_table([
+      "50,50,11,1,1,uncertain_response,100,145,A",
+      "195,195,100,,,response,,,",
+      "250,250,11,1,1,out_of_order,,,A",
+      "350,350,11,1,2,ok,,,B",
+      "450,450,11,1,3,ok,,,C",
+    ])
+  })
+}
