@@ -1,0 +1,120 @@
+// Sends several runs as frames, loses some of those, and compares the rows with what was sent.
+import random
+import ./events { Event, Settings }
+import ./filter { Pulse }
+import ./frames { Frame, Received }
+import ./message { Header, Trial }
+
+// Each plan is the blocks of its trials, and its position here is its id.
+const plans: List<List<Int>> = [[1], [1, 1, 1], [1, 2], [1, 1, 2], [1, 2, 2, 3]]
+
+type PlanAt = Int where 0 <= it < 5
+type TrialCount = Int where 1 <= it <= 3
+data Run { plan: PlanAt, stops_after: TrialCount? = none }
+type Runs = List<Run> where 1 <= it.size <= 4
+
+// `step` is the frame's position in its run.
+data Sent { frame: Frame, plan: PlanAt, run: Int, step: Int }
+
+// A sample takes a millisecond. Every trial has marker 11, and is answered after its message.
+const trial_samples = 1000
+const reaction_samples = 500
+
+fn marker(value: u8, onset: Size) -> Frame {
+  :marker(Pulse { value, onset, settled: onset, end: onset + 5, is_exact: true })
+}
+
+fn details(trial: Trial, start: Size) -> Frame {
+  :details(Received { trial, start, spacing: 10, longest_gap: 10, shortest_length: 5 })
+}
+
+fn send(runs: [Run]) -> List<Sent> {
+  var sent = List<Sent>(), onset = 0
+  for run, Run { plan, stops_after } in runs {
+    blocks = plans[plan]
+    var own = List<Frame>()
+    for at, block in blocks.first_items(stops_after else blocks.size) {
+      if blocks.get(at - 1) != block {
+        own.push(:header(Header { plan, block, trials_in_plan: blocks.size, details: [] }))
+      }
+
+      onset += trial_samples
+      trial = Trial { plan, block, number: at + 1, marker: 11, values: [] }
+      own += [marker(11, onset), details(trial, onset + 10), marker(100, onset + reaction_samples)]
+    }
+
+    for step, frame in own { sent.push(Sent { frame, plan, run, step }) }
+  }
+
+  sent
+}
+
+fn rows(arrived: [Sent]) -> List<Event> {
+  settings = Settings { glitch: 2, rate: 1000, responses: [100], window_ms: 60_000 }
+  events.assemble(arrived.map(sent => sent.frame), settings)
+}
+
+// This is false just under README.md's limit, where a run leaves no message, or its messages carry
+// on from those of the run before.
+fn shows_every_run(arrived: [Sent], run_count: Int) -> Bool {
+  readable = arrived.filter(sent => sent.frame is not :marker(_))
+  for run in 1..run_count {
+    last = readable.last_where(sent => sent.run == run - 1) else return false
+    first = readable.first_where(sent => sent.run == run) else return false
+    if first.plan == last.plan and first.step > last.step { return false }
+  }
+
+  true
+}
+
+// Each dropout is the positions of the first frame that it hides, and of the first after those.
+fn check_dropouts(runs: [Run], sent: [Sent], dropouts: [(Int, Int)]) {
+  var arrived = List<Sent>()
+  for at, item in sent {
+    if not dropouts.any(((start, end)) => start <= at < end) { arrived.push(item) }
+  }
+
+  if not shows_every_run(arrived, runs.size) { return }
+  for row in rows(arrived) {
+    if row.flags.is_empty() and row.response is some(response) {
+      expect response.micros == 1000 * reaction_samples
+    }
+  }
+}
+
+test "with two runs, no one dropout gives an unflagged trial another's response" {
+  runs = [Run { plan: each(0..5), stops_after: each(none, 1, 2) }, Run { plan: each(0..5) }]
+  sent = send(runs)
+  for start in 0..sent.size {
+    for end in start..=sent.size { check_dropouts(runs, sent, [(start, end)]) }
+  }
+}
+
+test "nor do several, however many runs there are" (runs: Runs, seed: u64) {
+  sent = send(runs)
+  var rng = random.new(seed)
+  for round in 0..300 {
+    dropouts: List<(Int, Int)> = List.filled_by(1 + round % 6, _ => {
+      start = rng.below(sent.size)
+      (start, start + 1 + rng.below(5))
+    })
+
+    check_dropouts(runs, sent, dropouts)
+  }
+}
+
+test "if whole runs lose only messages, each trial that has its own keeps a certain response" (
+  drawn: Runs,
+  seed: u64,
+) {
+  sent = send(drawn.map(run => Run { plan: run.plan }))
+  var rng = random.new(seed)
+  for round in 0..100 {
+    arrived = sent.filter(item => item.frame is :marker(_) or rng.below(6) >= round % 4)
+    if not shows_every_run(arrived, drawn.size) { continue }
+    for row in rows(arrived).filter(row => row.trial is not none) {
+      expect row.response?.micros == 1000 * reaction_samples
+      expect not row.flags.has(:uncertain_response)
+    }
+  }
+}
