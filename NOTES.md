@@ -1,12 +1,10 @@
 # Notes
 
 ## Open questions
-- **Is a flag what you want where `--window` meets rule 11?** If a dropout hides the next trial's
-  marker, nothing ends the window, and an `ok` trial would get the next one's response. Rule 11 comes
-  first. So the window also ends at another trial's message, and a row that would be `ok` gets
-  `uncertain_response` if a trial's marker may have been lost before its response. It keeps its cells,
-  since the response may well be its own. Two rare losses leave no sign, and README.md gives them
-  under `--window`.
+- **Should a stuck sender cast doubt on the response before its repeat?** If a trial's number comes
+  twice, the sender may be stuck, or dropouts may have hidden a restart and the trials around it. The
+  two can give the very same recording, and rule 11 comes first. So a response between the two
+  messages now gives the first trial `uncertain_response`, where it used to be `ok`.
 
 ## Rules that must always hold
 1. Every marker goes out at exactly the time that I planned, and no message overlaps one.
@@ -24,8 +22,12 @@
 9. A good recording from an evenly timed sender never gets `short_marker`, at any rate and with any
    glitches that README.md allows.
 10. Nothing but my own plain markers is scheduled during a trial's quiet time.
-11. However long the quiet times, a dropout never gives an `ok` trial another trial's details or
-    response.
+11. However long the quiet times, and however many runs a recording has, a dropout never gives an
+    `ok` trial another trial's details or response. With `--window`, this has two limits, which
+    README.md describes under that option:
+    - A dropout can hide a whole run's worth of trials, so that the numbers carry on. After a false
+      start, that can be one trial.
+    - A stray marker can make up for a lost trial.
 12. A good recording gives back my whole plan. Without `--window`, it gives each trial's first
     response in its quiet time.
 13. No `rt_ms` is ever greater than my window.
@@ -67,6 +69,8 @@
   has its number, or damage comes right after it, and it isn't the first part of a split marker.
 - A run that stops early looks like one that lost its last trials. So a response after its last
   message gives `uncertain_response`.
+- If a run is first seen at a later block's header, any trial that it lost may have come before that
+  header, unless the markers or the blocks' numbers after it show otherwise.
 - A row that has another flag never gets `uncertain_response` for a lost trial, since it isn't `ok`.
 - A dropout over a marker's end gives `short_marker` too, though the row's position is right.
 - A trial's value isn't sent if it's the same as its block's, so a `no_header` row lacks it.
@@ -75,8 +79,8 @@
 - A recording may hold several runs, and its table has the columns of them all. If the same plan
   starts again, its first trial is flagged `out_of_order`, unless another plan's trials came between.
 - Each run's lost trials are named. A plan has started again when one of its headers repeats, or a
-  message goes back to an earlier block or trial. A trial's message that only repeats the one before
-  is taken for a stuck sender's.
+  message goes back to an earlier block or trial. In these warnings, a trial's message that only
+  repeats the one before is taken for a stuck sender's.
 - A spike within a glitch's length before a marker can't be told from its start, so it moves
   `sample` without a flag.
 - A sample may be written as a whole float, such as 5.0. Blank lines may only end a recording.

@@ -346,8 +346,8 @@ fn late_row(number: Int, before: [Frame], after: [Frame]) -> Text {
 }
 
 // A marker at this sample, and its message.
-fn whole_trial(number: Int, onset: Size, plan: PlanId = 1) -> List<Frame> {
-  [marker(5, onset), details(1, number, onset + 10, [], plan: plan)]
+fn whole_trial(number: Int, onset: Size, plan: PlanId = 1, block: Int = 1) -> List<Frame> {
+  [marker(5, onset), details(block, number, onset + 10, [], plan: plan)]
 }
 
 const certain = "100+400000us"
@@ -358,7 +358,7 @@ test "a response after the details is uncertain if a trial may have been lost be
   expect late_row(1, [], whole_trial(3, 900)) == uncertain
   expect late_row(1, [:damaged(400)], whole_trial(3, 900)) == uncertain
   expect late_row(1, [], [:damaged(600)] + whole_trial(3, 900)) == uncertain
-  expect late_row(1, [header(2, "right")], whole_trial(2, 900)) == certain
+  expect late_row(1, [header(2, "right")], whole_trial(2, 900, block: 2)) == certain
   expect late_row(8, [], []) == uncertain
   expect late_row(9, [], []) == certain
 }
@@ -416,6 +416,47 @@ test "a lost trial may be the last of one run, or the first of the next" {
   expect late_row(9, [start], []) == uncertain
 }
 
-test "a stuck sender's next trial isn't taken for a lost one" {
-  expect late_row(3, [], whole_trial(3, 900)) == certain
+test "a repeated number may be a restart's, though it may be a stuck sender's" {
+  number = each(1, 3, 9)
+  expect late_row(number, [], whole_trial(number, 900)) == uncertain
+}
+
+test "a block that goes back shows a restart, even if the trials' numbers carry on" {
+  expect late_row(1, [header(2, "right")], whole_trial(2, 900)) == uncertain
+  expect late_row(1, [], [header(2, "right")] + whole_trial(2, 900)) == uncertain
+  expect late_row(1, [header(2, "right")], [header(2, "right")] + whole_trial(2, 900, block: 2))
+    == uncertain
+}
+
+test "a run that left only a header has lost its trials" {
+  start = header(1, "left", plan: 2)
+  expect late_row(9, [start], whole_trial(1, 900, 3)) == uncertain
+  expect late_row(9, [start, start], whole_trial(1, 900, 2)) == uncertain
+}
+
+test "if a run is first seen at a later block, each trial before that needs a marker" {
+  plan: PlanId = 2
+  second = header(2, "right", plan: plan)
+  expect late_row(9, [], [second]) == uncertain
+  expect late_row(9, [], [second, marker(5, 700)] + whole_trial(2, 900, plan, 2)) == uncertain
+
+  one_found: List<Frame> = [marker(5, 600), second]
+  expect late_row(9, [], one_found + whole_trial(2, 900, plan, 2)) == certain
+  expect late_row(9, [], one_found + whole_trial(3, 900, plan, 3)) == certain
+  expect late_row(9, [], one_found + [marker(5, 700)] + whole_trial(3, 900, plan, 2)) == certain
+  expect late_row(
+    9,
+    [],
+    one_found + [marker(4, 700), :damaged(710), details(2, 3, 910, [], plan: plan)],
+  ) == certain
+
+  // The first block may have had two trials.
+  expect late_row(9, [], one_found + whole_trial(3, 900, plan, 2)) == uncertain
+  expect late_row(9, [], one_found) == uncertain
+}
+
+test "the largest numbers that a message can have don't overflow the count of trials" {
+  largest = Int.max_value()
+  huge = Frame.header(Header { plan: 2, block: largest, trials_in_plan: largest, details: [] })
+  expect late_row(1, [huge, huge], [huge, huge] + whole_trial(largest, 900, 2)) == uncertain
 }

@@ -16,50 +16,95 @@ spec fn may_follow_lost_marker(
   :details(own) = recorded[own_message_at] else return false
   header = latest else return false
 
-  stop = count_limit(recorded, response_at, own.trial)
-  next = recorded.get(stop)
-  seen = range_list(response_at + 1, stop)
-    .count(at => stands_for_trial(recorded, at, own.spacing, settings))
-  unseen = if is_due_after(recorded, response_at, stop, settings.rate) { 1 } else { 0 }
-  seen + unseen < trials_since(own.trial, header, recorded[own_message_at + 1..response_at], next)
+  stop = count_limit(recorded, response_at, header)
+  between = recorded[own_message_at + 1..stop]
+  sent = trials_since(own.trial.number, header, between, recorded.get(stop))
+    + trials_before_header(recorded, stop, own.spacing, settings)
+  trials_seen(recorded, response_at, stop, own.spacing, settings) < sent
 }
 
-spec fn is_other_runs(frame: Frame, trial: Trial) -> Bool {
-  frame is :header(header) and not (header.plan == trial.plan and header.block > trial.block)
+spec fn is_other_runs(frame: Frame, latest: Header) -> Bool {
+  frame is :header(header) and not (header.plan == latest.plan and header.block > latest.block)
 }
 
-spec fn ends_count(frame: Frame, trial: Trial) -> Bool {
-  frame is :details(_) or is_other_runs(frame, trial)
+spec fn may_share_run(trial: Trial, latest: Header) -> Bool {
+  trial.plan == latest.plan and latest.block <= trial.block
+}
+
+spec fn ends_count(frame: Frame, header: Header) -> Bool {
+  frame is :details(_) or is_other_runs(frame, header)
 }
 
 // Where the next trial's message or the next run is, or else the end of the recording.
-spec fn count_limit(recorded: [Frame], response_at: Int, trial: Trial) -> Int {
+spec fn count_limit(recorded: [Frame], response_at: Int, header: Header) -> Int {
   opaque
 
   claim if 0 <= response_at < recorded.size {
     response_at < result <= recorded.size
-      and (result == recorded.size or ends_count(recorded[result], trial))
-      and every at in response_at + 1..result { not ends_count(recorded[at], trial) }
+      and (result == recorded.size or ends_count(recorded[result], header))
+      and every at in response_at + 1..result { not ends_count(recorded[at], header) }
   }
 
   range_list(0, recorded.size)
-      .find_where(at => response_at < at and ends_count(recorded[at], trial))
+      .find_where(at => response_at < at and ends_count(recorded[at], header))
     else recorded.size
 }
 
-spec fn trials_since(trial: Trial, header: Header, between: [Frame], next: Frame?) -> Int {
+spec fn latest_header(first: Header, later: [Frame]) -> Header {
+  last = later.last() else return first
+  if last is :header(header) { header } else { latest_header(first, later[..later.size - 1]) }
+}
+
+// How many trials are in the runs that these frames show to be over.
+spec fn trials_in_past_runs(first: Header, later: [Frame]) -> Int {
+  last = later.last() else return 0
+  others = later[..later.size - 1]
+  latest = latest_header(first, others)
+  trials_in_past_runs(first, others)
+    + if is_other_runs(last, latest) { latest.trials_in_plan } else { 0 }
+}
+
+spec fn trials_since(number: Int, header: Header, between: [Frame], next: Frame?) -> Int {
   opaque
-  new_run = between.find_last_where(frame => is_other_runs(frame, trial))
-  if next is some(:details(Received { trial: later, .. })) {
-    is_same_run = new_run is none and later.plan == trial.plan
-    if is_same_run and later.number == trial.number { return 1 }
-    if is_same_run and later.number > trial.number { return later.number - trial.number }
-    header.trials_in_plan - trial.number + later.number
-  } else if new_run is some(at) and between[at] is :header(other) {
-    header.trials_in_plan - trial.number + other.trials_in_plan
+  past = trials_in_past_runs(header, between)
+  latest = latest_header(header, between)
+  some(:details(Received { trial, .. })) = next else return past + latest.trials_in_plan - number
+  is_same_run = may_share_run(trial, latest) and past + trial.number > number
+  past + (if is_same_run { 0 } else { latest.trials_in_plan }) + trial.number - number
+}
+
+// How many trials are known to have begun after the frame at `start`, through the one at `stop`.
+spec fn trials_seen(
+  recorded: [Frame],
+  start: Int,
+  stop: Int,
+  spacing: Int,
+  settings: Settings,
+) -> Int {
+  opaque
+  range_list(start + 1, stop).count(at => stands_for_trial(recorded, at, spacing, settings))
+    + if is_due_after(recorded, start, stop, settings.rate) { 1 } else { 0 }
+}
+
+// The most trials that a run can have had before this frame, if it's a header.
+spec fn trials_before_header(recorded: [Frame], at: Int, spacing: Int, settings: Settings) -> Int {
+  opaque
+  some(:header(header)) = recorded.get(at) else return 0
+  if header.block == 1 { return 0 }
+
+  offset =
+    recorded[at + 1..].find_where(frame => frame is :details(_) | :header(Header { block: 1, .. }))
+  stop = if offset is some(found) { at + 1 + found } else { recorded.size }
+  next = recorded.get(stop)
+  unseen = trials_since(0, header, recorded[at + 1..stop], next)
+    - trials_seen(recorded, at, stop, spacing, settings)
+  most = if next is some(:details(Received { trial, .. })) and may_share_run(trial, header) {
+    trial.number - (trial.block - header.block + 1)
   } else {
-    header.trials_in_plan - trial.number
+    header.trials_in_plan - 1
   }
+
+  max(header.block - 1, min(unseen, most))
 }
 
 spec fn is_trial_number(recorded: [Frame], value: u8) -> Bool {
@@ -84,15 +129,15 @@ spec fn stands_for_trial(recorded: [Frame], at: Int, spacing: Int, settings: Set
   }
 }
 
-// Whether this is a message that has no marker since the response, and is over five spacings too
-// late to be a marker's that came before it.
-spec fn is_due_after(recorded: [Frame], response_at: Int, at: Int, rate: Rate?) -> Bool {
-  0 <= response_at < at < recorded.size
-    and recorded[response_at] is :marker(response)
+// Whether this is a message that has no marker since `start`. If that's a response, the message
+// also has to be over five spacings too late to be a marker's that came before it.
+spec fn is_due_after(recorded: [Frame], start: Int, at: Int, rate: Rate?) -> Bool {
+  0 <= start < at < recorded.size
     and recorded[at] is :details(received)
-    and rate is some(known)
-    and pairing.lateness(received, response, known) > 5000 * received.spacing
-    and every frame in recorded[response_at + 1..at] {
+    and (if recorded[start] is :marker(response) {
+      rate is some(known) and pairing.lateness(received, response, known) > 5000 * received.spacing
+    })
+    and every frame in recorded[start + 1..at] {
       if frame is :marker(pulse) { pulse.value != received.trial.marker }
     }
 }
@@ -117,54 +162,119 @@ fn may_be_anothers(
   header = context.header else panic("a row that has no flag has its header")
 
   // Up to the next message, every trial that was sent has to be found after the response.
-  var stop = response_at + 1, found = 0
-  while recorded.get(stop) is some(frame)
-      and frame is not :details(_)
-      and not starts_run(frame, own.trial) {
-    invariant response_at < stop <= count_limit(recorded, response_at, own.trial)
-    invariant found == range_list(response_at + 1, stop)
-      .count(at => stands_for_trial(recorded, at, own.spacing, settings))
+  stop =
+    next_or_end(recorded, response_at, frame => frame is :details(_) or starts_run(frame, header))
+  prove stop == count_limit(recorded, response_at, header)
 
-    if message_at[stop] is not none
-        or is_lone_trial(frame, recorded.get(stop + 1), own.spacing, settings, context) {
-      found += 1
-    }
+  between = recorded[own_message_at + 1..stop]
+  sent = trials_sent(own.trial.number, header, between, recorded.get(stop))
+    + trials_in_earlier_blocks(recorded, message_at, stop, own.spacing, settings, context)
+  trials_found(recorded, message_at, response_at, stop, own.spacing, settings, context) < sent
+}
 
-    stop += 1
+// The position of the first match after `at`, or else the end of the recording.
+fn next_or_end(recorded: [Frame], at: Size, matches: fn(Frame) -> Bool) -> Int {
+  offset = recorded[at + 1..].find_where(matches) else return recorded.size
+  at + 1 + offset
+}
+
+// Whether this is a header that can't come after the latest one in the same run.
+fn starts_run(frame: Frame, latest: Header) -> Bool {
+  frame is :header(header) and (header.plan != latest.plan or header.block <= latest.block)
+}
+
+fn can_follow(trial: Trial, latest: Header) -> Bool {
+  trial.plan == latest.plan and trial.block >= latest.block
+}
+
+// How many trials came after trial `number` of the header's run, through the one whose message is
+// `next`, or else through the end of the latest run. Any number of runs may start in `between`.
+fn trials_sent(number: Int, header: Header, between: [Frame], next: read Frame?) -> i128 {
+  claim result == trials_since(number, header, between, next)
+
+  var latest = header, in_past_runs: i128 = 0
+  for at, frame in between {
+    invariant latest == latest_header(header, between[..at])
+    invariant in_past_runs == trials_in_past_runs(header, between[..at])
+
+    if starts_run(frame, latest) { in_past_runs += latest.trials_in_plan }
+    if frame is :header(other) { latest = other }
   }
 
+  through_run = in_past_runs + latest.trials_in_plan - number
+  some(:details(Received { trial, .. })) = next else return through_run
+
+  // A number that only repeats may be a stuck sender's, but it may as well be a restart's.
+  through_trial = in_past_runs + trial.number - number
+  if can_follow(trial, latest) and through_trial > 0 {
+    through_trial
+  } else {
+    through_run + trial.number
+  }
+}
+
+// If a run's first header to arrive is here, the most trials that the run can have had before it.
+// Every block has a trial, but only the messages after the header tell how many there were.
+fn trials_in_earlier_blocks(
+  recorded: [Frame],
+  message_at: [Int?],
+  at: Size,
+  spacing: Int,
+  settings: Settings,
+  context: Context,
+) -> i128 {
+  proved require lists_messages(message_at, recorded, settings.rate)
+  proved require lists_trial_numbers(context.trial_markers, recorded)
+  claim result == trials_before_header(recorded, at, spacing, settings)
+
+  some(:header(header)) = recorded.get(at) else return 0
+  if header.block == 1 { return 0 }
+
+  stop = next_or_end(recorded, at, frame => frame is :details(_) | :header(Header { block: 1, .. }))
   next = recorded.get(stop)
-  if is_lost_after(recorded[response_at], recorded[response_at + 1..stop], next, settings) {
+  not_found = trials_sent(0, header, recorded[at + 1..stop], next)
+    - trials_found(recorded, message_at, at, stop, spacing, settings, context)
+  most = match next {
+    some(:details(Received { trial, .. })) if can_follow(trial, header) =>
+      trial.number - 1 - (trial.block - header.block)
+    else => header.trials_in_plan - 1
+  }
+
+  max(i128(header.block - 1), min(not_found, i128(most)))
+}
+
+// How many trials are known to have begun after the response or the header at `start`, through the
+// one whose message may be at `stop`.
+fn trials_found(
+  recorded: [Frame],
+  message_at: [Int?],
+  start: Size,
+  stop: Size,
+  spacing: Int,
+  settings: Settings,
+  context: Context,
+) -> Int {
+  proved require lists_messages(message_at, recorded, settings.rate)
+  proved require lists_trial_numbers(context.trial_markers, recorded)
+  proved require start < stop <= recorded.size
+  claim result == trials_seen(recorded, start, stop, spacing, settings)
+
+  var found = 0
+  for at in start + 1..stop {
+    invariant found == range_list(start + 1, at)
+      .count(earlier => stands_for_trial(recorded, earlier, spacing, settings))
+
+    if message_at[at] is not none
+        or is_lone_trial(recorded[at], recorded.get(at + 1), spacing, settings, context) {
+      found += 1
+    }
+  }
+
+  if is_lost_after(recorded[start], recorded[start + 1..stop], recorded.get(stop), settings) {
     found += 1
   }
 
-  found < trials_sent(own.trial, header, recorded[own_message_at + 1..response_at], next)
-}
-
-// Whether this is a header that can't come after the trial in the same run.
-fn starts_run(frame: Frame, trial: Trial) -> Bool {
-  frame is :header(header) and (header.plan != trial.plan or header.block <= trial.block)
-}
-
-// How many trials came after this one, through the one whose message is `next`, or else through
-// the end of the run. Another run may have started among the frames that are `between`.
-fn trials_sent(trial: Trial, header: Header, between: [Frame], next: read Frame?) -> Int {
-  claim result == trials_since(trial, header, between, next)
-
-  left_in_run = header.trials_in_plan - trial.number
-  new_run = between.last_where(frame => starts_run(frame, trial))
-  some(:details(received)) = next else {
-    return left_in_run + if new_run is some(:header(other)) { other.trials_in_plan } else { 0 }
-  }
-
-  if new_run is not none
-      or received.trial.plan != trial.plan
-      or received.trial.number < trial.number {
-    return left_in_run + received.trial.number
-  }
-
-  // A sender that's stuck repeats its message for the next trial.
-  max(received.trial.number - trial.number, 1)
+  found
 }
 
 // Whether this is the marker of a trial whose message can't be read. A stray marker mustn't make up
@@ -185,13 +295,16 @@ fn is_lone_trial(
     and not is_split
 }
 
-// Whether `next` is a message whose marker was lost, but wasn't due until after the response.
-fn is_lost_after(response: Frame, between: [Frame], next: read Frame?, settings: Settings) -> Bool {
-  response is :marker(pulse)
-    and next is some(:details(received))
-    and not between.any(frame => frame is :marker(other) and other.value == received.trial.marker)
-    and settings.rate is some(rate)
-    and pairing.is_too_early(pulse, received, rate)
+// Whether `next` is a message whose marker was lost, but wasn't due until after `start`, which is a
+// response or a header. No header is sent between a marker and its message.
+fn is_lost_after(start: Frame, between: [Frame], next: read Frame?, settings: Settings) -> Bool {
+  some(:details(received)) = next else return false
+  if between.any(frame => frame is :marker(other) and other.value == received.trial.marker) {
+    return false
+  }
+
+  :marker(response) = start else return true
+  settings.rate is some(rate) and pairing.is_too_early(response, received, rate)
 }
 
 // The numbers that the readable messages give for their markers.
