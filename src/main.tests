@@ -991,3 +991,59 @@ test "a restart with a damaged header casts doubt only on the response before it
     ])
   })
 }
+
+test "a stuck sender's repeat isn't ok, though a press damaged its first copy" with scenarios {
+  with_tool(() => {
+    whole = simulated(abc_plan)
+    var samples = whole[..3010] + whole[1010..2000] + whole[4000..]
+    fill(edit samples[1200..1210], 100)
+    expect decoded(samples, long_window).stdout.lines()[3] == "3000,3002,11,1,1,out_of_order,,,A"
+  })
+}
+
+test "a trial after a damaged one is out of order unless its number leaves room for that one"
+    with scenarios {
+  with_tool(() => {
+    input = bursts(500, [
+      (14, "129 166 223 166 161 165 132 247 239 242 228 132 173 201 220 192 176 131"),
+      (50, "11 130 166 223 166 0 0 171 132 193 188 173 217 166 253 131"),
+      (150, "11 130 166 223 166 161 161 171 132 193 188 173 217 166 253 131"),
+      (250, "11 130 166 223 166 161 163 171 132 195 199 254 239 211 186 131"),
+      (350, "11 130 166 223 166 0 0 171 132 196 199 242 163 219 160 131"),
+      (450, "11 130 166 223 166 161 165 171 132 197 161 186 229 250 179 131"),
+    ])
+
+    outcome = run_command("decode - --glitch 0", input: input)
+    expect outcome.exit_code == 1 and outcome.stderr.contains("no details arrived for trial 2")
+    expect outcome.stdout == word_table([
+      "50,50,11,,,damaged_details,",
+      "150,150,11,1,1,out_of_order,A",
+      "250,250,11,1,3,ok,C",
+      "350,350,11,,,damaged_details,",
+      "450,450,11,1,5,ok,E",
+    ])
+  })
+}
+
+test "a marker with no details counts as a damaged one, but neither does before a header"
+    with scenarios {
+  with_tool(() => {
+    input = bursts(400, [
+      (14, "129 183 200 196 161 163 132 247 239 242 228 132 210 201 198 185 210 131"),
+      (50, "11 130 183 200 196 161 161 171"),
+      (114, "129 183 200 196 161 163 132 247 239 242 228 132 210 201 198 185 210 131"),
+      (150, "11 130 183 200 196 161 161 171 132 193 202 245 218 211 185 131"),
+      (250, "11"),
+      (350, "11 130 183 200 196 161 162 171 132 194 176 190 233 163 237 131"),
+    ])
+
+    outcome = run_command("decode - --glitch 0", input: input)
+    expect outcome.exit_code == 1 and outcome.stderr.contains("no details arrived for trial 3")
+    expect outcome.stdout == word_table([
+      "50,50,11,,,damaged_details,",
+      "150,150,11,1,1,ok,A",
+      "250,250,11,,,no_details,",
+      "350,350,11,1,2,out_of_order,B",
+    ])
+  })
+}
