@@ -1,6 +1,6 @@
 // Sends several runs as frames, loses some of those, and compares the rows with what was sent.
 import random
-import ./events { Event, Settings }
+import ./events { Event, Settings, WindowMillis }
 import ./filter { Pulse }
 import ./frames { Frame, Received }
 import ./message { Header, Trial }
@@ -49,8 +49,8 @@ fn send(runs: [Run]) -> List<Sent> {
   sent
 }
 
-fn rows(arrived: [Sent]) -> List<Event> {
-  settings = Settings { glitch: 2, rate: 1000, responses: [100], window_ms: 60_000 }
+fn rows(arrived: [Sent], window_ms: WindowMillis? = 60_000) -> List<Event> {
+  settings = Settings { glitch: 2, rate: 1000, responses: [100], window_ms }
   events.assemble(arrived.map(sent => sent.frame), settings)
 }
 
@@ -116,5 +116,40 @@ test "if whole runs lose only messages, each trial that has its own keeps a cert
       expect row.response?.micros == 1000 * reaction_samples
       expect not row.flags.has(:uncertain_response)
     }
+  }
+}
+
+// The trial that was really sent at this row's marker.
+fn trial_sent_at(sent: [Sent], row: Event) -> Trial? {
+  pulse = try row.marker
+  at = try sent.find_where(item => item.frame == :marker(pulse))
+  if sent.get(at + 1)?.frame is some(:details(received)) { received.trial } else { none }
+}
+
+test "a stuck sender gives no unflagged trial another's details, whichever copies are unreadable" {
+  sent = send([Run { plan: each(0..5) }, Run { plan: each(0..5) }])
+  first = each(0..sent.size)
+  :details(repeated) = sent[first].frame else return
+
+  var arrived = copy sent
+  for edit item in arrived[first..] {
+    if item.run == sent[first].run and item.frame is :details(Received { start, .. }) {
+      // A press in the message's place leaves its marker with no details at all.
+      item.frame = each(details(repeated.trial, start), Frame.damaged(start), marker(100, start))
+    }
+  }
+
+  // With a window, a flag for the response would hide the lack of one for the details.
+  for row in rows(arrived, window_ms: none).filter(row => row.flags.is_empty()) {
+    expect row.trial == trial_sent_at(sent, row)
+  }
+}
+
+test "no loss of markers or messages puts a trial of a single run out of order" (seed: u64) {
+  sent = send([Run { plan: each(0..5) }])
+  var rng = random.new(seed)
+  for _ in 0..20 {
+    arrived = sent.filter(_ => rng.below(3) > 0)
+    expect not rows(arrived).any(row => row.flags.has(:out_of_order))
   }
 }
