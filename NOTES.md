@@ -12,9 +12,11 @@
 3. Two equal values in succession remain two values.
 4. A brief glitch while the lines change never becomes an event, and never moves one.
 5. A trial never silently takes the details of another trial, or of another block's header. Given
-   the true `--rate`, this has just two limits, which README.md describes under "Decoding":
+   the true `--rate`, this has just three limits, which README.md describes under "Decoding":
    - Samples that are cut out of a recording can join one trial's marker to a later one's details.
    - If two plans share an id, a lost header can be replaced by the other plan's.
+   - A stuck sender's repeat can be missed if its first copy is unreadable, and the markers and
+     numbers before it don't show that copy.
 6. A trial whose details are damaged or missing is flagged, and its marker stays in the table.
 7. What I put in the plan is what I get back from a good recording.
 8. A trial whose marker is shorter than every value of its message, by more than glitch + 1 samples,

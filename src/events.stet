@@ -14,7 +14,7 @@ pub type Flag =
   | damaged_details  // The message after the marker can't be read.
   | no_marker  // The details arrived, but their marker didn't.
   | no_header  // The trial has its own details, but nothing to inherit from.
-  | out_of_order  // The trial's number isn't above the one before, so its details may be stale.
+  | out_of_order  // The trial's number is too low for its place, so its details may be stale.
   | uncertain_response  // A flagged or lost marker casts doubt on the response, or on its time.
   | short_marker  // A dropout may have hidden the marker's start, so its position may be late.
 
@@ -136,11 +136,12 @@ spec fn is_row_at(recorded: [Frame], at: Int, settings: Settings, event: Event) 
   if event.flags.has(:short_marker) != is_short_at(recorded, at, settings) { return false }
   if not shows_response(recorded, at, settings, event) { return false }
 
-  :marker(pulse) =
-    frame else return shows_marker(none, event) and shows_message(recorded[..at], frame, event)
+  :marker(pulse) = frame
+    else return shows_marker(none, event) and shows_message(recorded[..at], frame, settings, event)
 
   if pairing.message_of(recorded, at, settings.rate) is some(end) {
-    return shows_marker(pulse, event) and shows_message(recorded[..at], recorded[end], event)
+    return shows_marker(pulse, event)
+      and shows_message(recorded[..at], recorded[end], settings, event)
   }
 
   is_damaged = recorded.get(at + 1) is some(:damaged(_))
@@ -268,17 +269,39 @@ spec fn shows_marker(marker: Pulse?, event: Event) -> Bool {
     and event.flags.has(:uncertain_onset) == (marker?.is_exact == false)
 }
 
-spec fn shows_message(earlier: [Frame], frame: Frame, event: Event) -> Bool {
-  :details(Received { trial, .. }) = frame else return false
+spec fn shows_message(earlier: [Frame], frame: Frame, settings: Settings, event: Event) -> Bool {
+  :details(Received { trial, spacing, .. }) = frame else return false
+  previous = frames.trials_in(earlier).last()
+  is_repeat = is_next(trial, previous)
+    and event.marker is some(pulse)
+    and has_flagged_twin(earlier, pulse, spacing, settings)
   event.trial == trial
     and event.label is none
     and not (event.flags.has(:no_details) or event.flags.has(:damaged_details))
-    and event.flags.has(:out_of_order) == is_stale(trial, frames.trials_in(earlier).last())
+    and event.flags.has(:out_of_order) == (is_stale(trial, previous) or is_repeat)
     and inherits(trial, frames.headers_in(earlier).last(), event)
 }
 
 spec fn is_stale(trial: Trial, previous: Trial?) -> Bool {
   previous is some(other) and other.plan == trial.plan and other.number >= trial.number
+}
+
+spec fn is_next(trial: Trial, previous: Trial?) -> Bool {
+  trial.number == 1
+    or (previous is some(other) and other.plan == trial.plan and other.number + 1 == trial.number)
+}
+
+// Whether a marker of this value, which is neither plain nor a response, came after the last
+// readable message and over five spacings before this one.
+spec fn has_flagged_twin(earlier: [Frame], pulse: Pulse, spacing: Int, settings: Settings) -> Bool {
+  opaque
+  any at, frame in earlier {
+    frame is :marker(other)
+      and other.value == pulse.value
+      and given_label(other, settings) is none
+      and other.onset + 5 * spacing < pulse.onset
+      and every later in at + 1..earlier.size { earlier[later] is :marker(_) | :damaged(_) }
+  }
 }
 
 spec fn inherits(trial: Trial, latest: Header?, event: Event) -> Bool {
@@ -368,7 +391,7 @@ pub fn assemble(recorded: [Frame], settings: Settings) -> List<Event> {
       :header(header) => context.header = header
       :marker(pulse) if message_at[at] is some(end) => {
         window = recorded[at + 1..window_end(recorded, message_at, at, end, settings)]
-        var event = paired_event(pulse, window, recorded[end], settings, context)
+        var event = paired_event(recorded[..at], pulse, window, recorded[end], settings, context)
         if event.flags.is_empty()
             and find_response(window, settings) is some(first)
             and may_be_anothers(recorded, message_at, end, at + 1 + first, settings, context) {
@@ -376,7 +399,7 @@ pub fn assemble(recorded: [Frame], settings: Settings) -> List<Event> {
         }
 
         prove shows_response(recorded, at, settings, event)
-        prove shows_message(recorded[..at], recorded[end], event)
+        prove shows_message(recorded[..at], recorded[end], settings, event)
         prove is_row_at(recorded, at, settings, event)
         events.push(event)
       }
@@ -443,8 +466,9 @@ fn window_end(
   recorded.size
 }
 
-// The row of a marker that has its own message, with these frames in its response window.
+// The row of a marker that has its own message, given the frames before it and those in its window.
 fn paired_event(
+  earlier: [Frame],
   pulse: Pulse,
   window: [Frame],
   own_message: Frame,
@@ -453,10 +477,45 @@ fn paired_event(
 ) -> Event {
   :details(received) = own_message else panic("a marker is only paired with a trial's message")
   var event = trial_event(received.trial, context)
+  if may_be_repeat(earlier, pulse, received, settings, context) {
+    event.flags.push_unique(:out_of_order)
+  }
+
   event.set_marker(pulse)
   if not settings.responses.is_empty() { event.set_response(pulse, window, settings) }
   if is_cut_short(pulse, received, settings.glitch) { event.flags.push(:short_marker) }
   event
+}
+
+// Whether a stuck sender may have sent this message before, after another marker, where it couldn't
+// be read. That shows if the trial's number leaves none for the other marker.
+fn may_be_repeat(
+  earlier: [Frame],
+  pulse: Pulse,
+  received: Received,
+  settings: Settings,
+  context: Context,
+) -> Bool {
+  claim result
+    == (is_next(received.trial, context.previous)
+      and has_flagged_twin(earlier, pulse, received.spacing, settings))
+
+  trial = received.trial
+  skips_none = trial.number == 1
+    or (context.previous is some(previous)
+      and previous.plan == trial.plan
+      and previous.number == trial.number - 1)
+  if not skips_none or settings.label(pulse) is not none { return false }
+
+  // A marker that's any closer may be the first part of this one, which a dropout has split.
+  limit = pairing.max_spacings_in_gap * received.spacing
+  last_message = earlier.find_last_where(frame => frame is :header(_) | :details(_))
+  start = if last_message is some(at) { at + 1 } else { 0 }
+  earlier[start..].any(
+    frame => frame is :marker(other)
+      and other.value == pulse.value
+      and pulse.onset - other.onset > limit
+  )
 }
 
 fn Event.set_response(edit self, stimulus: Pulse, window: [Frame], settings: Settings) {

@@ -111,6 +111,40 @@ test "the previous trial's message, sent again, is flagged" {
   expect rows(first + next_plan)[1] == "@400 #1 hand=right word="
 }
 
+// Whether this trial, whose marker is at sample 900, is out of order after these frames.
+fn is_out_of_order(earlier: [Frame], number: Int, responses: [Marker] = []) -> Bool {
+  listed = rows(earlier + whole_trial(number, 900), 1000, responses)
+  listed[listed.size - 1].contains("out_of_order")
+}
+
+test "so is one whose number leaves none for an earlier marker of its value" {
+  lone = marker(5, 400)
+  expect is_out_of_order([lone], 1)
+  expect is_out_of_order([lone, :damaged(410), marker(9, 500), marker(4, 600)], 1)
+  expect is_out_of_order([details(1, 4, 110, [], plan: 2), lone], 1)
+  expect is_out_of_order([details(1, 4, 110, []), header(1, "left"), lone], 5)
+
+  expect not is_out_of_order([lone], 2)
+  expect not is_out_of_order([details(1, 3, 110, []), lone], 5)
+  expect not is_out_of_order([details(1, 4, 110, [], plan: 2), lone], 5)
+}
+
+test "that marker has to be flagged, follow the last message and be over five spacings away" {
+  expect not is_out_of_order([marker(4, 400)], 1)
+  expect not is_out_of_order([marker(5, 400)], 1, responses: [5])
+  expect not is_out_of_order([marker(5, 400), header(1, "left")], 1)
+  expect not is_out_of_order([marker(5, 400), details(1, 1, 600, [])], 2)
+  expect not is_out_of_order([marker(5, 850)], 1)
+  expect is_out_of_order([marker(5, 849)], 1)
+  expect is_out_of_order([marker(5, 820), marker(5, 860)], 1)
+}
+
+test "a trial that's out of order for both reasons has the flag once, in its usual place" {
+  first = each(marker(9, 110), details(1, 1, 110, []))
+  expect rows([first, marker(5, 400), marker(5, 900, is_exact: false), details(1, 1, 910, [])])[2]
+    == "@900 #1 no_header out_of_order uncertain_onset"
+}
+
 test "a plain marker needs no details, but keeps any that are its own" {
   expect rows([marker(9, 100), :damaged(300), marker(9, 700, is_exact: false)])
     == ["@100 plain", "@700 plain uncertain_onset"]
