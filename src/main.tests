@@ -1047,3 +1047,35 @@ test "a marker with no details counts as a damaged one, but neither does before 
     ])
   })
 }
+
+test "a cell of direction marks inherits, and a word keeps its own" with scenarios {
+  with_tool(() => {
+    input = """
+      kind,time_ms,marker,word
+      block,,,RED
+      trial,1000,11,\u{200f}
+      trial,2000,11,\u{202a} \u{61c}\u{fe0f}\u{202c}
+      trial,3000,11,\u{200f}A
+
+      """
+    expect decoded(simulated(input)) == CommandResult {
+      stdout: word_table([
+        "1000,1002,11,1,1,ok,RED",
+        "2000,2002,11,1,2,ok,RED",
+        "3000,3002,11,1,3,ok,\u{200f}A",
+      ]),
+    }
+
+    stdout = "time_ms,value,role\n"
+      + writes(580, "header", "129 198 160 230 161 163 132 247 239 242 228 132 210 197 196")
+      + writes(880, "header", "192 212 208 164 242 131")
+      + writes(1000, "marker", "11")
+      + writes(1020, "details", "130 198 160 230 161 161 171 205 254 164 183 225 131")
+      + writes(2000, "marker", "11")
+      + writes(2020, "details", "130 198 160 230 161 162 171 198 227 162 168 194 131")
+      + writes(3000, "marker", "11")
+      + writes(3020, "details", "130 198 160 230 161 163 171 132 136 194 135 160 135 175 193")
+      + writes(3320, "details", "208 189 168 190 193 131")
+    expect run_command("schedule -", input: input) == CommandResult { stdout }
+  })
+}

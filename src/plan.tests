@@ -50,6 +50,46 @@ test "a cell that only looks empty inherits too" {
   expect trial_in(plan.cues[0]).values == ["", "red"]
 }
 
+// The ranges of Unicode's Default_Ignorable_Code_Point.
+const ignorable_ranges: List<(u32, u32)> = [
+  (0xad, 0xad),
+  (0x34f, 0x34f),
+  (0x61c, 0x61c),
+  (0x115f, 0x1160),
+  (0x17b4, 0x17b5),
+  (0x180b, 0x180f),
+  (0x200b, 0x200f),
+  (0x202a, 0x202e),
+  (0x2060, 0x206f),
+  (0x3164, 0x3164),
+  (0xfe00, 0xfe0f),
+  (0xfeff, 0xfeff),
+  (0xffa0, 0xffa0),
+  (0xfff0, 0xfff8),
+  (0x1bca0, 0x1bca3),
+  (0x1d173, 0x1d17a),
+  (0xe0000, 0xe0fff),
+]
+
+test "each ignorable character leaves a cell or a row empty, and stays on a word" {
+  (first, last) = each(ignorable_ranges)
+  for code in first..=last {
+    mark = Char.of(code) else panic("these are all characters")
+    empty = "{mark} {mark}"
+    plan = read("""
+      kind,time_ms,marker,quiet_ms,hand,word
+      block,{empty},{empty},7,left,
+      {empty},,{mark},,,{empty}
+      trial,900,1,{empty},{empty}, {mark}red{mark}
+      plain,950,2,{empty},{mark},{empty}
+      """)
+
+    expect plan.lines == [4, 5] and plan.cues[0].quiet_ms == 7
+    expect trial_in(plan.cues[0]).values == ["", "{mark}red{mark}"]
+    expect mistake("kind,time_ms,marker,{empty}\n") == "1: a column has no name"
+  }
+}
+
 test "any kind of space is dropped from around any cell, and kept inside one" {
   space = each("\u{a0}", "\u{3000}")
   rows: List<List<Text>> = [
