@@ -44,8 +44,9 @@
 - `decode --plain` also lists markers that can't be planned. One that's sent during a message damages
   it, so the lab has to keep them apart.
 - Blocks and trials are each numbered from 1, through the whole plan.
-- Spaces of any kind around a plan's cells are dropped. A cell with only spaces or zero-width
-  characters is empty, and rows with only empty cells are skipped.
+- Spaces of any kind around a plan's cells are dropped. A cell with only spaces and Unicode's default
+  ignorable characters, such as direction marks, is empty. Any other cell keeps its marks. Rows with
+  only empty cells are skipped, if they have one for each column.
 - A trial can't override its block's value with an empty one.
 - A detail can't have the name of one of the event table's own columns.
 - A plan's times have to rise, from 0 to 10^12 ms. A hold or a rest is from 1 µs to 60 s.

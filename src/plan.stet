@@ -52,7 +52,7 @@ fn read_rows(text: Str) -> (List<Text>, List<Row>) {
   var rows = List<Row>()
   while reader.next() {
     // Spreadsheets save an empty row as a line of commas.
-    if reader.row.all(cell => cell.is_blank()) { continue }
+    if reader.row.all(cell => looks_empty(cell)) { continue }
 
     values = detail_columns.map(at => Text(trimmed(reader.row[at])))
     kind = read_kind(reader)
@@ -62,11 +62,14 @@ fn read_rows(text: Str) -> (List<Text>, List<Row>) {
   (names, rows)
 }
 
-// Untrimmed, a cell with a stray space would look empty and yet override the block's value. Only
-// `is_blank` counts zero-width characters, which are left on a word since they may shape its
-// letters.
+// Untrimmed, a cell with a stray space would look empty and yet override the block's value.
+// Invisible characters are left on a word, since they may shape its letters or set their direction.
 fn trimmed(cell: Str) -> Str {
-  if cell.is_blank() { "" } else { unicode.trim(cell) }
+  if looks_empty(cell) { "" } else { unicode.trim(cell) }
+}
+
+fn looks_empty(cell: Str) -> Bool {
+  cell.chars.all(char => char.is_space() or unicode.is_default_ignorable(char))
 }
 
 fn detail_names(all_names: [Text]) -> List<Text> {
