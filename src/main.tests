@@ -1079,3 +1079,39 @@ test "a cell of direction marks inherits, and a word keeps its own" with scenari
     expect run_command("schedule -", input: input) == CommandResult { stdout }
   })
 }
+
+test "a recording that stops inside the last window doesn't make an ok miss" with scenarios {
+  with_tool(() => {
+    whole = simulated(abc_plan)
+    for samples in [whole[..5500], whole[..]] {
+      expect decoded(samples, long_window) == CommandResult {
+        exit_code: 1,
+        stdout: response_table([
+          "1000,1002,11,1,1,ok,,,A",
+          "3000,3002,11,1,2,ok,,,B",
+          "5000,5002,11,1,3,uncertain_response,,,C",
+        ]),
+        stderr: messages(["flagged 1 of 3 events"]),
+      }
+    }
+  })
+}
+
+test "a miss is ok once the recording has its window's last sample" with scenarios {
+  (size, status, exit_code) = each((400, "uncertain_response", 1), (401, "ok", 0))
+  with_tool(() => {
+    outcome = decoded_with_short_window(bursts(size, [
+      (14, "129 183 200 196 161 163 132 247 239 242 228 132 210 201 198 185 210 131"),
+      (50, "11 130 183 200 196 161 161 171 132 193 202 245 218 211 185 131"),
+      (150, "11 130 183 200 196 161 162 171 132 194 176 190 233 163 237 131"),
+      (250, "11 130 183 200 196 161 163 171 132 195 191 163 242 188 190 131"),
+    ]))
+
+    expect outcome.exit_code == exit_code
+    expect outcome.stdout == response_table([
+      "50,50,11,1,1,ok,,,A",
+      "150,150,11,1,2,ok,,,B",
+      "250,250,11,1,3,{status},,,C",
+    ])
+  })
+}
