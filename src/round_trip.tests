@@ -512,6 +512,16 @@ fn first_press(session: Session, trial_at: Int) -> (u8, F64)? {
   (marker, F64(start - onset) * 1.953125)
 }
 
+// The last sample of a window that starts at this one.
+fn window_last(onset: Int, window_ms: Int) -> Int { onset + window_ms * 512 / 1000 }
+
+// The recording, if it had been stopped earlier or later so as to have this size.
+fn stopped_at(samples: [u8], size: Size) -> List<u8> {
+  var stopped = copy samples.first_items(size)
+  stopped.grow_to(size, 0)
+  stopped
+}
+
 test "a good recording gives each trial the first response in its window, and no later one" (
   steps: LateSteps,
   drawn_window: WindowMillis,
@@ -521,6 +531,7 @@ test "a good recording gives each trial the first response in its window, and no
 ) {
   session = late_session(steps, longer_timing(glitch, more_hold, 0))
   samples = with_glitches(session.samples, glitch, seed)
+  last_onset = session.trials[session.trials.size - 1].onset
   presses = List.filled_by(session.trials.size, at => first_press(session, at))
 
   // Windows that just miss a response, and just reach it, are the likeliest to go wrong.
@@ -530,7 +541,8 @@ test "a good recording gives each trial the first response in its window, and no
   }
 
   for window_ms in windows {
-    (rows, problems) = decode_session(samples, glitch, WindowMillis(window_ms))
+    whole = stopped_at(samples, max(samples.size, window_last(last_onset, window_ms) + 1))
+    (rows, problems) = decode_session(whole, glitch, WindowMillis(window_ms))
     expect problems.is_empty() and rows.all(row => row.flags.is_empty())
     expect rows.filter_map(row => row.marker).map(pulse => (pulse.value, Int(pulse.onset)))
       == session.markers
@@ -545,6 +557,30 @@ test "a good recording gives each trial the first response in its window, and no
         } else {
           none
         }
+    }
+  }
+}
+
+test "wherever the recording stops, a miss is unflagged just if its window was seen to end" (
+  steps: LateSteps,
+  window_ms: WindowMillis,
+  seed: u64,
+) {
+  session = late_session(steps, timing_for(0))
+  var rng = random.new(seed)
+  sizes: List<Int> = session.trials.flat_map(trial => {
+    last = window_last(trial.onset, window_ms)
+    [trial.onset, trial.onset + 1, last, last + 1, rng.below(session.samples.size)]
+  })
+
+  for size in sizes {
+    (rows, _) = decode_session(stopped_at(session.samples, size), 0, window_ms)
+    for row in rows {
+      number = row.trial?.number else continue
+      has_ended = window_last(session.trials[number - 1].onset, window_ms) < size
+        or (session.trials.get(number) is some(next) and next.onset < size)
+      is_known = has_ended or row.response is not none
+      expect row.flags == if is_known { [] } else { [:uncertain_response] }
     }
   }
 }
