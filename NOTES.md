@@ -35,6 +35,7 @@
 13. No `rt_ms` is ever greater than my window.
 14. A good recording gives each trial the first response in its window, whether that came before or
     after its details.
+15. With `--window`, a trial is never an `ok` miss unless the recording lasts until its window ends.
 
 ## Other rules
 - The eighth line is kept for messages, so that no part of one can be taken for a marker.
@@ -75,6 +76,7 @@
 - If a run is first seen at a later block's header, any trial that it lost may have come before that
   header, unless the markers or the blocks' numbers after it show otherwise.
 - A row that has another flag never gets `uncertain_response` for a lost trial, since it isn't `ok`.
+  It does get it for a miss whose window the recording cuts off.
 - A dropout over a marker's end gives `short_marker` too, though the row's position is right.
 - A trial's value isn't sent if it's the same as its block's, so a `no_header` row lacks it.
 - A trial with damaged details inherits nothing either, since it may have overridden any value.

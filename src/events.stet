@@ -15,7 +15,7 @@ pub type Flag =
   | no_marker  // The details arrived, but their marker didn't.
   | no_header  // The trial has its own details, but nothing to inherit from.
   | out_of_order  // The trial's number is too low for its place, so its details may be stale.
-  | uncertain_response  // A flagged or lost marker casts doubt on the response, or on its time.
+  | uncertain_response  // A flagged or lost marker, or the recording's end, leaves it in doubt.
   | short_marker  // A dropout may have hidden the marker's start, so its position may be late.
 
 // The kinds of marker that aren't meant to have details.
@@ -58,6 +58,9 @@ data Context {
   header: Header? = none,
   previous: Trial? = none,
 }
+
+// The frames in a trial's response window, and whether the recording stops before the window does.
+data Window { frames: [Frame], is_cut_off: Bool }
 
 // If the row has a marker and a trial, the trial's message belongs to that very marker.
 spec fn has_own_message(recorded: [Frame], rate: Rate?, event: Event) -> Bool {
@@ -130,11 +133,17 @@ spec fn row_starts(recorded: [Frame], end: Int, rate: Rate?) -> [Int] {
 
 // Whether the row that begins at this frame has all that arrived for it, and just the flags that
 // README.md gives it.
-spec fn is_row_at(recorded: [Frame], at: Int, settings: Settings, event: Event) -> Bool {
+spec fn is_row_at(
+  recorded: [Frame],
+  sample_count: Int,
+  at: Int,
+  settings: Settings,
+  event: Event,
+) -> Bool {
   opaque
   frame = recorded.get(at) else return false
   if event.flags.has(:short_marker) != is_short_at(recorded, at, settings) { return false }
-  if not shows_response(recorded, at, settings, event) { return false }
+  if not shows_response(recorded, sample_count, at, settings, event) { return false }
 
   :marker(pulse) = frame
     else return shows_marker(none, event) and shows_message(recorded[..at], frame, settings, event)
@@ -158,10 +167,22 @@ spec fn is_short_at(recorded: [Frame], at: Int, settings: Settings) -> Bool {
 }
 
 // Only a marker that has its own message can have a response, or be uncertain of one.
-spec fn shows_response(recorded: [Frame], at: Int, settings: Settings, event: Event) -> Bool {
+spec fn shows_response(
+  recorded: [Frame],
+  sample_count: Int,
+  at: Int,
+  settings: Settings,
+  event: Event,
+) -> Bool {
   end = pairing.message_of(recorded, at, settings.rate)
     else return event.response is none and not event.flags.has(:uncertain_response)
-  window = recorded[at + 1..window_limit(recorded, at, end, settings)]
+  :marker(pulse) = recorded[at] else return false
+  limit = window_limit(recorded, at, end, settings)
+  window = recorded[at + 1..limit]
+  is_unfinished = settings.responses.size > 0
+    and event.response is none
+    and limit == recorded.size
+    and lacks_last_sample(pulse, sample_count, settings)
   is_doubtful = (every flag in event.flags { flag == :uncertain_response })
     and window.find_where(frame => is_response(frame, settings)) is some(first)
     and may_follow_lost_marker(
@@ -171,10 +192,16 @@ spec fn shows_response(recorded: [Frame], at: Int, settings: Settings, event: Ev
       frames.headers_in(recorded[..at]).last(),
       settings,
     )
-  recorded[at] is :marker(pulse)
-    and is_first_response(event.response, pulse, window, settings)
+  is_first_response(event.response, pulse, window, settings)
     and event.flags.has(:uncertain_response)
-      == (is_response_uncertain(window, settings) or is_doubtful)
+      == (is_response_uncertain(window, settings) or is_doubtful or is_unfinished)
+}
+
+spec fn lacks_last_sample(stimulus: Pulse, sample_count: Int, settings: Settings) -> Bool {
+  opaque
+  settings.window_ms is some(window_ms)
+    and settings.rate is some(rate)
+    and 1000 * (sample_count - stimulus.onset) <= window_ms * rate
 }
 
 // Whether this frame is too late for the trial's window, or shows that the next trial has begun.
@@ -341,7 +368,7 @@ spec fn knows_only(context: Context, recorded: [Frame]) -> Bool {
   if context.header is some(header) { recorded.has(:header(header)) } else { true }
 }
 
-pub fn assemble(recorded: [Frame], settings: Settings) -> List<Event> {
+pub fn assemble(recorded: [Frame], sample_count: Size, settings: Settings) -> List<Event> {
   // Every marker has one row, in order, whatever became of its details.
   claim markers_listed(result) == frames.markers_in(recorded)
 
@@ -356,7 +383,7 @@ pub fn assemble(recorded: [Frame], settings: Settings) -> List<Event> {
   // What arrived does come back, and no row has a flag that it doesn't deserve.
   claim result.size == row_starts(recorded, recorded.size, settings.rate).size
   claim every row, at in row_starts(recorded, recorded.size, settings.rate) {
-    is_row_at(recorded, at, settings, result[row])
+    is_row_at(recorded, sample_count, at, settings, result[row])
   }
 
   claim every event in result { has_flags_in_order(event) }
@@ -378,7 +405,7 @@ pub fn assemble(recorded: [Frame], settings: Settings) -> List<Event> {
     invariant context.previous == frames.trials_in(recorded[..at]).last()
     invariant events.size == row_starts(recorded, at, settings.rate).size
     invariant every row, start in row_starts(recorded, at, settings.rate) {
-      is_row_at(recorded, start, settings, events[row])
+      is_row_at(recorded, sample_count, start, settings, events[row])
     }
 
     invariant trials_listed(events) == trials_with_rows(recorded, at, settings.rate)
@@ -390,29 +417,34 @@ pub fn assemble(recorded: [Frame], settings: Settings) -> List<Event> {
     match frame {
       :header(header) => context.header = header
       :marker(pulse) if message_at[at] is some(end) => {
-        window = recorded[at + 1..window_end(recorded, message_at, at, end, settings)]
+        limit = window_end(recorded, message_at, at, end, settings)
+        window = Window {
+          frames: recorded[at + 1..limit],
+          is_cut_off: limit == recorded.size and outlasts_recording(pulse, sample_count, settings),
+        }
+
         var event = paired_event(recorded[..at], pulse, window, recorded[end], settings, context)
         if event.flags.is_empty()
-            and find_response(window, settings) is some(first)
+            and find_response(window.frames, settings) is some(first)
             and may_be_anothers(recorded, message_at, end, at + 1 + first, settings, context) {
           event.flags.push(:uncertain_response)
         }
 
-        prove shows_response(recorded, at, settings, event)
+        prove shows_response(recorded, sample_count, at, settings, event)
         prove shows_message(recorded[..at], recorded[end], settings, event)
-        prove is_row_at(recorded, at, settings, event)
+        prove is_row_at(recorded, sample_count, at, settings, event)
         events.push(event)
       }
       :marker(pulse) => {
         event = lone_event(pulse, recorded.get(at + 1), settings)
-        prove is_row_at(recorded, at, settings, event)
+        prove is_row_at(recorded, sample_count, at, settings, event)
         events.push(event)
       }
       :details(received) => {
         if pairing.find_marker(recorded, at, settings.rate) is none {
           var event = trial_event(received.trial, context)
           event.flags.push(:no_marker)
-          prove is_row_at(recorded, at, settings, event)
+          prove is_row_at(recorded, sample_count, at, settings, event)
           events.push(event)
         }
 
@@ -466,11 +498,21 @@ fn window_end(
   recorded.size
 }
 
-// The row of a marker that has its own message, given the frames before it and those in its window.
+// Whether the user gave a window, and the recording lacks the last sample of this marker's.
+fn outlasts_recording(stimulus: Pulse, sample_count: Size, settings: Settings) -> Bool {
+  claim result == lacks_last_sample(stimulus, sample_count, settings)
+
+  window_ms = settings.window_ms else return false
+  rate = settings.rate else panic("a window is only given with a rate")
+  last_sample = stimulus.onset + window_ms * rate / 1000
+  last_sample >= sample_count
+}
+
+// The row of a marker that has its own message, and comes after the frames in `earlier`.
 fn paired_event(
   earlier: [Frame],
   pulse: Pulse,
-  window: [Frame],
+  window: Window,
   own_message: Frame,
   settings: Settings,
   context: Context,
@@ -518,21 +560,21 @@ fn may_be_repeat(
   )
 }
 
-fn Event.set_response(edit self, stimulus: Pulse, window: [Frame], settings: Settings) {
-  claim if old @response is none { is_first_response(@response, stimulus, window, settings) }
-  claim if settings.responses.size > 0 {
-    @flags
-      == if is_response_uncertain(window, settings) {
-        old @flags + [:uncertain_response]
-      } else {
-        old @flags
-      }
+fn Event.set_response(edit self, stimulus: Pulse, window: Window, settings: Settings) {
+  claim if old @response is none {
+    is_first_response(@response, stimulus, window.frames, settings)
+  }
+
+  claim if old @response is none and settings.responses.size > 0 {
+    is_uncertain =
+      is_response_uncertain(window.frames, settings) or (window.is_cut_off and @response is none)
+    @flags == if is_uncertain { old @flags + [:uncertain_response] } else { old @flags }
   }
 
   claim self == Event { ..old self, response: @response, flags: @flags }
 
-  first = find_response(window, settings)
-  if first is some(at) and window[at] is :marker(pulse) {
+  first = find_response(window.frames, settings)
+  if first is some(at) and window.frames[at] is :marker(pulse) {
     rate = settings.rate else panic("without a rate, nothing lies in a window")
     @response = Response {
       marker: pulse.value,
@@ -540,8 +582,9 @@ fn Event.set_response(edit self, stimulus: Pulse, window: [Frame], settings: Set
     }
   }
 
-  end = if first is some(at) { at + 1 } else { window.size }
-  if window[..end].any(frame => is_flagged_marker(frame, settings)) {
+  end = if first is some(at) { at + 1 } else { window.frames.size }
+  may_come_later = first is none and window.is_cut_off
+  if may_come_later or window.frames[..end].any(frame => is_flagged_marker(frame, settings)) {
     @flags.push(:uncertain_response)
   }
 }

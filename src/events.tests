@@ -32,9 +32,11 @@ fn describe(event: Event) -> Text {
   words.join(" ")
 }
 
+const long_enough = 2_000_000_000  // This many samples outlast every window here.
+
 // Marker 9 is plain.
 fn rows(recorded: [Frame], rate: Rate? = none, responses: [Marker] = []) -> List<Text> {
-  assemble(recorded, Settings { glitch: 2, rate, plain: [9], responses })
+  assemble(recorded, long_enough, Settings { glitch: 2, rate, plain: [9], responses })
     .map(event => describe(event))
 }
 
@@ -149,10 +151,11 @@ test "a plain marker needs no details, but keeps any that are its own" {
   expect rows([marker(9, 100), :damaged(300), marker(9, 700, is_exact: false)])
     == ["@100 plain", "@700 plain uncertain_onset"]
 
-  events = assemble([header(1, "left"), marker(5, 100), details(1, 1, 110, [])], Settings {
-    glitch: 2,
-    plain: [5],
-  })
+  events = assemble(
+    [header(1, "left"), marker(5, 100), details(1, 1, 110, [])],
+    long_enough,
+    Settings { glitch: 2, plain: [5] },
+  )
 
   expect events.map(event => describe(event)) == ["@100 #1 hand=left word="]
 }
@@ -185,6 +188,7 @@ test "a marker without its own message is never short" {
 test "a trial's marker may be short even if its number was given as plain" {
   events = assemble(
     [header(1, "left"), marker(5, 100, length: 4), details(1, 1, 110, [])],
+    long_enough,
     Settings { glitch: 2, plain: [5] },
   )
   expect events.map(event => describe(event)) == ["@100 #1 hand=left word= short_marker"]
@@ -297,9 +301,13 @@ test "uncertain_response comes after any flag but short_marker" {
 }
 
 // As timed_rows, but a response may come up to a second after its trial's marker.
-fn window_rows(recorded: [Frame], rate: Rate = 1000) -> List<Text> {
+fn window_rows(
+  recorded: [Frame],
+  rate: Rate = 1000,
+  sample_count: Size = long_enough,
+) -> List<Text> {
   settings = Settings { glitch: 2, rate, plain: [9], responses: [100, 101], window_ms: 1000 }
-  assemble(recorded, settings).map(event => describe(event))
+  assemble(recorded, sample_count, settings).map(event => describe(event))
 }
 
 // The last of its plan's nine trials, with its marker at sample 100, and then these frames.
@@ -319,6 +327,31 @@ test "a window runs between onsets, and isn't rounded to the microsecond" {
   expect window_rows(last_trial([marker(100, 100 + rate)]), rate)[0]
     == "{last_joined} 100+1000000us"
   expect window_rows(last_trial([marker(100, 101 + rate)]), rate)[0] == last_joined
+}
+
+test "a miss is uncertain until the recording has the last whole sample of its window" {
+  settings = Settings { glitch: 2, rate: 999, responses: [100], window_ms: 500 }
+  expect assemble(last_trial([]), 599, settings)[0].flags == [:uncertain_response]
+  expect assemble(last_trial([]), 600, settings)[0].flags == []
+  expect assemble(last_trial([]), 599, Settings { ..settings, window_ms: none })[0].flags == []
+}
+
+// The row of the last trial, if these frames follow it and the recording stops inside its window.
+fn stopped_row(later: [Frame]) -> Text { window_rows(last_trial(later), sample_count: 900)[0] }
+
+test "a response or an early end makes up for a short recording, and nothing else does" {
+  expect stopped_row([marker(100, 500)]) == "{last_joined} 100+400000us"
+  expect stopped_row([marker(4, 500)]) == last_joined
+  expect stopped_row([details(1, 1, 500, [], plan: 2)]) == last_joined
+  expect stopped_row([marker(9, 400), :damaged(500), header(1, "left")])
+    == "{last_joined} uncertain_response"
+}
+
+test "a miss with other flags gets that one too, once and in its usual place" {
+  short = marker(5, 400, is_exact: false, length: 4)
+  recorded = [short, details(1, 1, 410, []), marker(9, 800, is_exact: each(true, false))]
+  expect window_rows(recorded, sample_count: 900)[0]
+    == "@400 #1 no_header uncertain_onset uncertain_response short_marker"
 }
 
 test "the marker that ends a window doesn't flag its trial, but a plain one inside it can" {
@@ -356,7 +389,7 @@ test "a trial's marker ends the window before it, even if it was given as plain 
     marker(100, 700),
   ]
 
-  expect assemble(recorded, settings).map(event => describe(event))
+  expect assemble(recorded, long_enough, settings).map(event => describe(event))
     == ["@100 #8 hand=left word=", "@400 #9 hand=left word= 100+300000us", "@700 response"]
 }
 

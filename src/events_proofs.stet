@@ -72,6 +72,41 @@ pub proof fn windows_never_overlap(
   }
 }
 
+// A trial is only an unflagged miss if the recording outlasts its window, or goes on to a marker or
+// a message that may be another trial's. `assemble` proves `is_row_at` of each of its rows.
+pub proof fn no_miss_is_made_by_stopping(
+  recorded: [Frame],
+  sample_count: Size,
+  at: Size,
+  settings: Settings,
+  event: Event,
+) {
+  require settings.responses.size > 0  // --window is refused without --response.
+  require is_row_at(recorded, sample_count, at, settings, event)
+  require every frame in recorded {
+    if frame is :marker(pulse) { pulse.onset < sample_count }
+  }
+
+  require event.flags.is_empty() and event.trial is not none and event.response is none
+
+  claim if event.marker is some(stimulus)
+      and settings.window_ms is some(window_ms)
+      and settings.rate is some(rate) {
+    1000 * (sample_count - stimulus.onset) > window_ms * rate
+      or (pairing.message_of(recorded, at, settings.rate) is some(end)
+        and any later in end + 1..recorded.size { may_be_trials(recorded, later, settings) })
+  }
+}
+
+spec fn may_be_trials(recorded: [Frame], at: Int, settings: Settings) -> Bool {
+  match recorded.get(at) {
+    some(:marker(pulse)) => given_label(pulse, settings) is none
+      or pairing.message_of(recorded, at, settings.rate) is not none
+    some(:details(_)) => true
+    else => false
+  }
+}
+
 // Whether the headers among these frames are of the first one's plan, and their blocks rise from
 // it.
 spec fn blocks_rise(first: Header, later: [Frame]) -> Bool {

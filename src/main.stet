@@ -150,7 +150,7 @@ fn run_decode(file: cli.FileOrDash, options: DecodeOptions) -> u8 {
     window_ms: options.window,
   }
 
-  rows = events.assemble(recorded, settings)
+  rows = events.assemble(recorded, lines.position, settings)
   print_all(event_table.text(rows, has_responses: not options.response.is_empty()))
 
   var problems = warnings.list(recorded, lines.all_noise())

@@ -92,7 +92,7 @@ fn decode_with(samples: [u8], settings: Settings) -> (List<Event>, List<Text>) {
   var lines = Filter.new(settings.glitch)
   for sample in samples { lines.add(sample) }
   recorded = frames.split(lines.pulses)
-  (events.assemble(recorded, settings), warnings.list(recorded, lines.all_noise()))
+  (events.assemble(recorded, lines.position, settings), warnings.list(recorded, lines.all_noise()))
 }
 
 test "a plan comes back whole, at its exact samples, despite glitches" (
@@ -575,12 +575,11 @@ test "wherever the recording stops, a miss is unflagged just if its window was s
 
   for size in sizes {
     (rows, _) = decode_session(stopped_at(session.samples, size), 0, window_ms)
-    for row in rows {
+    for row in rows.filter(row => row.response is none) {
       number = row.trial?.number else continue
       has_ended = window_last(session.trials[number - 1].onset, window_ms) < size
         or (session.trials.get(number) is some(next) and next.onset < size)
-      is_known = has_ended or row.response is not none
-      expect row.flags == if is_known { [] } else { [:uncertain_response] }
+      expect row.flags == if has_ended { [] } else { [:uncertain_response] }
     }
   }
 }

@@ -19,6 +19,7 @@ data Sent { frame: Frame, plan: PlanAt, run: Int, step: Int }
 // A sample takes a millisecond. Every trial has marker 11, and is answered after its message.
 const trial_samples = 1000
 const reaction_samples = 500
+const sample_count = 100_000  // This outlasts every window.
 
 fn marker(value: u8, onset: Size) -> Frame {
   :marker(Pulse { value, onset, settled: onset, end: onset + 5, is_exact: true })
@@ -51,7 +52,7 @@ fn send(runs: [Run]) -> List<Sent> {
 
 fn rows(arrived: [Sent], window_ms: WindowMillis? = 60_000) -> List<Event> {
   settings = Settings { glitch: 2, rate: 1000, responses: [100], window_ms }
-  events.assemble(arrived.map(sent => sent.frame), settings)
+  events.assemble(arrived.map(sent => sent.frame), sample_count, settings)
 }
 
 // This is false just under README.md's limit, where a run leaves no message, or its messages carry
