@@ -1115,3 +1115,10 @@ test "a miss is ok once the recording has its window's last sample" with scenari
     ])
   })
 }
+
+test "a recording that starts a sample before its first value has no warning" with scenarios {
+  with_tool(() => {
+    expect decoded(simulated("kind,time_ms,marker\nblock,,\ntrial,241,5\n"))
+      == CommandResult { stdout: "sample,settled,marker,block,trial,status\n241,243,5,1,1,ok\n" }
+  })
+}
