@@ -47,6 +47,14 @@ test "lines that never settle are noise" {
   expect found("000121", 2) == "noise 3..6"
 }
 
+test "the zeros that begin a recording aren't noise, but too few of them aren't a rest" {
+  expect found("0011555000", 2) == "5@4/4?"
+  expect found("0131555000", 2) == "5@4/4? noise 1..4"
+  expect found("0100555000", 2) == "5@4/4? noise 1..4"
+  expect found("0011", 2) == ""
+  expect found("00121", 2) == "noise 2..5"
+}
+
 type Small = Int where 0 <= it <= 3
 type Length = Int where 1 <= it <= 5
 
@@ -81,8 +89,10 @@ test "matches a plain model" (pieces: List<(Small, Length)>, glitch: Small) {
   filter = filtered(digits, glitch)
   expect filter.pulses == expected
 
-  // Noise is what lies between the steady runs, if it's longer than a glitch.
-  ends = [0] + steady.map(((_, _, end)) => end)
+  // Noise is what lies between the steady runs, if it's longer than a glitch. The zeros that begin
+  // the recording are never part of it.
+  ends = [digits.bytes.find_where(digit => digit != '0') else digits.size]
+    + steady.map(((_, _, end)) => end)
   starts = steady.map(((_, start, _)) => start) + [digits.size]
   between = List.filled_by(ends.size, at => Noise { start: ends[at], end: starts[at] })
   expect filter.all_noise() == between.filter(noise => noise.end - noise.start > glitch)

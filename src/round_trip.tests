@@ -115,6 +115,21 @@ test "a plan comes back whole, at its exact samples, despite glitches" (
   }
 }
 
+test "a good recording has no flag or warning, however little rest it begins with" (
+  steps: Steps,
+  glitch: Small,
+  seed: u64,
+) {
+  (text, trials) = plan_for(steps, timing_for(glitch))
+  samples = with_glitches(record(text, timing_for(glitch)), glitch, seed)
+  first_change = samples.find_where(sample => sample != 0) else panic("a header was sent")
+  for zeros in 0..=glitch + 1 {
+    (rows, problems) = decode(samples[first_change - zeros..], glitch)
+    expect problems == []
+    expect rows.size == trials.size and rows.all(row => row.flags.is_empty())
+  }
+}
+
 // The proofs cover the stages one at a time, so this joins them up through the printed files.
 test "the printed table has the plan's rows, by way of the printed schedule" (
   steps: Steps,
