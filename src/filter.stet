@@ -14,6 +14,7 @@ pub data Pulse { value: u8, onset: Size, settled: Size, end: Size, is_exact: Boo
 pub fn Pulse.length(self) -> Int { @end - @onset }
 
 // More than `glitch` samples in a row in which nothing was steady, up to but not including `end`.
+// The zeros that begin a recording are never part of it, since the rest may have begun long before.
 pub data Noise { start: Size, end: Size }
 
 pub type Filter {
@@ -23,6 +24,7 @@ pub type Filter {
   noise: List<Noise> = [],
   run_value: u8 = rest,  // The number in the latest sample, which has lasted since `run_start`.
   run_start: Size = 0,
+  first_change: Size = 0,     // The first sample that isn't 0, once there has been one.
   steady_end: Size = 0,       // The sample after the last one that's known to be steady.
   was_resting: Bool = false,  // Whether that steady sample was 0.
   open_value: u8 = rest,      // The last pulse's value, until the lines touch 0.
@@ -142,6 +144,7 @@ pub fn Filter.add(edit self, sample: u8) {
 
   @samples = proof_only(@samples + [sample])
   if sample != @run_value {
+    if @run_start == 0 and @run_value == rest { @first_change = @position }
     @run_value = sample
     @run_start = @position
   }
@@ -153,7 +156,11 @@ pub fn Filter.add(edit self, sample: u8) {
   if @position - @run_start <= @glitch { return }
 
   is_slow = @run_start - @steady_end > @glitch
-  if is_slow { @noise.push(Noise { start: @steady_end, end: @run_start }) }
+  noise_start = max(@steady_end, @first_change)
+  if @run_start - noise_start > @glitch {
+    @noise.push(Noise { start: noise_start, end: @run_start })
+  }
+
   if sample != @open_value {
     is_exact = @was_resting and not is_slow
     onset = if is_exact { @steady_end } else { @run_start }
@@ -169,6 +176,7 @@ pub fn Filter.add(edit self, sample: u8) {
 
 // Every noisy stretch, if the recording ends here.
 pub fn Filter.all_noise(self) -> List<Noise> {
-  if @position - @steady_end <= @glitch { return @noise }
-  @noise + [Noise { start: @steady_end, end: @position }]
+  start = max(@steady_end, @first_change)
+  if @position - start <= @glitch { return @noise }
+  @noise + [Noise { start, end: @position }]
 }
