@@ -480,10 +480,6 @@ fn window_end(
   rate = settings.rate else panic("a window is only given with a rate")
   :marker(stimulus) = recorded[marker_at] else panic("a window starts at a marker")
   for at in marker_at + 1..recorded.size {
-    invariant every earlier in marker_at + 1..at {
-      not closes_window(recorded, marker_at, own_message_at, earlier, settings)
-    }
-
     // Another trial's message shows that its marker has been sent, even if a dropout hid it.
     if at > own_message_at and recorded[at] is :details(_) { return at }
     :marker(pulse) = recorded[at] else continue

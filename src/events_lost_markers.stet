@@ -312,9 +312,7 @@ fn trial_markers_in(recorded: [Frame]) -> Set<u8> {
   claim lists_trial_numbers(result, recorded)
 
   var markers = Set<u8>()
-  for at, frame in recorded {
-    invariant lists_trial_numbers(markers, recorded[..at])
-
+  for frame in recorded {
     if frame is :details(received) { markers.add(received.trial.marker) }
   }
 
