@@ -6,7 +6,7 @@ import ./frames { Frame, Received }
 import ./message { Detail, Header, PlanId, Trial }
 import ./pairing
 import ./recording { Rate }
-import ./wire { Marker }
+import ./settings { Label, Settings, Timer, given_label, wants_responses }
 
 pub type Flag =
   | uncertain_onset  // The marker didn't rise cleanly from a rest.
@@ -17,9 +17,6 @@ pub type Flag =
   | out_of_order  // The trial's number is too low for its place, so its details may be stale.
   | uncertain_response  // A flagged or lost marker, or the recording's end, leaves it in doubt.
   | short_marker  // A dropout may have hidden the marker's start, so its position may be late.
-
-// The kinds of marker that aren't meant to have details.
-pub type Label = plain | response
 
 // A response's marker, and how long after its trial's marker it came.
 pub data Response { marker: u8, micros: Int }
@@ -32,23 +29,6 @@ pub data Event {
   flags: List<Flag> = [],
   label: Label? = none,
   response: Response? = none,
-}
-
-// How long after its marker a trial's response may come.
-pub type WindowMillis = Int where 1 <= it <= 60_000
-
-// What the user has said about the recording.
-pub data Settings {
-  glitch: Size,
-  rate: Rate? = none,
-  plain: List<Marker> = [],
-  responses: List<Marker> = [],
-  window_ms: WindowMillis? = none,
-}
-
-fn Settings.label(self, pulse: Pulse) -> Label? {
-  if @responses.any(marker => marker == pulse.value) { return :response }
-  if @plain.any(marker => marker == pulse.value) { :plain } else { none }
 }
 
 // What the rest of the recording tells us about the frame that's being read.
@@ -107,11 +87,6 @@ spec fn has_own_details(recorded: [Frame], event: Event) -> Bool {
   }
 }
 
-spec fn given_label(pulse: Pulse, settings: Settings) -> Label? {
-  if any marker in settings.responses { marker == pulse.value } { return :response }
-  if any marker in settings.plain { marker == pulse.value } { :plain } else { none }
-}
-
 // A row that has no flag is complete, or else is a marker that the user said is plain or a
 // response.
 spec fn is_flagged_or_whole(event: Event, settings: Settings) -> Bool {
@@ -148,7 +123,7 @@ spec fn is_row_at(
   :marker(pulse) = frame
     else return shows_marker(none, event) and shows_message(recorded[..at], frame, settings, event)
 
-  if pairing.message_of(recorded, at, settings.rate) is some(end) {
+  if pairing.message_of(recorded, at, settings.rate()) is some(end) {
     return shows_marker(pulse, event)
       and shows_message(recorded[..at], recorded[end], settings, event)
   }
@@ -160,7 +135,7 @@ spec fn is_row_at(
 // Whether this frame is a marker that has its trial's message, and is shorter than every value of
 // that message by more than glitch + 1 samples.
 spec fn is_short_at(recorded: [Frame], at: Int, settings: Settings) -> Bool {
-  pairing.message_of(recorded, at, settings.rate) is some(end)
+  pairing.message_of(recorded, at, settings.rate()) is some(end)
     and recorded[at] is :marker(pulse)
     and recorded[end] is :details(received)
     and pulse.end - pulse.onset + settings.glitch + 1 < received.shortest_length
@@ -174,12 +149,12 @@ spec fn shows_response(
   settings: Settings,
   event: Event,
 ) -> Bool {
-  end = pairing.message_of(recorded, at, settings.rate)
+  end = pairing.message_of(recorded, at, settings.rate())
     else return event.response is none and not event.flags.has(:uncertain_response)
   :marker(pulse) = recorded[at] else return false
   limit = window_limit(recorded, at, end, settings)
   window = recorded[at + 1..limit]
-  is_unfinished = settings.responses.size > 0
+  is_unfinished = wants_responses(settings)
     and event.response is none
     and limit == recorded.size
     and lacks_last_sample(pulse, sample_count, settings)
@@ -199,8 +174,8 @@ spec fn shows_response(
 
 spec fn lacks_last_sample(stimulus: Pulse, sample_count: Int, settings: Settings) -> Bool {
   opaque
-  settings.window_ms is some(window_ms)
-    and settings.rate is some(rate)
+  settings.timer?.window_ms is some(window_ms)
+    and settings.rate() is some(rate)
     and 1000 * (sample_count - stimulus.onset) <= window_ms * rate
 }
 
@@ -212,14 +187,14 @@ spec fn closes_window(
   at: Int,
   settings: Settings,
 ) -> Bool {
-  window_ms = settings.window_ms else return at == own_message_at
+  window_ms = settings.timer?.window_ms else return at == own_message_at
   match recorded.get(at) {
     some(:marker(pulse)) => {
       is_late = recorded.get(marker_at) is some(:marker(stimulus))
-        and settings.rate is some(rate)
+        and settings.rate() is some(rate)
         and (pulse.onset - stimulus.onset) * 1000 > window_ms * rate
       is_trials = given_label(pulse, settings) is none
-        or pairing.message_of(recorded, at, settings.rate) is not none
+        or pairing.message_of(recorded, at, settings.rate()) is not none
       is_late or (own_message_at < at and is_trials)
     }
     some(:details(_)) => own_message_at < at
@@ -251,7 +226,7 @@ spec fn window_limit(
 }
 
 spec fn is_within_window(event: Event, settings: Settings) -> Bool {
-  if event.response is some(response) and settings.window_ms is some(window_ms) {
+  if event.response is some(response) and settings.timer?.window_ms is some(window_ms) {
     response.micros <= 1000 * window_ms
   }
 }
@@ -271,14 +246,14 @@ spec fn is_first_response(
   window[first] is :marker(pulse)
     and found is some(response)
     and response.marker == pulse.value
-    and settings.rate is some(rate)
+    and settings.rate() is some(rate)
     and is_rounded_time(response.micros, pulse.onset - stimulus.onset, rate)
 }
 
 // Whether responses were asked for, and an inexact or unknown marker has none before it.
 spec fn is_response_uncertain(window: [Frame], settings: Settings) -> Bool {
   opaque
-  settings.responses.size > 0 and any at, frame in window {
+  wants_responses(settings) and any at, frame in window {
     frame is :marker(pulse)
       and (not pulse.is_exact or given_label(pulse, settings) is none)
       and every earlier in 0..at { not is_response(window[earlier], settings) }
@@ -376,13 +351,13 @@ pub fn assemble(recorded: [Frame], sample_count: Size, settings: Settings) -> Li
   claim trials_listed(result) == frames.trials_in(recorded)
 
   // No trial takes another's details, and none is incomplete without a flag.
-  claim every event in result { has_own_message(recorded, settings.rate, event) }
+  claim every event in result { has_own_message(recorded, settings.rate(), event) }
   claim every event in result { has_own_details(recorded, event) }
   claim every event in result { is_flagged_or_whole(event, settings) }
 
   // What arrived does come back, and no row has a flag that it doesn't deserve.
-  claim result.size == row_starts(recorded, recorded.size, settings.rate).size
-  claim every row, at in row_starts(recorded, recorded.size, settings.rate) {
+  claim result.size == row_starts(recorded, recorded.size, settings.rate()).size
+  claim every row, at in row_starts(recorded, recorded.size, settings.rate()) {
     is_row_at(recorded, sample_count, at, settings, result[row])
   }
 
@@ -391,7 +366,7 @@ pub fn assemble(recorded: [Frame], sample_count: Size, settings: Settings) -> Li
   // No reaction time is greater than the user's window, even once it's rounded.
   claim every event in result { is_within_window(event, settings) }
 
-  message_at = pairing.find_messages(recorded, settings.rate)
+  message_at = pairing.find_messages(recorded, settings.rate())
   var events = List<Event>()
   var context = Context {
     names: names_by_plan(recorded),
@@ -403,17 +378,17 @@ pub fn assemble(recorded: [Frame], sample_count: Size, settings: Settings) -> Li
     invariant markers_listed(events) == frames.markers_in(recorded[..at])
     invariant context.header == frames.headers_in(recorded[..at]).last()
     invariant context.previous == frames.trials_in(recorded[..at]).last()
-    invariant events.size == row_starts(recorded, at, settings.rate).size
-    invariant every row, start in row_starts(recorded, at, settings.rate) {
+    invariant events.size == row_starts(recorded, at, settings.rate()).size
+    invariant every row, start in row_starts(recorded, at, settings.rate()) {
       is_row_at(recorded, sample_count, start, settings, events[row])
     }
 
-    invariant trials_listed(events) == trials_with_rows(recorded, at, settings.rate)
+    invariant trials_listed(events) == trials_with_rows(recorded, at, settings.rate())
     invariant every event in events { has_flags_in_order(event) }
     invariant every event in events { has_own_details(recorded, event) }
     invariant every event in events { is_within_window(event, settings) }
 
-    proof one_more_trial(recorded, at, settings.rate)
+    proof one_more_trial(recorded, at, settings.rate())
     match frame {
       :header(header) => context.header = header
       :marker(pulse) if message_at[at] is some(end) => {
@@ -441,7 +416,7 @@ pub fn assemble(recorded: [Frame], sample_count: Size, settings: Settings) -> Li
         events.push(event)
       }
       :details(received) => {
-        if pairing.find_marker(recorded, at, settings.rate) is none {
+        if pairing.find_marker(recorded, at, settings.rate()) is none {
           var event = trial_event(received.trial, context)
           event.flags.push(:no_marker)
           prove is_row_at(recorded, sample_count, at, settings, event)
@@ -473,11 +448,10 @@ fn window_end(
   settings: Settings,
 ) -> Int {
   proved require marker_at < own_message_at < recorded.size
-  proved require lists_messages(message_at, recorded, settings.rate)
+  proved require lists_messages(message_at, recorded, settings.rate())
   claim result == window_limit(recorded, marker_at, own_message_at, settings)
 
-  window_ms = settings.window_ms else return own_message_at
-  rate = settings.rate else panic("a window is only given with a rate")
+  some(Timer { rate, window_ms: some(window_ms), .. }) = settings.timer else return own_message_at
   :marker(stimulus) = recorded[marker_at] else panic("a window starts at a marker")
   for at in marker_at + 1..recorded.size {
     // Another trial's message shows that its marker has been sent, even if a dropout hid it.
@@ -498,8 +472,7 @@ fn window_end(
 fn outlasts_recording(stimulus: Pulse, sample_count: Size, settings: Settings) -> Bool {
   claim result == lacks_last_sample(stimulus, sample_count, settings)
 
-  window_ms = settings.window_ms else return false
-  rate = settings.rate else panic("a window is only given with a rate")
+  some(Timer { rate, window_ms: some(window_ms), .. }) = settings.timer else return false
   last_sample = stimulus.onset + window_ms * rate / 1000
   last_sample >= sample_count
 }
@@ -520,7 +493,7 @@ fn paired_event(
   }
 
   event.set_marker(pulse)
-  if not settings.responses.is_empty() { event.set_response(pulse, window, settings) }
+  event.set_response(pulse, window, settings)
   if is_cut_short(pulse, received, settings.glitch) { event.flags.push(:short_marker) }
   event
 }
@@ -561,7 +534,7 @@ fn Event.set_response(edit self, stimulus: Pulse, window: Window, settings: Sett
     is_first_response(@response, stimulus, window.frames, settings)
   }
 
-  claim if old @response is none and settings.responses.size > 0 {
+  claim if old @response is none and wants_responses(settings) {
     is_uncertain =
       is_response_uncertain(window.frames, settings) or (window.is_cut_off and @response is none)
     @flags == if is_uncertain { old @flags + [:uncertain_response] } else { old @flags }
@@ -569,12 +542,14 @@ fn Event.set_response(edit self, stimulus: Pulse, window: Window, settings: Sett
 
   claim self == Event { ..old self, response: @response, flags: @flags }
 
+  timer = settings.timer else return
+  if timer.responses.is_empty() { return }
+
   first = find_response(window.frames, settings)
   if first is some(at) and window.frames[at] is :marker(pulse) {
-    rate = settings.rate else panic("without a rate, nothing lies in a window")
     @response = Response {
       marker: pulse.value,
-      micros: to_micros(pulse.onset - stimulus.onset, rate),
+      micros: to_micros(pulse.onset - stimulus.onset, timer.rate),
     }
   }
 

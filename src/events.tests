@@ -1,3 +1,5 @@
+import ./wire { Marker }
+
 fn marker(value: u8, onset: Size, is_exact: Bool = true, length: Size = 8) -> Frame {
   :marker(Pulse { value, onset, settled: onset, end: onset + length, is_exact })
 }
@@ -36,7 +38,8 @@ const long_enough = 2_000_000_000  // This many samples outlast every window her
 
 // Marker 9 is plain.
 fn rows(recorded: [Frame], rate: Rate? = none, responses: [Marker] = []) -> List<Text> {
-  assemble(recorded, long_enough, Settings { glitch: 2, rate, plain: [9], responses })
+  timer = rate.map(known => Timer { rate: known, responses })
+  assemble(recorded, long_enough, Settings { glitch: 2, plain: [9], timer })
     .map(event => describe(event))
 }
 
@@ -306,7 +309,8 @@ fn window_rows(
   rate: Rate = 1000,
   sample_count: Size = long_enough,
 ) -> List<Text> {
-  settings = Settings { glitch: 2, rate, plain: [9], responses: [100, 101], window_ms: 1000 }
+  timer = Timer { rate, responses: [100, 101], window_ms: 1000 }
+  settings = Settings { glitch: 2, plain: [9], timer }
   assemble(recorded, sample_count, settings).map(event => describe(event))
 }
 
@@ -330,10 +334,13 @@ test "a window runs between onsets, and isn't rounded to the microsecond" {
 }
 
 test "a miss is uncertain until the recording has the last whole sample of its window" {
-  settings = Settings { glitch: 2, rate: 999, responses: [100], window_ms: 500 }
+  timer = Timer { rate: 999, responses: [100], window_ms: 500 }
+  settings = Settings { glitch: 2, timer }
   expect assemble(last_trial([]), 599, settings)[0].flags == [:uncertain_response]
   expect assemble(last_trial([]), 600, settings)[0].flags == []
-  expect assemble(last_trial([]), 599, Settings { ..settings, window_ms: none })[0].flags == []
+
+  no_window = Settings { glitch: 2, timer: Timer { ..timer, window_ms: none } }
+  expect assemble(last_trial([]), 599, no_window)[0].flags == []
 }
 
 // The row of the last trial, if these frames follow it and the recording stops inside its window.
@@ -372,14 +379,8 @@ test "an unknown marker before the trial's message doesn't end its window, and n
 
 test "a trial's marker ends the window before it, even if it was given as plain or a response" {
   (plain, response) = each((Marker(5), Marker(101)), (Marker(9), Marker(5)))
-  settings = Settings {
-    glitch: 2,
-    rate: 1000,
-    plain: [plain],
-    responses: [100, response],
-    window_ms: 1000,
-  }
-
+  timer = Timer { rate: 1000, responses: [100, response], window_ms: 1000 }
+  settings = Settings { glitch: 2, plain: [plain], timer }
   recorded = [
     header(1, "left"),
     marker(5, 100),

@@ -83,7 +83,7 @@ spec fn trials_seen(
 ) -> Int {
   opaque
   range_list(start + 1, stop).count(at => stands_for_trial(recorded, at, spacing, settings))
-    + if is_due_after(recorded, start, stop, settings.rate) { 1 } else { 0 }
+    + if is_due_after(recorded, start, stop, settings.rate()) { 1 } else { 0 }
 }
 
 // The most trials that a run can have had before this frame, if it's a header.
@@ -119,7 +119,7 @@ spec fn lists_trial_numbers(markers: Set<u8>, recorded: [Frame]) -> Bool {
 
 spec fn stands_for_trial(recorded: [Frame], at: Int, spacing: Int, settings: Settings) -> Bool {
   some(:marker(pulse)) = recorded.get(at) else return false
-  if pairing.message_of(recorded, at, settings.rate) is not none { return true }
+  if pairing.message_of(recorded, at, settings.rate()) is not none { return true }
   if given_label(pulse, settings) is not none { return false }
   match recorded.get(at + 1) {
     some(:damaged(_)) => true
@@ -151,7 +151,7 @@ fn may_be_anothers(
   settings: Settings,
   context: Context,
 ) -> Bool {
-  proved require lists_messages(message_at, recorded, settings.rate)
+  proved require lists_messages(message_at, recorded, settings.rate())
   proved require lists_trial_numbers(context.trial_markers, recorded)
   proved require response_at < recorded.size and recorded[response_at] is :marker(_)
   claim result
@@ -223,7 +223,7 @@ fn trials_in_earlier_blocks(
   settings: Settings,
   context: Context,
 ) -> i128 {
-  proved require lists_messages(message_at, recorded, settings.rate)
+  proved require lists_messages(message_at, recorded, settings.rate())
   proved require lists_trial_numbers(context.trial_markers, recorded)
   claim result == trials_before_header(recorded, at, spacing, settings)
 
@@ -254,7 +254,7 @@ fn trials_found(
   settings: Settings,
   context: Context,
 ) -> Int {
-  proved require lists_messages(message_at, recorded, settings.rate)
+  proved require lists_messages(message_at, recorded, settings.rate())
   proved require lists_trial_numbers(context.trial_markers, recorded)
   proved require start < stop <= recorded.size
   claim result == trials_seen(recorded, start, stop, spacing, settings)
@@ -304,7 +304,7 @@ fn is_lost_after(start: Frame, between: [Frame], next: read Frame?, settings: Se
   }
 
   :marker(response) = start else return true
-  settings.rate is some(rate) and pairing.is_too_early(response, received, rate)
+  settings.rate() is some(rate) and pairing.is_too_early(response, received, rate)
 }
 
 // The numbers that the readable messages give for their markers.

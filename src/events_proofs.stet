@@ -65,8 +65,8 @@ pub proof fn windows_never_overlap(
   later: Size,
   settings: Settings,
 ) {
-  claim if first < later and pairing.message_of(recorded, later, settings.rate) is not none {
-    if pairing.message_of(recorded, first, settings.rate) is some(end) {
+  claim if first < later and pairing.message_of(recorded, later, settings.rate()) is not none {
+    if pairing.message_of(recorded, first, settings.rate()) is some(end) {
       window_limit(recorded, first, end, settings) <= later
     }
   }
@@ -81,7 +81,6 @@ pub proof fn no_miss_is_made_by_stopping(
   settings: Settings,
   event: Event,
 ) {
-  require settings.responses.size > 0  // --window is refused without --response.
   require is_row_at(recorded, sample_count, at, settings, event)
   require every frame in recorded {
     if frame is :marker(pulse) { pulse.onset < sample_count }
@@ -90,10 +89,10 @@ pub proof fn no_miss_is_made_by_stopping(
   require event.flags.is_empty() and event.trial is not none and event.response is none
 
   claim if event.marker is some(stimulus)
-      and settings.window_ms is some(window_ms)
-      and settings.rate is some(rate) {
+      and settings.timer?.window_ms is some(window_ms)
+      and settings.rate() is some(rate) {
     1000 * (sample_count - stimulus.onset) > window_ms * rate
-      or (pairing.message_of(recorded, at, settings.rate) is some(end)
+      or (pairing.message_of(recorded, at, settings.rate()) is some(end)
         and any later in end + 1..recorded.size { may_be_trials(recorded, later, settings) })
   }
 }
@@ -101,7 +100,7 @@ pub proof fn no_miss_is_made_by_stopping(
 spec fn may_be_trials(recorded: [Frame], at: Int, settings: Settings) -> Bool {
   match recorded.get(at) {
     some(:marker(pulse)) => given_label(pulse, settings) is none
-      or pairing.message_of(recorded, at, settings.rate) is not none
+      or pairing.message_of(recorded, at, settings.rate()) is not none
     some(:details(_)) => true
     else => false
   }
@@ -135,7 +134,7 @@ pub proof fn doubted_just_when_a_trial_is_skipped(
   settings: Settings,
 ) {
   require own_message_at < response_at < next_marker_at < next_message_at < recorded.size
-  require pairing.message_of(recorded, next_marker_at, settings.rate) == next_message_at
+  require pairing.message_of(recorded, next_marker_at, settings.rate()) == next_message_at
   require every at in response_at + 1..next_message_at {
     at == next_marker_at
       or (recorded[at] is :marker(pulse) and given_label(pulse, settings) is not none)
@@ -151,7 +150,7 @@ pub proof fn doubted_just_when_a_trial_is_skipped(
 
   :details(own) = recorded[own_message_at] else return
   no_run_ends(header, recorded[own_message_at + 1..next_message_at])
-  prove not is_due_after(recorded, response_at, next_message_at, settings.rate)
+  prove not is_due_after(recorded, response_at, next_message_at, settings.rate())
   prove every at in response_at + 1..next_message_at {
     stands_for_trial(recorded, at, own.spacing, settings) == (at == next_marker_at)
   }

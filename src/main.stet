@@ -4,7 +4,7 @@ import io
 import system
 import ./bad_line { BadLine }
 import ./event_table
-import ./events { Settings, WindowMillis }
+import ./events
 import ./filter { Filter }
 import ./frames
 import ./millis
@@ -13,6 +13,7 @@ import ./plan
 import ./recording
 import ./schedule { Span, Timing }
 import ./schedule_file
+import ./settings { Settings, Timer, WindowMillis }
 import ./simulate
 import ./warnings
 import ./wire { Marker }
@@ -142,14 +143,10 @@ fn run_decode(file: cli.FileOrDash, options: DecodeOptions) -> u8 {
   recorded = frames.split(lines.pulses)
   if options.rate is none and pairing.needs_rate(recorded) { fail RateMissing {} }
 
-  settings = Settings {
-    glitch: options.glitch,
-    rate: options.rate,
-    plain: options.plain,
-    responses: options.response,
-    window_ms: options.window,
-  }
+  timer =
+    options.rate.map(rate => Timer { rate, responses: options.response, window_ms: options.window })
 
+  settings = Settings { glitch: options.glitch, plain: options.plain, timer }
   rows = events.assemble(recorded, lines.position, settings)
   print_all(event_table.text(rows, has_responses: not options.response.is_empty()))
 

@@ -2,13 +2,14 @@
 import csv
 import random
 import ./event_table
-import ./events { Event, Settings, WindowMillis }
+import ./events { Event }
 import ./filter { Filter }
 import ./frames
 import ./message { Trial }
 import ./plan
 import ./schedule { Timing }
 import ./schedule_file
+import ./settings { Settings, Timer, WindowMillis }
 import ./simulate
 import ./warnings
 import ./wire { QuietMillis }
@@ -407,7 +408,8 @@ fn decode_session(
   glitch: Size,
   window_ms: WindowMillis? = none,
 ) -> (List<Event>, List<Text>) {
-  decode_with(samples, Settings { glitch, rate: 512, plain: [2], responses: [100, 101], window_ms })
+  timer = Timer { rate: 512, responses: [100, 101], window_ms }
+  decode_with(samples, Settings { glitch, plain: [2], timer })
 }
 
 test "a good recording gives back the plan, and each trial's first response in its quiet time" (

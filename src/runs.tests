@@ -1,9 +1,10 @@
 // Sends several runs as frames, loses some of those, and compares the rows with what was sent.
 import random
-import ./events { Event, Settings, WindowMillis }
+import ./events { Event }
 import ./filter { Pulse }
 import ./frames { Frame, Received }
 import ./message { Header, Trial }
+import ./settings { Settings, Timer, WindowMillis }
 
 // Each plan is the blocks of its trials, and its position here is its id.
 const plans: List<List<Int>> = [[1], [1, 1, 1], [1, 2], [1, 1, 2], [1, 2, 2, 3]]
@@ -51,7 +52,7 @@ fn send(runs: [Run]) -> List<Sent> {
 }
 
 fn rows(arrived: [Sent], window_ms: WindowMillis? = 60_000) -> List<Event> {
-  settings = Settings { glitch: 2, rate: 1000, responses: [100], window_ms }
+  settings = Settings { glitch: 2, timer: Timer { rate: 1000, responses: [100], window_ms } }
   events.assemble(arrived.map(sent => sent.frame), sample_count, settings)
 }
 
