@@ -3,6 +3,7 @@ part events_lost_markers, events_proofs
 
 import ./filter { Pulse }
 import ./frames { Frame, Received }
+import ./inheritance
 import ./message { Detail, Header, PlanId, Trial }
 import ./pairing
 import ./recording { Rate }
@@ -56,25 +57,6 @@ spec fn has_own_message(recorded: [Frame], rate: Rate?, event: Event) -> Bool {
   }
 }
 
-spec fn own_value(trial: Trial, at: Int) -> Str {
-  if 0 <= at < trial.values.size { trial.values[at] } else { "" }
-}
-
-spec fn is_merge_of(details: [Detail], trial: Trial, header: Header) -> Bool {
-  header.plan == trial.plan
-    and header.block == trial.block
-    and details.size == header.details.size
-    and every at in 0..details.size {
-      details[at].name == header.details[at].name
-        and details[at].value
-          == if own_value(trial, at) != "" {
-            own_value(trial, at)
-          } else {
-            header.details[at].value
-          }
-    }
-}
-
 // Each of the row's details is from its own message, or else from its own block's header.
 spec fn has_own_details(recorded: [Frame], event: Event) -> Bool {
   trial = event.trial else return event.details.is_empty()
@@ -82,7 +64,7 @@ spec fn has_own_details(recorded: [Frame], event: Event) -> Bool {
     event.details.map(detail => detail.value) == trial.values
   } else {
     any frame in recorded {
-      frame is :header(header) and is_merge_of(event.details, trial, header)
+      frame is :header(header) and inheritance.is_merge_of(event.details, trial, header)
     }
   }
 }
@@ -310,7 +292,7 @@ spec fn inherits(trial: Trial, latest: Header?, event: Event) -> Bool {
   header = latest else return event.flags.has(:no_header)
   is_own = header.plan == trial.plan and header.block == trial.block
   if not is_own or header.details.size < trial.values.size { return event.flags.has(:no_header) }
-  not event.flags.has(:no_header) and is_merge_of(event.details, trial, header)
+  not event.flags.has(:no_header) and inheritance.is_merge_of(event.details, trial, header)
 }
 
 spec fn shows_no_message(label: Label?, is_damaged: Bool, event: Event) -> Bool {
@@ -369,7 +351,7 @@ pub fn assemble(recorded: [Frame], sample_count: Size, settings: Settings) -> Li
   message_at = pairing.find_messages(recorded, settings.rate())
   var events = List<Event>()
   var context = Context {
-    names: names_by_plan(recorded),
+    names: inheritance.names_by_plan(recorded),
     trial_markers: trial_markers_in(recorded),
   }
 
@@ -597,10 +579,10 @@ fn Event.set_marker(edit self, pulse: Pulse) {
 }
 
 fn trial_event(trial: Trial, context: Context) -> Event {
-  var event = if context.header is some(header) and is_header_of(header, trial) {
-    Event { trial, details: inherit(trial, header) }
+  var event = if context.header is some(header) and inheritance.is_header_of(header, trial) {
+    Event { trial, details: inheritance.merge(trial, header) }
   } else {
-    Event { trial, details: own_details(trial, context.names), flags: [:no_header] }
+    Event { trial, details: inheritance.own_details(trial, context.names), flags: [:no_header] }
   }
 
   // A sender that's stuck on an old message gives it a good checksum and a good place.
@@ -611,39 +593,4 @@ fn trial_event(trial: Trial, context: Context) -> Event {
   }
 
   event
-}
-
-// Every header of a plan has the same names, so any of them can label the trial's own values.
-fn own_details(trial: Trial, names: Map<PlanId, List<Text>>) -> List<Detail> {
-  List.filled_by(trial.values.size, at => Detail {
-    name: names.get(trial.plan)?.get(at) else "unnamed_{at + 1}",
-    value: trial.values[at],
-  })
-}
-
-fn is_header_of(header: Header, trial: Trial) -> Bool {
-  header.plan == trial.plan
-    and header.block == trial.block
-    and trial.values.size <= header.details.size
-}
-
-fn inherit(trial: Trial, header: Header) -> List<Detail> {
-  require is_header_of(header, trial)
-  claim is_merge_of(result, trial, header)
-
-  var details = copy header.details
-  for at, value in trial.values {
-    if value != "" { details[at].value = value }
-  }
-
-  details
-}
-
-fn names_by_plan(recorded: [Frame]) -> Map<PlanId, List<Text>> {
-  var names = Map<PlanId, List<Text>>()
-  for frame in recorded {
-    if frame is :header(header) { names[header.plan] = header.names() }
-  }
-
-  names
 }
