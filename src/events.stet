@@ -5,6 +5,7 @@ import ./filter { Pulse }
 import ./frames { Frame, Received }
 import ./inheritance
 import ./message { Detail, Header, PlanId, Trial }
+import ./order
 import ./pairing
 import ./recording { Rate }
 import ./settings { Label, Settings, Timer, given_label, wants_responses }
@@ -254,38 +255,14 @@ spec fn shows_marker(marker: Pulse?, event: Event) -> Bool {
 }
 
 spec fn shows_message(earlier: [Frame], frame: Frame, settings: Settings, event: Event) -> Bool {
-  :details(Received { trial, spacing, .. }) = frame else return false
+  :details(received) = frame else return false
   previous = frames.trials_in(earlier).last()
-  is_repeat = is_next(trial, previous)
-    and event.marker is some(pulse)
-    and has_flagged_twin(earlier, pulse, spacing, settings)
-  event.trial == trial
+  event.trial == received.trial
     and event.label is none
     and not (event.flags.has(:no_details) or event.flags.has(:damaged_details))
-    and event.flags.has(:out_of_order) == (is_stale(trial, previous) or is_repeat)
-    and inherits(trial, frames.headers_in(earlier).last(), event)
-}
-
-spec fn is_stale(trial: Trial, previous: Trial?) -> Bool {
-  previous is some(other) and other.plan == trial.plan and other.number >= trial.number
-}
-
-spec fn is_next(trial: Trial, previous: Trial?) -> Bool {
-  trial.number == 1
-    or (previous is some(other) and other.plan == trial.plan and other.number + 1 == trial.number)
-}
-
-// Whether a marker of this value, which is neither plain nor a response, came after the last
-// readable message and over five spacings before this one.
-spec fn has_flagged_twin(earlier: [Frame], pulse: Pulse, spacing: Int, settings: Settings) -> Bool {
-  opaque
-  any at, frame in earlier {
-    frame is :marker(other)
-      and other.value == pulse.value
-      and given_label(other, settings) is none
-      and other.onset + 5 * spacing < pulse.onset
-      and every later in at + 1..earlier.size { earlier[later] is :marker(_) | :damaged(_) }
-  }
+    and event.flags.has(:out_of_order)
+      == order.is_out_of_order_spec(earlier, event.marker, received, previous, settings)
+    and inherits(received.trial, frames.headers_in(earlier).last(), event)
 }
 
 spec fn inherits(trial: Trial, latest: Header?, event: Event) -> Bool {
@@ -399,8 +376,7 @@ pub fn assemble(recorded: [Frame], sample_count: Size, settings: Settings) -> Li
       }
       :details(received) => {
         if pairing.find_marker(recorded, at, settings.rate()) is none {
-          var event = trial_event(received.trial, context)
-          event.flags.push(:no_marker)
+          event = trial_event(recorded[..at], none, received, settings, context)
           prove is_row_at(recorded, sample_count, at, settings, event)
           events.push(event)
         }
@@ -469,46 +445,10 @@ fn paired_event(
   context: Context,
 ) -> Event {
   :details(received) = own_message else panic("a marker is only paired with a trial's message")
-  var event = trial_event(received.trial, context)
-  if may_be_repeat(earlier, pulse, received, settings, context) {
-    event.flags.push_unique(:out_of_order)
-  }
-
-  event.set_marker(pulse)
+  var event = trial_event(earlier, pulse, received, settings, context)
   event.set_response(pulse, window, settings)
   if is_cut_short(pulse, received, settings.glitch) { event.flags.push(:short_marker) }
   event
-}
-
-// Whether a stuck sender may have sent this message before, after another marker, where it couldn't
-// be read. That shows if the trial's number leaves none for the other marker.
-fn may_be_repeat(
-  earlier: [Frame],
-  pulse: Pulse,
-  received: Received,
-  settings: Settings,
-  context: Context,
-) -> Bool {
-  claim result
-    == (is_next(received.trial, context.previous)
-      and has_flagged_twin(earlier, pulse, received.spacing, settings))
-
-  trial = received.trial
-  skips_none = trial.number == 1
-    or (context.previous is some(previous)
-      and previous.plan == trial.plan
-      and previous.number == trial.number - 1)
-  if not skips_none or settings.label(pulse) is not none { return false }
-
-  // A marker that's any closer may be the first part of this one, which a dropout has split.
-  limit = pairing.max_spacings_in_gap * received.spacing
-  last_message = earlier.find_last_where(frame => frame is :header(_) | :details(_))
-  start = if last_message is some(at) { at + 1 } else { 0 }
-  earlier[start..].any(
-    frame => frame is :marker(other)
-      and other.value == pulse.value
-      and pulse.onset - other.onset > limit
-  )
 }
 
 fn Event.set_response(edit self, stimulus: Pulse, window: Window, settings: Settings) {
@@ -578,19 +518,25 @@ fn Event.set_marker(edit self, pulse: Pulse) {
   if not pulse.is_exact { @flags.push(:uncertain_onset) }
 }
 
-fn trial_event(trial: Trial, context: Context) -> Event {
+// The row of a trial's message, and of its marker if that arrived, after the frames in `earlier`.
+fn trial_event(
+  earlier: [Frame],
+  marker: Pulse?,
+  received: Received,
+  settings: Settings,
+  context: Context,
+) -> Event {
+  trial = received.trial
   var event = if context.header is some(header) and inheritance.is_header_of(header, trial) {
     Event { trial, details: inheritance.merge(trial, header) }
   } else {
     Event { trial, details: inheritance.own_details(trial, context.names), flags: [:no_header] }
   }
 
-  // A sender that's stuck on an old message gives it a good checksum and a good place.
-  if context.previous is some(previous)
-      and previous.plan == trial.plan
-      and trial.number <= previous.number {
+  if order.is_out_of_order(earlier, marker, received, context.previous, settings) {
     event.flags.push(:out_of_order)
   }
 
+  if marker is some(pulse) { event.set_marker(pulse) } else { event.flags.push(:no_marker) }
   event
 }
