@@ -135,7 +135,8 @@ spec fn is_due_after(recorded: [Frame], start: Int, at: Int, rate: Rate?) -> Boo
   0 <= start < at < recorded.size
     and recorded[at] is :details(received)
     and (if recorded[start] is :marker(response) {
-      rate is some(known) and pairing.lateness(received, response, known) > 5000 * received.spacing
+      rate is some(known)
+        and pairing.lateness_spec(received, response, known) > 5000 * received.spacing
     })
     and every frame in recorded[start + 1..at] {
       if frame is :marker(pulse) { pulse.value != received.trial.marker }

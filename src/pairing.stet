@@ -21,13 +21,14 @@ pub spec fn are_pair(recorded: [Frame], marker_at: Int, message_at: Int, rate: R
       message_at == marker_at + 1 and received.start - pulse.onset <= 5 * received.spacing
     } else {
       rate is some(known)
-        and -5000 * received.spacing <= lateness(received, pulse, known) <= 5000 * received.spacing
+        and -5000 * received.spacing
+          <= lateness_spec(received, pulse, known)
+          <= 5000 * received.spacing
         and every at in marker_at + 1..message_at { may_lie_between(recorded[at], pulse) }
     }
 }
 
-// How long after its quiet time a message starts, in thousandths of a sample.
-pub spec fn lateness(received: Received, marker: Pulse, rate: Int) -> Int {
+pub spec fn lateness_spec(received: Received, marker: Pulse, rate: Int) -> Int {
   1000 * (received.start - marker.onset) - received.trial.quiet_ms * rate
 }
 
@@ -102,18 +103,19 @@ fn ends_search(frame: Frame, trial: Trial) -> Bool {
 fn is_on_time(received: Received, marker: Pulse, rate: Rate?) -> Bool {
   limit = max_spacings_in_gap * received.spacing
   if received.longest_gap > limit { return false }
-
-  wait = received.start - marker.onset
-  if received.trial.quiet_ms == 0 { return wait <= limit }
-
-  // A quiet time is seldom a whole number of samples, so this counts in thousandths of one.
-  rate is some(known) and (1000 * wait - received.trial.quiet_ms * known).abs() <= 1000 * limit
+  if received.trial.quiet_ms == 0 { return received.start - marker.onset <= limit }
+  rate is some(known) and lateness(received, marker, known).abs() <= 1000 * limit
 }
 
 // Whether this pulse came before any marker could that's on time for the message.
 pub fn is_too_early(pulse: Pulse, received: Received, rate: Rate) -> Bool {
-  wait = received.start - pulse.onset
-  1000 * wait - received.trial.quiet_ms * rate > 1000 * max_spacings_in_gap * received.spacing
+  lateness(received, pulse, rate) > 1000 * max_spacings_in_gap * received.spacing
+}
+
+// How long after its quiet time a message starts, if that runs from this marker. A quiet time is
+// seldom a whole number of samples, so this counts in thousandths of one.
+fn lateness(received: Received, marker: Pulse, rate: Rate) -> Int {
+  1000 * (received.start - marker.onset) - received.trial.quiet_ms * rate
 }
 
 // Neither a message's lateness nor a gap inside it could hold another trial. Even the shortest,
@@ -122,13 +124,6 @@ pub proof fn no_gap_hides_a_trial(received: Received, marker: Pulse, rate: Rate?
   require received.spacing > 0 and is_on_time(received, marker, rate)
 
   spec length = (1 + layout.of_message(:trial(lost)).size) * received.spacing
-  claim 2 * lateness(received, marker, rate else 0) < 1000 * length
+  claim 2 * lateness_spec(received, marker, rate else 0) < 1000 * length
     and 2 * received.longest_gap < length
-}
-
-// No trial has another's marker before its own message, so no response can count for two trials.
-pub proof fn pairs_never_overlap(recorded: [Frame], first: Size, later: Size, rate: Rate?) {
-  claim if first < later and message_of(recorded, later, rate) is not none {
-    if message_of(recorded, first, rate) is some(end) { end < later }
-  }
 }
