@@ -123,8 +123,7 @@ spec fn stands_for_trial(recorded: [Frame], at: Int, spacing: Int, settings: Set
   if given_label(pulse, settings) is not none { return false }
   match recorded.get(at + 1) {
     some(:damaged(_)) => true
-    some(:marker(other))
-      if other.value == pulse.value and other.onset <= pulse.onset + 5 * spacing => false
+    some(:marker(other)) if pairing.may_be_split_spec(pulse, other, spacing) => false
     else => is_trial_number(recorded, pulse.value)
   }
 }
@@ -288,9 +287,7 @@ fn is_lone_trial(
   context: Context,
 ) -> Bool {
   :marker(pulse) = frame else return false
-  is_split = next is some(:marker(part))
-    and part.value == pulse.value
-    and part.onset - pulse.onset <= pairing.max_spacings_in_gap * spacing
+  is_split = next is some(:marker(part)) and pairing.may_be_split(pulse, part, spacing)
   settings.label(pulse) is none
     and (context.trial_markers.has(pulse.value) or next is some(:damaged(_)))
     and not is_split

@@ -37,14 +37,12 @@ fn skips_none(trial: Trial, previous: read Trial?) -> Bool {
 fn has_flagged_twin(earlier: [Frame], pulse: Pulse, spacing: Int, settings: Settings) -> Bool {
   if settings.label(pulse) is not none { return false }
 
-  // A marker that's any closer may be the first part of this one, which a dropout has split.
-  limit = pairing.max_spacings_in_gap * spacing
   last_message = earlier.find_last_where(frame => frame is :header(_) | :details(_))
   start = if last_message is some(at) { at + 1 } else { 0 }
   earlier[start..].any(
     frame => frame is :marker(other)
       and other.value == pulse.value
-      and pulse.onset - other.onset > limit
+      and not pairing.may_be_split(other, pulse, spacing)
   )
 }
 
@@ -84,7 +82,7 @@ spec fn has_flagged_twin_spec(
     frame is :marker(other)
       and other.value == pulse.value
       and given_label(other, settings) is none
-      and other.onset + 5 * spacing < pulse.onset
+      and not pairing.may_be_split_spec(other, pulse, spacing)
       and every later in at + 1..earlier.size { earlier[later] is :marker(_) | :damaged(_) }
   }
 }

@@ -118,6 +118,17 @@ fn lateness(received: Received, marker: Pulse, rate: Rate) -> Int {
   1000 * (received.start - marker.onset) - received.trial.quiet_ms * rate
 }
 
+// Whether these may be the two parts of one marker that a dropout has split.
+pub fn may_be_split(first: Pulse, second: Pulse, spacing: Int) -> Bool {
+  claim result == may_be_split_spec(first, second, spacing)
+
+  first.value == second.value and second.onset - first.onset <= max_spacings_in_gap * spacing
+}
+
+pub spec fn may_be_split_spec(first: Pulse, second: Pulse, spacing: Int) -> Bool {
+  first.value == second.value and second.onset <= first.onset + 5 * spacing
+}
+
 // Neither a message's lateness nor a gap inside it could hold another trial. Even the shortest,
 // with its own marker, takes over twice as long at that spacing.
 pub proof fn no_gap_hides_a_trial(received: Received, marker: Pulse, rate: Rate?, lost: Trial) {
