@@ -9,6 +9,7 @@ import ./order
 import ./pairing
 import ./recording { Rate }
 import ./settings { Label, Settings, Timer, given_label, wants_responses }
+import ./timeline { Timeline, is_trial_marker }
 
 pub type Flag =
   | uncertain_onset  // The marker didn't rise cleanly from a rest.
@@ -34,12 +35,7 @@ pub data Event {
 }
 
 // What the rest of the recording tells us about the frame that's being read.
-data Context {
-  names: Map<PlanId, List<Text>>,
-  trial_markers: Set<u8>,
-  header: Header? = none,
-  previous: Trial? = none,
-}
+data Context { names: Map<PlanId, List<Text>>, header: Header? = none, previous: Trial? = none }
 
 // The frames in a trial's response window, and whether the recording stops before the window does.
 data Window { frames: [Frame], is_cut_off: Bool }
@@ -289,11 +285,6 @@ spec fn has_flags_in_order(event: Event) -> Bool {
     }
 }
 
-spec fn lists_messages(message_at: [Int?], recorded: [Frame], rate: Rate?) -> Bool {
-  message_at.size == recorded.size
-    and every at, found in message_at { found == pairing.message_of(recorded, at, rate) }
-}
-
 spec fn markers_listed(events: [Event]) -> [Pulse] { events.filter_map(event => event.marker) }
 
 spec fn trials_listed(events: [Event]) -> [Trial] { events.filter_map(event => event.trial) }
@@ -325,12 +316,9 @@ pub fn assemble(recorded: [Frame], sample_count: Size, settings: Settings) -> Li
   // No reaction time is greater than the user's window, even once it's rounded.
   claim every event in result { is_within_window(event, settings) }
 
-  message_at = pairing.find_messages(recorded, settings.rate())
+  timeline = Timeline(recorded, sample_count, settings)
   var events = List<Event>()
-  var context = Context {
-    names: inheritance.names_by_plan(recorded),
-    trial_markers: trial_markers_in(recorded),
-  }
+  var context = Context { names: inheritance.names_by_plan(recorded) }
 
   for at, frame in recorded {
     invariant knows_only(context, recorded)
@@ -350,8 +338,8 @@ pub fn assemble(recorded: [Frame], sample_count: Size, settings: Settings) -> Li
     proof one_more_trial(recorded, at, settings.rate())
     match frame {
       :header(header) => context.header = header
-      :marker(pulse) if message_at[at] is some(end) => {
-        limit = window_end(recorded, message_at, at, end, settings)
+      :marker(pulse) if timeline.message_at[at] is some(end) => {
+        limit = window_end(timeline, at, end)
         window = Window {
           frames: recorded[at + 1..limit],
           is_cut_off: limit == recorded.size and outlasts_recording(pulse, sample_count, settings),
@@ -360,7 +348,7 @@ pub fn assemble(recorded: [Frame], sample_count: Size, settings: Settings) -> Li
         var event = paired_event(recorded[..at], pulse, window, recorded[end], settings, context)
         if event.flags.is_empty()
             and find_response(window.frames, settings) is some(first)
-            and may_be_anothers(recorded, message_at, end, at + 1 + first, settings, context) {
+            and may_be_anothers(timeline, end, at + 1 + first, context.header) {
           event.flags.push(:uncertain_response)
         }
 
@@ -398,32 +386,26 @@ fn is_cut_short(marker: Pulse, received: Received, glitch: Size) -> Bool {
 
 // The first frame after a trial's marker that can't be its response, nor can any later one. Unless
 // the user gave a window, that's the trial's own message.
-fn window_end(
-  recorded: [Frame],
-  message_at: [Int?],
-  marker_at: Size,
-  own_message_at: Size,
-  settings: Settings,
-) -> Int {
-  proved require marker_at < own_message_at < recorded.size
-  proved require lists_messages(message_at, recorded, settings.rate())
-  claim result == window_limit(recorded, marker_at, own_message_at, settings)
+fn window_end(timeline: Timeline, marker_at: Size, own_message_at: Size) -> Int {
+  proved require marker_at < own_message_at < timeline.frames.size
+  claim result == window_limit(timeline.frames, marker_at, own_message_at, timeline.settings)
 
-  some(Timer { rate, window_ms: some(window_ms), .. }) = settings.timer else return own_message_at
-  :marker(stimulus) = recorded[marker_at] else panic("a window starts at a marker")
-  for at in marker_at + 1..recorded.size {
+  some(Timer { rate, window_ms: some(window_ms), .. }) =
+    timeline.settings.timer else return own_message_at
+  :marker(stimulus) = timeline.frames[marker_at] else panic("a window starts at a marker")
+  for at in marker_at + 1..timeline.frames.size {
     // Another trial's message shows that its marker has been sent, even if a dropout hid it.
-    if at > own_message_at and recorded[at] is :details(_) { return at }
-    :marker(pulse) = recorded[at] else continue
+    if at > own_message_at and timeline.frames[at] is :details(_) { return at }
+    :marker(pulse) = timeline.frames[at] else continue
 
     // A window is seldom a whole number of samples, so this counts in thousandths of one.
     if 1000 * (pulse.onset - stimulus.onset) > window_ms * rate { return at }
 
-    is_trials = settings.label(pulse) is none or message_at[at] is not none
+    is_trials = timeline.settings.label(pulse) is none or timeline.message_at[at] is not none
     if at > own_message_at and is_trials { return at }
   }
 
-  recorded.size
+  timeline.frames.size
 }
 
 // Whether the user gave a window, and the recording lacks the last sample of this marker's.

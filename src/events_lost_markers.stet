@@ -107,16 +107,6 @@ spec fn trials_before_header(recorded: [Frame], at: Int, spacing: Int, settings:
   max(header.block - 1, min(unseen, most))
 }
 
-spec fn is_trial_number(recorded: [Frame], value: u8) -> Bool {
-  any frame in recorded {
-    frame is :details(received) and received.trial.marker == value
-  }
-}
-
-spec fn lists_trial_numbers(markers: Set<u8>, recorded: [Frame]) -> Bool {
-  every value: u8 { markers.has(value) == is_trial_number(recorded, value) }
-}
-
 spec fn stands_for_trial(recorded: [Frame], at: Int, spacing: Int, settings: Settings) -> Bool {
   some(:marker(pulse)) = recorded.get(at) else return false
   if pairing.message_of(recorded, at, settings.rate()) is not none { return true }
@@ -124,7 +114,7 @@ spec fn stands_for_trial(recorded: [Frame], at: Int, spacing: Int, settings: Set
   match recorded.get(at + 1) {
     some(:damaged(_)) => true
     some(:marker(other)) if pairing.may_be_split_spec(pulse, other, spacing) => false
-    else => is_trial_number(recorded, pulse.value)
+    else => is_trial_marker(recorded, pulse.value)
   }
 }
 
@@ -144,32 +134,33 @@ spec fn is_due_after(recorded: [Frame], start: Int, at: Int, rate: Rate?) -> Boo
 
 // Whether a later trial may have begun between this trial's message and its response.
 fn may_be_anothers(
-  recorded: [Frame],
-  message_at: [Int?],
+  timeline: Timeline,
   own_message_at: Size,
   response_at: Size,
-  settings: Settings,
-  context: Context,
+  latest: read Header?,
 ) -> Bool {
-  proved require lists_messages(message_at, recorded, settings.rate())
-  proved require lists_trial_numbers(context.trial_markers, recorded)
-  proved require response_at < recorded.size and recorded[response_at] is :marker(_)
-  claim result
-    == may_follow_lost_marker(recorded, own_message_at, response_at, context.header, settings)
+  proved require response_at < timeline.frames.size and timeline.frames[response_at] is :marker(_)
+  claim result == may_follow_lost_marker(
+    timeline.frames, own_message_at, response_at, latest, timeline.settings,
+  )
 
   if response_at < own_message_at { return false }
-  :details(own) = recorded[own_message_at] else panic("a marker is only paired with a message")
-  header = context.header else panic("a row that has no flag has its header")
+  :details(own) =
+    timeline.frames[own_message_at] else panic("a marker is only paired with a message")
+  header = latest else panic("a row that has no flag has its header")
 
   // Up to the next message, every trial that was sent has to be found after the response.
-  stop =
-    next_or_end(recorded, response_at, frame => frame is :details(_) or starts_run(frame, header))
-  prove stop == count_limit(recorded, response_at, header)
+  stop = next_or_end(
+    timeline.frames,
+    response_at,
+    frame => frame is :details(_) or starts_run(frame, header),
+  )
+  prove stop == count_limit(timeline.frames, response_at, header)
 
-  between = recorded[own_message_at + 1..stop]
-  sent = trials_sent(own.trial.number, header, between, recorded.get(stop))
-    + trials_in_earlier_blocks(recorded, message_at, stop, own.spacing, settings, context)
-  trials_found(recorded, message_at, response_at, stop, own.spacing, settings, context) < sent
+  between = timeline.frames[own_message_at + 1..stop]
+  sent = trials_sent(own.trial.number, header, between, timeline.frames.get(stop))
+    + trials_in_earlier_blocks(timeline, stop, own.spacing)
+  trials_found(timeline, response_at, stop, own.spacing) < sent
 }
 
 // The position of the first match after `at`, or else the end of the recording.
@@ -215,25 +206,20 @@ fn trials_sent(number: Int, header: Header, between: [Frame], next: read Frame?)
 
 // If a run's first header to arrive is here, the most trials that the run can have had before it.
 // Every block has a trial, but only the messages after the header tell how many there were.
-fn trials_in_earlier_blocks(
-  recorded: [Frame],
-  message_at: [Int?],
-  at: Size,
-  spacing: Int,
-  settings: Settings,
-  context: Context,
-) -> i128 {
-  proved require lists_messages(message_at, recorded, settings.rate())
-  proved require lists_trial_numbers(context.trial_markers, recorded)
-  claim result == trials_before_header(recorded, at, spacing, settings)
+fn trials_in_earlier_blocks(timeline: Timeline, at: Size, spacing: Int) -> i128 {
+  claim result == trials_before_header(timeline.frames, at, spacing, timeline.settings)
 
-  some(:header(header)) = recorded.get(at) else return 0
+  some(:header(header)) = timeline.frames.get(at) else return 0
   if header.block == 1 { return 0 }
 
-  stop = next_or_end(recorded, at, frame => frame is :details(_) | :header(Header { block: 1, .. }))
-  next = recorded.get(stop)
-  not_found = trials_sent(0, header, recorded[at + 1..stop], next)
-    - trials_found(recorded, message_at, at, stop, spacing, settings, context)
+  stop = next_or_end(
+    timeline.frames,
+    at,
+    frame => frame is :details(_) | :header(Header { block: 1, .. }),
+  )
+  next = timeline.frames.get(stop)
+  not_found = trials_sent(0, header, timeline.frames[at + 1..stop], next)
+    - trials_found(timeline, at, stop, spacing)
   most = match next {
     some(:details(Received { trial, .. })) if can_follow(trial, header) =>
       trial.number - 1 - (trial.block - header.block)
@@ -245,32 +231,24 @@ fn trials_in_earlier_blocks(
 
 // How many trials are known to have begun after the response or the header at `start`, through the
 // one whose message may be at `stop`.
-fn trials_found(
-  recorded: [Frame],
-  message_at: [Int?],
-  start: Size,
-  stop: Size,
-  spacing: Int,
-  settings: Settings,
-  context: Context,
-) -> Int {
-  proved require lists_messages(message_at, recorded, settings.rate())
-  proved require lists_trial_numbers(context.trial_markers, recorded)
-  proved require start < stop <= recorded.size
-  claim result == trials_seen(recorded, start, stop, spacing, settings)
+fn trials_found(timeline: Timeline, start: Size, stop: Size, spacing: Int) -> Int {
+  proved require start < stop <= timeline.frames.size
+  claim result == trials_seen(timeline.frames, start, stop, spacing, timeline.settings)
 
   var found = 0
   for at in start + 1..stop {
     invariant found == range_list(start + 1, at)
-      .count(earlier => stands_for_trial(recorded, earlier, spacing, settings))
+      .count(earlier => stands_for_trial(timeline.frames, earlier, spacing, timeline.settings))
 
-    if message_at[at] is not none
-        or is_lone_trial(recorded[at], recorded.get(at + 1), spacing, settings, context) {
-      found += 1
-    }
+    if timeline.message_at[at] is not none or is_lone_trial(timeline, at, spacing) { found += 1 }
   }
 
-  if is_lost_after(recorded[start], recorded[start + 1..stop], recorded.get(stop), settings) {
+  if is_lost_after(
+    timeline.frames[start],
+    timeline.frames[start + 1..stop],
+    timeline.frames.get(stop),
+    timeline.settings,
+  ) {
     found += 1
   }
 
@@ -279,17 +257,12 @@ fn trials_found(
 
 // Whether this is the marker of a trial whose message can't be read. A stray marker mustn't make up
 // for a lost one, and nor must the first part of one that a dropout has split.
-fn is_lone_trial(
-  frame: Frame,
-  next: read Frame?,
-  spacing: Int,
-  settings: Settings,
-  context: Context,
-) -> Bool {
-  :marker(pulse) = frame else return false
+fn is_lone_trial(timeline: Timeline, at: Size, spacing: Int) -> Bool {
+  :marker(pulse) = timeline.frames[at] else return false
+  next = timeline.frames.get(at + 1)
   is_split = next is some(:marker(part)) and pairing.may_be_split(pulse, part, spacing)
-  settings.label(pulse) is none
-    and (context.trial_markers.has(pulse.value) or next is some(:damaged(_)))
+  timeline.settings.label(pulse) is none
+    and (timeline.trial_markers.has(pulse.value) or next is some(:damaged(_)))
     and not is_split
 }
 
@@ -303,16 +276,4 @@ fn is_lost_after(start: Frame, between: [Frame], next: read Frame?, settings: Se
 
   :marker(response) = start else return true
   settings.rate() is some(rate) and pairing.is_too_early(response, received, rate)
-}
-
-// The numbers that the readable messages give for their markers.
-fn trial_markers_in(recorded: [Frame]) -> Set<u8> {
-  claim lists_trial_numbers(result, recorded)
-
-  var markers = Set<u8>()
-  for frame in recorded {
-    if frame is :details(received) { markers.add(received.trial.marker) }
-  }
-
-  markers
 }
