@@ -1,15 +1,16 @@
 // Joins each marker to its trial's details, and those to their block's header.
-part events_lost_markers, events_proofs
+part events_proofs
 
 import ./filter { Pulse }
 import ./frames { Frame, Received }
 import ./inheritance
+import ./lost_markers
 import ./message { Detail, Header, PlanId, Trial }
 import ./order
 import ./pairing
 import ./recording { Rate }
 import ./settings { Label, Settings, Timer, given_label, wants_responses }
-import ./timeline { Timeline, is_trial_marker }
+import ./timeline { Timeline }
 
 pub type Flag =
   | uncertain_onset  // The marker didn't rise cleanly from a rest.
@@ -139,7 +140,7 @@ spec fn shows_response(
     and lacks_last_sample(pulse, sample_count, settings)
   is_doubtful = (every flag in event.flags { flag == :uncertain_response })
     and window.find_where(frame => is_response(frame, settings)) is some(first)
-    and may_follow_lost_marker(
+    and lost_markers.may_follow_lost_marker(
       recorded,
       end,
       at + 1 + first,
@@ -348,7 +349,7 @@ pub fn assemble(recorded: [Frame], sample_count: Size, settings: Settings) -> Li
         var event = paired_event(recorded[..at], pulse, window, recorded[end], settings, context)
         if event.flags.is_empty()
             and find_response(window.frames, settings) is some(first)
-            and may_be_anothers(timeline, end, at + 1 + first, context.header) {
+            and lost_markers.may_be_anothers(timeline, end, at + 1 + first, context.header) {
           event.flags.push(:uncertain_response)
         }
 
