@@ -140,7 +140,7 @@ spec fn shows_response(
     and lacks_last_sample(pulse, sample_count, settings)
   is_doubtful = (every flag in event.flags { flag == :uncertain_response })
     and window.find_where(frame => is_response(frame, settings)) is some(first)
-    and lost_markers.may_follow_lost_marker(
+    and lost_markers.may_be_anothers_spec(
       recorded,
       end,
       at + 1 + first,

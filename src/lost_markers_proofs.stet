@@ -4,11 +4,13 @@ part of lost_markers
 // Whether the headers among these frames are of the first one's plan, and their blocks rise from
 // it.
 spec fn blocks_rise(first: Header, later: [Frame]) -> Bool {
-  every at, frame in later { not is_other_runs(frame, latest_header(first, later[..at])) }
+  every at, frame in later {
+    not starts_run_spec(frame, latest_header(first, later[..at]))
+  }
 }
 
 spec fn is_one_run(first: Header, between: [Frame], last: Trial) -> Bool {
-  blocks_rise(first, between) and may_share_run(last, latest_header(first, between))
+  blocks_rise(first, between) and may_share_run_spec(last, latest_header(first, between))
 }
 
 proof fn no_run_ends(first: Header, later: [Frame]) {
@@ -39,22 +41,22 @@ pub proof fn doubted_just_when_a_trial_is_skipped(
       and recorded[next_message_at] is :details(next)
       and next.trial.number > own.trial.number
       and is_one_run(header, recorded[own_message_at + 1..next_message_at], next.trial) {
-    may_follow_lost_marker(recorded, own_message_at, response_at, header, settings)
+    may_be_anothers_spec(recorded, own_message_at, response_at, header, settings)
       == (next.trial.number > own.trial.number + 1)
   }
 
   :details(own) = recorded[own_message_at] else return
   no_run_ends(header, recorded[own_message_at + 1..next_message_at])
-  prove not is_due_after(recorded, response_at, next_message_at, settings.rate())
+  prove not is_lost_after_spec(recorded, response_at, next_message_at, settings.rate())
   prove every at in response_at + 1..next_message_at {
-    stands_for_trial(recorded, at, own.spacing, settings) == (at == next_marker_at)
+    stands_for_trial_spec(recorded, at, own.spacing, settings) == (at == next_marker_at)
   }
 
   positions = range_list(response_at + 1, next_message_at)
   count_differs_at(
     positions,
     next_marker_at - response_at - 1,
-    at => stands_for_trial(recorded, at, own.spacing, settings),
+    at => stands_for_trial_spec(recorded, at, own.spacing, settings),
     _ => false,
   )
 }

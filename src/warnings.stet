@@ -40,7 +40,9 @@ fn missing_trials(recorded: [Frame]) -> List<Text> {
       :details(Received { trial, start, .. }) => {
         edit run = runs.get_or_insert(trial.plan, Progress {})
 
-        // A sender that's stuck repeats its last message, which isn't another run.
+        // A number that only repeats is taken for a stuck sender's, or this would name a whole run
+        // of trials that may never have been sent. `lost_markers.trials_sent` takes it for a
+        // restart's on purpose, so don't make the two agree.
         if trial.number == run.trial { continue }
         if trial.number < run.trial or trial.block < run.block {
           start_again(edit run, totals.get(trial.plan), edit found)
