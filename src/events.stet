@@ -9,8 +9,9 @@ import ./message { Detail, Header, PlanId, Trial }
 import ./order
 import ./pairing
 import ./recording { Rate }
-import ./settings { Label, Settings, Timer, given_label, wants_responses }
+import ./settings { Label, Settings, given_label, wants_responses }
 import ./timeline { Timeline }
+import ./windows { Window }
 
 pub type Flag =
   | uncertain_onset  // The marker didn't rise cleanly from a rest.
@@ -37,9 +38,6 @@ pub data Event {
 
 // What the rest of the recording tells us about the frame that's being read.
 data Context { names: Map<PlanId, List<Text>>, header: Header? = none, previous: Trial? = none }
-
-// The frames in a trial's response window, and whether the recording stops before the window does.
-data Window { frames: [Frame], is_cut_off: Bool }
 
 // If the row has a marker and a trial, the trial's message belongs to that very marker.
 spec fn has_own_message(recorded: [Frame], rate: Rate?, event: Event) -> Bool {
@@ -132,12 +130,12 @@ spec fn shows_response(
   end = pairing.message_of(recorded, at, settings.rate())
     else return event.response is none and not event.flags.has(:uncertain_response)
   :marker(pulse) = recorded[at] else return false
-  limit = window_limit(recorded, at, end, settings)
+  limit = windows.window_end_spec(recorded, at, end, settings)
   window = recorded[at + 1..limit]
   is_unfinished = wants_responses(settings)
     and event.response is none
     and limit == recorded.size
-    and lacks_last_sample(pulse, sample_count, settings)
+    and windows.outlasts_recording_spec(pulse, sample_count, settings)
   is_doubtful = (every flag in event.flags { flag == :uncertain_response })
     and window.find_where(frame => is_response(frame, settings)) is some(first)
     and lost_markers.may_be_anothers_spec(
@@ -150,59 +148,6 @@ spec fn shows_response(
   is_first_response(event.response, pulse, window, settings)
     and event.flags.has(:uncertain_response)
       == (is_response_uncertain(window, settings) or is_doubtful or is_unfinished)
-}
-
-spec fn lacks_last_sample(stimulus: Pulse, sample_count: Int, settings: Settings) -> Bool {
-  opaque
-  settings.timer?.window_ms is some(window_ms)
-    and settings.rate() is some(rate)
-    and 1000 * (sample_count - stimulus.onset) <= window_ms * rate
-}
-
-// Whether this frame is too late for the trial's window, or shows that the next trial has begun.
-spec fn closes_window(
-  recorded: [Frame],
-  marker_at: Int,
-  own_message_at: Int,
-  at: Int,
-  settings: Settings,
-) -> Bool {
-  window_ms = settings.timer?.window_ms else return at == own_message_at
-  match recorded.get(at) {
-    some(:marker(pulse)) => {
-      is_late = recorded.get(marker_at) is some(:marker(stimulus))
-        and settings.rate() is some(rate)
-        and (pulse.onset - stimulus.onset) * 1000 > window_ms * rate
-      is_trials = given_label(pulse, settings) is none
-        or pairing.message_of(recorded, at, settings.rate()) is not none
-      is_late or (own_message_at < at and is_trials)
-    }
-    some(:details(_)) => own_message_at < at
-    else => false
-  }
-}
-
-// The first frame that closes the trial's window, or else the end of the recording.
-spec fn window_limit(
-  recorded: [Frame],
-  marker_at: Int,
-  own_message_at: Int,
-  settings: Settings,
-) -> Int {
-  opaque
-
-  claim if 0 <= marker_at < recorded.size {
-    marker_at < result <= recorded.size
-      and (result == recorded.size
-        or closes_window(recorded, marker_at, own_message_at, result, settings))
-      and every at in marker_at + 1..result {
-        not closes_window(recorded, marker_at, own_message_at, at, settings)
-      }
-  }
-
-  range_list(0, recorded.size).find_where(
-    at => marker_at < at and closes_window(recorded, marker_at, own_message_at, at, settings)
-  ) else recorded.size
 }
 
 spec fn is_within_window(event: Event, settings: Settings) -> Bool {
@@ -340,12 +285,7 @@ pub fn assemble(recorded: [Frame], sample_count: Size, settings: Settings) -> Li
     match frame {
       :header(header) => context.header = header
       :marker(pulse) if timeline.message_at[at] is some(end) => {
-        limit = window_end(timeline, at, end)
-        window = Window {
-          frames: recorded[at + 1..limit],
-          is_cut_off: limit == recorded.size and outlasts_recording(pulse, sample_count, settings),
-        }
-
+        window = windows.of_trial(timeline, at, end)
         var event = paired_event(recorded[..at], pulse, window, recorded[end], settings, context)
         if event.flags.is_empty()
             and find_response(window.frames, settings) is some(first)
@@ -383,39 +323,6 @@ pub fn assemble(recorded: [Frame], sample_count: Size, settings: Settings) -> Li
 // marker its last samples, and sampling can cost it one more.
 fn is_cut_short(marker: Pulse, received: Received, glitch: Size) -> Bool {
   marker.length() + glitch + 1 < received.shortest_length
-}
-
-// The first frame after a trial's marker that can't be its response, nor can any later one. Unless
-// the user gave a window, that's the trial's own message.
-fn window_end(timeline: Timeline, marker_at: Size, own_message_at: Size) -> Int {
-  proved require marker_at < own_message_at < timeline.frames.size
-  claim result == window_limit(timeline.frames, marker_at, own_message_at, timeline.settings)
-
-  some(Timer { rate, window_ms: some(window_ms), .. }) =
-    timeline.settings.timer else return own_message_at
-  :marker(stimulus) = timeline.frames[marker_at] else panic("a window starts at a marker")
-  for at in marker_at + 1..timeline.frames.size {
-    // Another trial's message shows that its marker has been sent, even if a dropout hid it.
-    if at > own_message_at and timeline.frames[at] is :details(_) { return at }
-    :marker(pulse) = timeline.frames[at] else continue
-
-    // A window is seldom a whole number of samples, so this counts in thousandths of one.
-    if 1000 * (pulse.onset - stimulus.onset) > window_ms * rate { return at }
-
-    is_trials = timeline.settings.label(pulse) is none or timeline.message_at[at] is not none
-    if at > own_message_at and is_trials { return at }
-  }
-
-  timeline.frames.size
-}
-
-// Whether the user gave a window, and the recording lacks the last sample of this marker's.
-fn outlasts_recording(stimulus: Pulse, sample_count: Size, settings: Settings) -> Bool {
-  claim result == lacks_last_sample(stimulus, sample_count, settings)
-
-  some(Timer { rate, window_ms: some(window_ms), .. }) = settings.timer else return false
-  last_sample = stimulus.onset + window_ms * rate / 1000
-  last_sample >= sample_count
 }
 
 // The row of a marker that has its own message, and comes after the frames in `earlier`.

@@ -1,3 +1,4 @@
+import ./settings { Timer }
 import ./wire { Marker }
 
 fn marker(value: u8, onset: Size, is_exact: Bool = true, length: Size = 8) -> Frame {

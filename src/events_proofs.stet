@@ -58,20 +58,6 @@ proof fn one_more_trial(recorded: [Frame], at: Int, rate: Rate?) {
   }
 }
 
-// A window ends by the marker of any later trial, so no response can count for two trials.
-pub proof fn windows_never_overlap(
-  recorded: [Frame],
-  first: Size,
-  later: Size,
-  settings: Settings,
-) {
-  claim if first < later and pairing.message_of(recorded, later, settings.rate()) is not none {
-    if pairing.message_of(recorded, first, settings.rate()) is some(end) {
-      window_limit(recorded, first, end, settings) <= later
-    }
-  }
-}
-
 // A trial is only an unflagged miss if the recording outlasts its window, or goes on to a marker or
 // a message that may be another trial's. `assemble` proves `is_row_at` of each of its rows.
 pub proof fn no_miss_is_made_by_stopping(
