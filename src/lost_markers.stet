@@ -105,8 +105,8 @@ fn trials_in_earlier_blocks(timeline: Timeline, at: Size, spacing: Int) -> Trial
     else => header.trials_in_plan - 1
   }
 
-  // This isn't `clamp`, since the bounds can cross if the next message is really a later run's.
-  // `fewest` then wins, because it rests on the header alone.
+  // A message may hold numbers that no plan could give, which can put `most` below `fewest`. So
+  // this keeps the count between the two without `clamp`, which would panic.
   max(fewest, min(not_found, most))
 }
 
