@@ -4,14 +4,13 @@ part events_proofs
 import ./filter { Pulse }
 import ./frames { Frame, Received }
 import ./inheritance
-import ./lost_markers
 import ./message { Detail, Header, PlanId, Trial }
 import ./order
 import ./pairing
 import ./recording { Rate }
-import ./settings { Label, Settings, given_label, wants_responses }
+import ./responses { Finding, Response }
+import ./settings { Label, Settings, given_label }
 import ./timeline { Timeline }
-import ./windows { Window }
 
 pub type Flag =
   | uncertain_onset  // The marker didn't rise cleanly from a rest.
@@ -22,9 +21,6 @@ pub type Flag =
   | out_of_order  // The trial's number is too low for its place, so its details may be stale.
   | uncertain_response  // A flagged or lost marker, or the recording's end, leaves it in doubt.
   | short_marker  // A dropout may have hidden the marker's start, so its position may be late.
-
-// A response's marker, and how long after its trial's marker it came.
-pub data Response { marker: u8, micros: Int }
 
 // A row of the event table. It has a marker, a trial or both.
 pub data Event {
@@ -129,65 +125,10 @@ spec fn shows_response(
 ) -> Bool {
   end = pairing.message_of(recorded, at, settings.rate())
     else return event.response is none and not event.flags.has(:uncertain_response)
-  :marker(pulse) = recorded[at] else return false
-  limit = windows.window_end_spec(recorded, at, end, settings)
-  window = recorded[at + 1..limit]
-  is_unfinished = wants_responses(settings)
-    and event.response is none
-    and limit == recorded.size
-    and windows.outlasts_recording_spec(pulse, sample_count, settings)
-  is_doubtful = (every flag in event.flags { flag == :uncertain_response })
-    and window.find_where(frame => is_response(frame, settings)) is some(first)
-    and lost_markers.may_be_anothers_spec(
-      recorded,
-      end,
-      at + 1 + first,
-      frames.headers_in(recorded[..at]).last(),
-      settings,
-    )
-  is_first_response(event.response, pulse, window, settings)
-    and event.flags.has(:uncertain_response)
-      == (is_response_uncertain(window, settings) or is_doubtful or is_unfinished)
-}
-
-spec fn is_within_window(event: Event, settings: Settings) -> Bool {
-  if event.response is some(response) and settings.timer?.window_ms is some(window_ms) {
-    response.micros <= 1000 * window_ms
-  }
-}
-
-spec fn is_response(frame: Frame, settings: Settings) -> Bool {
-  frame is :marker(pulse) and given_label(pulse, settings) == :response
-}
-
-spec fn is_first_response(
-  found: Response?,
-  stimulus: Pulse,
-  window: [Frame],
-  settings: Settings,
-) -> Bool {
-  opaque
-  first = window.find_where(frame => is_response(frame, settings)) else return found is none
-  window[first] is :marker(pulse)
-    and found is some(response)
-    and response.marker == pulse.value
-    and settings.rate() is some(rate)
-    and is_rounded_time(response.micros, pulse.onset - stimulus.onset, rate)
-}
-
-// Whether responses were asked for, and an inexact or unknown marker has none before it.
-spec fn is_response_uncertain(window: [Frame], settings: Settings) -> Bool {
-  opaque
-  wants_responses(settings) and any at, frame in window {
-    frame is :marker(pulse)
-      and (not pulse.is_exact or given_label(pulse, settings) is none)
-      and every earlier in 0..at { not is_response(window[earlier], settings) }
-  }
-}
-
-// Whether these samples take this long, to the nearest microsecond, with a half rounded up.
-spec fn is_rounded_time(micros: Int, samples: Int, rate: Int) -> Bool {
-  -rate < 2 * (micros * rate - samples * 1_000_000) <= rate
+  finding = Finding { response: event.response, is_uncertain: event.flags.has(:uncertain_response) }
+  header = frames.headers_in(recorded[..at]).last()
+  would_be_ok = every flag in event.flags { flag == :uncertain_response }
+  responses.is_finding_for(recorded, sample_count, settings, at, end, header, would_be_ok, finding)
 }
 
 spec fn shows_marker(marker: Pulse?, event: Event) -> Bool {
@@ -260,7 +201,7 @@ pub fn assemble(recorded: [Frame], sample_count: Size, settings: Settings) -> Li
   claim every event in result { has_flags_in_order(event) }
 
   // No reaction time is greater than the user's window, even once it's rounded.
-  claim every event in result { is_within_window(event, settings) }
+  claim every event in result { responses.is_within_window(event.response, settings) }
 
   timeline = Timeline(recorded, sample_count, settings)
   var events = List<Event>()
@@ -279,20 +220,13 @@ pub fn assemble(recorded: [Frame], sample_count: Size, settings: Settings) -> Li
     invariant trials_listed(events) == trials_with_rows(recorded, at, settings.rate())
     invariant every event in events { has_flags_in_order(event) }
     invariant every event in events { has_own_details(recorded, event) }
-    invariant every event in events { is_within_window(event, settings) }
+    invariant every event in events { responses.is_within_window(event.response, settings) }
 
     proof one_more_trial(recorded, at, settings.rate())
     match frame {
       :header(header) => context.header = header
-      :marker(pulse) if timeline.message_at[at] is some(end) => {
-        window = windows.of_trial(timeline, at, end)
-        var event = paired_event(recorded[..at], pulse, window, recorded[end], settings, context)
-        if event.flags.is_empty()
-            and find_response(window.frames, settings) is some(first)
-            and lost_markers.may_be_anothers(timeline, end, at + 1 + first, context.header) {
-          event.flags.push(:uncertain_response)
-        }
-
+      :marker(_) if timeline.message_at[at] is some(end) => {
+        event = paired_event(timeline, at, end, context)
         prove shows_response(recorded, sample_count, at, settings, event)
         prove shows_message(recorded[..at], recorded[end], settings, event)
         prove is_row_at(recorded, sample_count, at, settings, event)
@@ -319,93 +253,28 @@ pub fn assemble(recorded: [Frame], sample_count: Size, settings: Settings) -> Li
   events
 }
 
+// The row of a marker that has its own message.
+fn paired_event(timeline: Timeline, marker_at: Size, message_at: Size, context: Context) -> Event {
+  proved require pairing.are_pair(timeline.frames, marker_at, message_at, timeline.settings.rate())
+
+  recorded = timeline.frames
+  :marker(pulse) = recorded[marker_at] else panic("only a marker is paired with a message")
+  :details(received) = recorded[message_at] else panic("a marker is only paired with a message")
+  var event = trial_event(recorded[..marker_at], pulse, received, timeline.settings, context)
+
+  is_short = is_cut_short(pulse, received, timeline.settings.glitch)
+  would_be_ok = event.flags.is_empty() and not is_short
+  finding = responses.find(timeline, marker_at, message_at, context.header, would_be_ok)
+  event.response = finding.response
+  if finding.is_uncertain { event.flags.push(:uncertain_response) }
+  if is_short { event.flags.push(:short_marker) }
+  event
+}
+
 // A sender holds a marker for as long as it holds each symbol. Even so, a glitch can cost the
 // marker its last samples, and sampling can cost it one more.
 fn is_cut_short(marker: Pulse, received: Received, glitch: Size) -> Bool {
   marker.length() + glitch + 1 < received.shortest_length
-}
-
-// The row of a marker that has its own message, and comes after the frames in `earlier`.
-fn paired_event(
-  earlier: [Frame],
-  pulse: Pulse,
-  window: Window,
-  own_message: Frame,
-  settings: Settings,
-  context: Context,
-) -> Event {
-  :details(received) = own_message else panic("a marker is only paired with a trial's message")
-  var event = trial_event(earlier, pulse, received, settings, context)
-  event.set_response(pulse, window, settings)
-  if is_cut_short(pulse, received, settings.glitch) { event.flags.push(:short_marker) }
-  event
-}
-
-fn Event.set_response(edit self, stimulus: Pulse, window: Window, settings: Settings) {
-  claim if old @response is none {
-    is_first_response(@response, stimulus, window.frames, settings)
-  }
-
-  claim if old @response is none and wants_responses(settings) {
-    is_uncertain =
-      is_response_uncertain(window.frames, settings) or (window.is_cut_off and @response is none)
-    @flags == if is_uncertain { old @flags + [:uncertain_response] } else { old @flags }
-  }
-
-  claim self == Event { ..old self, response: @response, flags: @flags }
-
-  timer = settings.timer else return
-  if timer.responses.is_empty() { return }
-
-  first = find_response(window.frames, settings)
-  if first is some(at) and window.frames[at] is :marker(pulse) {
-    @response = Response {
-      marker: pulse.value,
-      micros: to_micros(pulse.onset - stimulus.onset, timer.rate),
-    }
-  }
-
-  end = if first is some(at) { at + 1 } else { window.frames.size }
-  may_come_later = first is none and window.is_cut_off
-  if may_come_later or window.frames[..end].any(frame => is_flagged_marker(frame, settings)) {
-    @flags.push(:uncertain_response)
-  }
-}
-
-fn find_response(window: [Frame], settings: Settings) -> Int? {
-  claim result == window.find_where(frame => is_response(frame, settings))
-
-  window.find_where(frame => frame is :marker(pulse) and settings.label(pulse) == :response)
-}
-
-// A marker in a window has no message, and the frame after it only decides which flag it gets.
-fn is_flagged_marker(frame: Frame, settings: Settings) -> Bool {
-  frame is :marker(pulse) and not lone_event(pulse, none, settings).flags.is_empty()
-}
-
-fn to_micros(samples: Size, rate: Rate) -> Int {
-  claim is_rounded_time(result, samples, rate)
-
-  samples.mul_div(1_000_000, rate, :half_up) else panic("no trial lasts for 290,000 years")
-}
-
-// The row of a marker that has no message.
-fn lone_event(pulse: Pulse, next: read Frame?, settings: Settings) -> Event {
-  var event = if settings.label(pulse) is some(label) {
-    Event { label }
-  } else if next is some(:damaged(_)) {
-    Event { flags: [:damaged_details] }
-  } else {
-    Event { flags: [:no_details] }
-  }
-
-  event.set_marker(pulse)
-  event
-}
-
-fn Event.set_marker(edit self, pulse: Pulse) {
-  @marker = pulse
-  if not pulse.is_exact { @flags.push(:uncertain_onset) }
 }
 
 // The row of a trial's message, and of its marker if that arrived, after the frames in `earlier`.
@@ -429,4 +298,23 @@ fn trial_event(
 
   if marker is some(pulse) { event.set_marker(pulse) } else { event.flags.push(:no_marker) }
   event
+}
+
+// The row of a marker that has no message.
+fn lone_event(pulse: Pulse, next: read Frame?, settings: Settings) -> Event {
+  var event = if settings.label(pulse) is some(label) {
+    Event { label }
+  } else if next is some(:damaged(_)) {
+    Event { flags: [:damaged_details] }
+  } else {
+    Event { flags: [:no_details] }
+  }
+
+  event.set_marker(pulse)
+  event
+}
+
+fn Event.set_marker(edit self, pulse: Pulse) {
+  @marker = pulse
+  if not pulse.is_exact { @flags.push(:uncertain_onset) }
 }

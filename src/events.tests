@@ -273,13 +273,6 @@ test "a reaction time runs between onsets, and not from or to where a marker set
     == "{joined} 100+200000us"
 }
 
-test "a reaction time is rounded to the nearest microsecond, with halves up" {
-  expect to_micros(20, 512) == 39_063 and to_micros(12, 512) == 23_438
-  expect to_micros(1, 3) == 333_333 and to_micros(2, 3) == 666_667
-  expect to_micros(499, 1_000_000_000) == 0
-  expect to_micros(60_000_000_500, 1_000_000_000) == 60_000_001
-}
-
 test "a flagged marker makes the response uncertain, unless it comes after it" {
   flagged = each(marker(4, 300), marker(9, 300, is_exact: false))
   expect timed_rows(quiet_trial([flagged, marker(100, 400)]))[0]
