@@ -1,6 +1,10 @@
 // Lemmas for the proof of `assemble`.
 part of events
 
+spec fn knows_only(context: Context, recorded: [Frame]) -> Bool {
+  if context.header is some(header) { recorded.has(:header(header)) } else { true }
+}
+
 spec fn trial_at(recorded: [Frame], at: Int) -> [Trial] {
   if recorded.get(at) is some(:details(received)) { [received.trial] } else { [] }
 }
