@@ -1,27 +1,10 @@
 import ./settings { Timer }
+import ./test_frames { details, marker }
 import ./wire { Marker }
-
-fn marker(value: u8, onset: Size, is_exact: Bool = true, length: Size = 8) -> Frame {
-  :marker(Pulse { value, onset, settled: onset, end: onset + length, is_exact })
-}
 
 fn header(block: Int, hand: Str, plan: PlanId = 1) -> Frame {
   named: List<Detail> = [Detail { name: "hand", value: hand }, Detail { name: "word", value: "" }]
   :header(Header { plan, block, trials_in_plan: 9, details: named })
-}
-
-// The details of a trial whose marker is 5.
-fn details(
-  block: Int,
-  number: Int,
-  start: Size,
-  take values: List<Text>,
-  plan: PlanId = 1,
-  longest_gap: Int = 10,
-  quiet_ms: Int = 0,
-) -> Frame {
-  trial = Trial { plan, block, number, marker: 5, quiet_ms, values }
-  :details(Received { trial, start, spacing: 10, longest_gap, shortest_length: 8 })
 }
 
 fn describe(event: Event) -> Text {

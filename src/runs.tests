@@ -1,10 +1,10 @@
 // Sends several runs as frames, loses some of those, and compares the rows with what was sent.
 import random
 import ./events { Event }
-import ./filter { Pulse }
 import ./frames { Frame, Received }
 import ./message { Header, Trial }
 import ./settings { Settings, Timer, WindowMillis }
+import ./test_frames { details_of, marker }
 
 // Each plan is the blocks of its trials, and its position here is its id.
 const plans: List<List<Int>> = [[1], [1, 1, 1], [1, 2], [1, 1, 2], [1, 2, 2, 3]]
@@ -22,14 +22,6 @@ const trial_samples = 1000
 const reaction_samples = 500
 const sample_count = 100_000  // This outlasts every window.
 
-fn marker(value: u8, onset: Size) -> Frame {
-  :marker(Pulse { value, onset, settled: onset, end: onset + 5, is_exact: true })
-}
-
-fn details(trial: Trial, start: Size) -> Frame {
-  :details(Received { trial, start, spacing: 10, longest_gap: 10, shortest_length: 5 })
-}
-
 fn send(runs: [Run]) -> List<Sent> {
   var sent = List<Sent>(), onset = 0
   for run, Run { plan, stops_after } in runs {
@@ -42,7 +34,11 @@ fn send(runs: [Run]) -> List<Sent> {
 
       onset += trial_samples
       trial = Trial { plan, block, number: at + 1, marker: 11, values: [] }
-      own += [marker(11, onset), details(trial, onset + 10), marker(100, onset + reaction_samples)]
+      own += [
+        marker(11, onset),
+        details_of(trial, onset + 10),
+        marker(100, onset + reaction_samples),
+      ]
     }
 
     for step, frame in own { sent.push(Sent { frame, plan, run, step }) }
@@ -137,7 +133,7 @@ test "a stuck sender gives no unflagged trial another's details, whichever copie
   for edit item in arrived[first..] {
     if item.run == sent[first].run and item.frame is :details(Received { start, .. }) {
       // A press in the message's place leaves its marker with no details at all.
-      item.frame = each(details(repeated.trial, start), Frame.damaged(start), marker(100, start))
+      item.frame = each(details_of(repeated.trial, start), Frame.damaged(start), marker(100, start))
     }
   }
 

@@ -1,27 +1,12 @@
-import ./filter { Pulse }
-import ./message { Header, Trial }
+import ./message { Header }
+import ./test_frames { details, marker }
 
 // The frames of a plan of five trials, of which these arrived. Trial n is at sample 100n.
 fn run_of(numbers: [Int], plan: PlanId = 0) -> List<Frame> {
   var recorded: List<Frame> = [:header(Header { plan, block: 1, trials_in_plan: 5, details: [] })]
   for number in numbers {
     start = 100 * number
-    trial = Trial { plan, block: 1, number, marker: 5, values: [] }
-    recorded.push(:marker(Pulse {
-      value: 5,
-      onset: start,
-      settled: start,
-      end: start + 5,
-      is_exact: true,
-    }))
-
-    recorded.push(:details(Received {
-      trial,
-      start: start + 10,
-      spacing: 10,
-      longest_gap: 10,
-      shortest_length: 5,
-    }))
+    recorded += [marker(5, start), details(1, number, start + 10, [], plan)]
   }
 
   recorded
@@ -61,16 +46,7 @@ fn Attempt.frames(self) -> List<Frame> {
       recorded.push(:header(Header { plan, block, trials_in_plan: 5, details: [] }))
     }
 
-    if @has_trial[number - 1] {
-      trial = Trial { plan, block, number, marker: 5, values: [] }
-      recorded.push(:details(Received {
-        trial,
-        start: 0,
-        spacing: 10,
-        longest_gap: 10,
-        shortest_length: 5,
-      }))
-    }
+    if @has_trial[number - 1] { recorded.push(details(block, number, 0, [], plan)) }
   }
 
   recorded
