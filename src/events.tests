@@ -106,7 +106,7 @@ fn is_out_of_order(earlier: [Frame], number: Int, responses: [Marker] = []) -> B
   listed[listed.size - 1].contains("out_of_order")
 }
 
-test "so is one whose number leaves none for an earlier marker of its value" {
+test "a trial is out of order if its number leaves none for an earlier marker of its value" {
   lone = marker(5, 400)
   expect is_out_of_order([lone], 1)
   expect is_out_of_order([lone, :damaged(410), marker(9, 500), marker(4, 600)], 1)
@@ -118,7 +118,7 @@ test "so is one whose number leaves none for an earlier marker of its value" {
   expect not is_out_of_order([details(1, 4, 110, [], plan: 2), lone], 5)
 }
 
-test "that marker has to be flagged, follow the last message and be over five spacings away" {
+test "only a flagged marker since the last message, over five spacings away, suggests a repeat" {
   expect not is_out_of_order([marker(4, 400)], 1)
   expect not is_out_of_order([marker(5, 400)], 1, responses: [5])
   expect not is_out_of_order([marker(5, 400), header(1, "left")], 1)
@@ -226,7 +226,7 @@ test "a readable message parts a marker from any later one" {
     == ["@100 no_details", "#7 no_header no_marker", unjoined]
 }
 
-test "a trial with a quiet time gets the other flags too" {
+test "a trial with a quiet time can get the same flags as one without" {
   short = marker(5, 400, is_exact: false, length: 4)
   recorded = [details(1, 1, 110, []), short, marker(9, 500), details(1, 1, 900, [], quiet_ms: 500)]
   expect rows(recorded, 1000)[1..]
@@ -265,7 +265,7 @@ test "a flagged marker makes the response uncertain, unless it comes after it" {
   expect rows(quiet_trial([flagged]), 1000)[0] == joined
 }
 
-test "so does the response's own flag, but not a later one's, or damage" {
+test "a response's own flag makes it uncertain, but a later one's doesn't, and nor does damage" {
   unclear = marker(101, 300, is_exact: false)
   expect timed_rows(quiet_trial([unclear]))
     == ["{joined} 101+200000us uncertain_response", "@300 response uncertain_onset"]
@@ -331,7 +331,7 @@ test "a response or an early end makes up for a short recording, and nothing els
     == "{last_joined} uncertain_response"
 }
 
-test "a miss with other flags gets that one too, once and in its usual place" {
+test "a cut-off miss with other flags gets uncertain_response once, in its usual place" {
   short = marker(5, 400, is_exact: false, length: 4)
   recorded = [short, details(1, 1, 410, []), marker(9, 800, is_exact: each(true, false))]
   expect window_rows(recorded, sample_count: 900)[0]
@@ -432,7 +432,7 @@ test "a response is certain if the next trial's lost marker wasn't due yet" {
   expect late_row(1, [], [marker(5, 600), details(1, 3, 2000, [])]) == uncertain
 }
 
-test "it's also certain if each trial that lost its message has a marker after the response" {
+test "a response is certain if each trial that lost its message has a marker after it" {
   expect late_row(1, [], [marker(5, 600)] + whole_trial(3, 900)) == certain
   expect late_row(1, [], [marker(4, 600), :damaged(610)] + whole_trial(3, 900)) == certain
   expect late_row(1, [], [marker(5, 600)] + whole_trial(4, 900)) == uncertain

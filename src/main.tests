@@ -149,7 +149,7 @@ test "every byte is a sample, whatever is beside it" (samples: List<u8>) with sc
   with_tool(() => check_each_sample_counts(samples))
 }
 
-test "so is each of the 256, and what text takes for a line ending or a byte-order mark"
+test "all 256 bytes are samples, even what text takes for a line ending or a byte-order mark"
     with scenarios {
   with_tool(() => {
     every_byte = List.filled_by(256, at => u8(at))
@@ -157,7 +157,7 @@ test "so is each of the 256, and what text takes for a line ending or a byte-ord
   })
 }
 
-test "so are the bytes where one read ends and the next begins" with scenarios {
+test "no sample is lost where one read ends and the next begins" with scenarios {
   with_tool(() => check_each_sample_counts(List.filled_by(70_000, at => u8(at / 1000))))
 }
 
@@ -907,7 +907,8 @@ test "a dropout over the next run's first block doesn't give its response to an 
   })
 }
 
-test "nor does one before a restart whose header is damaged or lost" with scenarios {
+test "a dropout before a restart with no readable header doesn't give its response to an ok row"
+    with scenarios {
   (start, end) = each((4800, 4830), (4000, 4990))
   with_tool(() => {
     whole = simulated(abc_plan)

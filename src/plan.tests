@@ -44,7 +44,7 @@ test "a cell with only a space is empty, and so inherits" {
   expect trial_in(plan.cues[0]).values == ["", "red"]
 }
 
-test "a cell that only looks empty inherits too" {
+test "a cell that only looks empty inherits" {
   space = each("\u{a0}", "\u{3000}", "\u{b}", "\u{200b}", " \u{feff} ")
   plan = read("kind,time_ms,marker,hand,word\nblock,,,left,\ntrial,900,1,{space},red")
   expect trial_in(plan.cues[0]).values == ["", "red"]

@@ -11,7 +11,7 @@ test "samples may be integers or whole floats" {
   expect samples("0\n 255\t\n5.0\n1.300000000000000000e+02\n\n") == [0, 255, 5, 130]
 }
 
-test "anything else is refused at its line" {
+test "a sample that isn't a whole number from 0 to 255 is refused at its line" {
   bad = each("256", "-1", "4.5", "nan", "inf", "1e300", "trigger", "1,2")
   expect samples("0\n{bad}\n0") fails BadLine { line: 2, .. }
 }

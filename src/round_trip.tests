@@ -493,7 +493,7 @@ test "however long the quiet times, dropouts give no unflagged trial another's d
   check_random_dropouts(session_for(steps, timing_for(1)), seed)
 }
 
-test "nor does any one dropout, among close trials whose quiet times differ or are the same" {
+test "no one dropout mixes up close trials, whether their quiet times differ or are the same" {
   happenings: Happenings = [(:mask, 0), (:left_button, 0), (:right_button, 0)]
   steps = [100, 100, 0, 400].map(quiet_ms => QuietStep {
     code: 11,
@@ -625,7 +625,7 @@ fn session_with_misses(quiet_ms: ShortQuiet) -> Session {
   late_session(steps, timing_for(1))
 }
 
-test "nor does any one dropout, when the trial before it is a miss" {
+test "no one dropout gives an unflagged miss the next trial's details or response" {
   session = session_with_misses(each(0, 100))
   rests = changes_in(session.samples).filter(at => session.samples[at] == 0)
   for first, start in rests {
@@ -633,7 +633,7 @@ test "nor does any one dropout, when the trial before it is a miss" {
   }
 }
 
-test "nor does the loss of any set of whole markers and messages" {
+test "no loss of whole markers and messages gives an unflagged miss another's details or response" {
   session = session_with_misses(each(0, 100))
   var lines = Filter.new(1)
   for sample in session.samples { lines.add(sample) }

@@ -88,7 +88,10 @@ test "with two runs, no one dropout gives an unflagged trial another's response"
   }
 }
 
-test "nor do several, however many runs there are" (runs: Runs, seed: u64) {
+test "however many runs there are, no dropouts give an unflagged trial another's response" (
+  runs: Runs,
+  seed: u64,
+) {
   sent = send(runs)
   var rng = random.new(seed)
   for round in 0..300 {

@@ -76,7 +76,7 @@ test "markers in a quiet time still need room between them" {
   expect refusal(quiet_trial_and([plain(9), plain(17)])) == [(1, 1), (2, 2)]
 }
 
-test "anything else has to wait for the details' last rest" {
+test "all but a plain marker in the quiet time has to wait for the details' last rest" {
   expect shortages(quiet_trial_and([plain(1000)]), timing)
     == [Shortage { cue: 1, gap: :before_marker, micros: 20 }]
   expect refusal(quiet_trial_and([plain(500), plain(1019)])) == [(2, 1)]
@@ -85,6 +85,6 @@ test "anything else has to wait for the details' last rest" {
     == [(2, 520)]
 }
 
-test "so does a plain marker, if the trial has no quiet time" {
+test "a plain marker has to wait for the details of a trial that has no quiet time" {
   expect refusal([Cue { time: 0, marker: 5, details: [201, 202] }, plain(5)]) == [(1, 25)]
 }

@@ -77,7 +77,9 @@ test "every run whose first header arrived has just its lost trials named" (draw
 }
 
 // Without its first header, a run can only be told from the one before if that got further.
-test "so has every run after one whose last trial arrived" (drawn: Session) {
+test "every run has just its lost trials named, if the run before kept its last trial" (
+  drawn: Session,
+) {
   var session = copy drawn
   for edit attempt in session {
     attempt.has_header[1] = true
