@@ -85,11 +85,7 @@ fn with_glitches(clean: [u8], glitch: Int, seed: u64) -> List<u8> {
   samples
 }
 
-fn decode(samples: [u8], glitch: Size) -> (List<Event>, List<Text>) {
-  decode_with(samples, Settings { glitch })
-}
-
-fn decode_with(samples: [u8], settings: Settings) -> (List<Event>, List<Text>) {
+fn decode(samples: [u8], settings: Settings) -> (List<Event>, List<Text>) {
   var lines = Filter.new(settings.glitch)
   for sample in samples { lines.add(sample) }
   recorded = frames.split(lines.pulses)
@@ -103,7 +99,7 @@ test "a plan comes back whole, at its exact samples, despite glitches" (
 ) {
   (text, trials) = plan_for(steps, timing_for(glitch))
   samples = with_glitches(record(text, timing_for(glitch)), glitch, seed)
-  (rows, problems) = decode(samples, glitch)
+  (rows, problems) = decode(samples, Settings { glitch })
   expect problems.is_empty() and rows.size == trials.size
   for at, row in rows {
     sent = trials[at]
@@ -125,7 +121,7 @@ test "a good recording has no flag or warning, however little rest it begins wit
   samples = with_glitches(record(text, timing_for(glitch)), glitch, seed)
   first_change = samples.find_where(sample => sample != 0) else panic("a header was sent")
   for zeros in 0..=glitch + 1 {
-    (rows, problems) = decode(samples[first_change - zeros..], glitch)
+    (rows, problems) = decode(samples[first_change - zeros..], Settings { glitch })
     expect problems == []
     expect rows.size == trials.size and rows.all(row => row.flags.is_empty())
   }
@@ -144,7 +140,7 @@ test "the printed table has the plan's rows, by way of the printed schedule" (
     samples.grow_by(run.count, run.value)
   }
 
-  (rows, problems) = decode(samples, glitch)
+  (rows, problems) = decode(samples, Settings { glitch })
   listing = event_table.text(rows)
   var reader = csv.named_reader(listing, ',')
   for at, sent in trials {
@@ -157,6 +153,34 @@ test "the printed table has the plan's rows, by way of the printed schedule" (
   }
 
   expect not reader.next() and problems.is_empty()
+}
+
+// The first sample that's lost, and the first after those.
+type Dropout = (Int, Int)
+
+fn with_dropouts(clean: [u8], dropouts: [Dropout]) -> List<u8> {
+  var samples = copy clean
+  for (start, end) in dropouts {
+    for edit sample in samples[start..end] { sample = 0 }
+  }
+
+  samples
+}
+
+// Where the lines change. A dropout that ends anywhere else in a rest does no different harm.
+fn changes_in(samples: [u8]) -> List<Int> {
+  List.filled_by(samples.size, at => at).filter(at => samples.get(at - 1) != samples[at])
+}
+
+// A dropout from each rest to each later one.
+fn dropouts_between_rests(samples: [u8]) -> List<Dropout> {
+  rests = changes_in(samples).filter(at => samples[at] == 0)
+  var dropouts = List<Dropout>()
+  for first, start in rests {
+    for end in rests[first..] { dropouts.push((start, end)) }
+  }
+
+  dropouts
 }
 
 // Zeroes the lines, or inverts one of them, for a few samples, a few symbols or a few trials.
@@ -172,7 +196,7 @@ fn damage(edit samples: List<u8>, edit rng: random.Rng) {
 
 // An unflagged row has to be right, and no trial may be lost silently.
 fn check_damaged(samples: [u8], trials: [Expected], timing: Timing) {
-  (rows, problems) = decode(samples, 1)
+  (rows, problems) = decode(samples, Settings { glitch: 1 })
   whole = rows.filter(row => row.flags.is_empty())
   for row in whole {
     onset = row.marker?.onset else panic("an unflagged row has a marker")
@@ -208,16 +232,8 @@ test "no dropout, wherever it starts and stops, gives a trial another's details"
   steps = [same, Step { ..same, word: :number }, Step { ..same, new_block: (:doubled, :empty) }]
   (text, trials) = plan_for(steps, timing)
   clean = record(text, timing)
-  rests = List
-    .filled_by(clean.size, at => at)
-    .filter(at => at == 0 or (clean[at] == 0 and clean[at - 1] != 0))
-
-  for first, start in rests {
-    for end in rests[first..] {
-      var samples = copy clean
-      for edit sample in samples[start..end] { sample = 0 }
-      check_damaged(samples, trials, timing)
-    }
+  for dropout in dropouts_between_rests(clean) {
+    check_damaged(with_dropouts(clean, [dropout]), trials, timing)
   }
 }
 
@@ -230,9 +246,8 @@ test "a dropout from one marker to the end of the next doesn't join the two tria
     timing,
   ) fails schedule.NoRoom { .. }
 
-  var samples = record(text, timing)
-  for edit sample in samples[516..600] { sample = 0 }
-  (rows, _) = decode(samples, 1)
+  samples = with_dropouts(record(text, timing), [(516, 600)])
+  (rows, _) = decode(samples, Settings { glitch: 1 })
   expect rows.map(row => row.flags) == [[:no_details], [:no_marker]]
 }
 
@@ -251,7 +266,7 @@ test "an evenly timed sender's good recording has no flag, at any rate and with 
 ) {
   timing = longer_timing(glitch, more_hold, more_rest)
   (text, trials) = plan_for(steps, timing)
-  (rows, problems) = decode(with_glitches(record(text, timing), glitch, seed), glitch)
+  (rows, problems) = decode(with_glitches(record(text, timing), glitch, seed), Settings { glitch })
   expect problems.is_empty() and rows.size == trials.size
   for row in rows { expect row.flags == [] }
 }
@@ -269,11 +284,9 @@ test "after a dropout at a marker, an unflagged row is no more than glitch + 2 s
   hold = timing.hold.ceil_div(sample_micros)
   var rng = random.new(seed)
   for _ in 0..8 {
-    var samples = copy clean
     start = onset - hold + rng.below(2 * hold)
-    for edit sample in samples[start..=start + rng.below(2 * hold)] { sample = 0 }
-
-    (rows, _) = decode(samples, glitch)
+    samples = with_dropouts(clean, [(start, start + 1 + rng.below(2 * hold))])
+    (rows, _) = decode(samples, Settings { glitch })
     for row in rows.filter(row => row.flags.is_empty()) {
       expect row.marker is some(pulse) and onset <= pulse.onset <= onset + glitch + 2
     }
@@ -317,7 +330,7 @@ test "a marker is flagged just when it's over glitch + 1 samples short of its me
       add_value(edit samples, symbol, length, glitch, edit rng)
     }
 
-    (rows, _) = decode(samples, glitch)
+    (rows, _) = decode(samples, Settings { glitch })
     is_short = shortest - marker_length > glitch + 1
     expect rows.map(row => row.flags.map(flag => flag.name).join(" "))
       == [if is_short { "short_marker" } else { "" }]
@@ -403,13 +416,8 @@ fn message_size(step: QuietStep, number: Int) -> Int {
   message.encode(:trial(trial)).size
 }
 
-fn decode_session(
-  samples: [u8],
-  glitch: Size,
-  window_ms: WindowMillis? = none,
-) -> (List<Event>, List<Text>) {
-  timer = Timer { rate: 512, responses: [100, 101], window_ms }
-  decode_with(samples, Settings { glitch, plain: [2], timer })
+fn with_responses(glitch: Size, window_ms: WindowMillis? = none) -> Settings {
+  Settings { glitch, plain: [2], timer: Timer { rate: 512, responses: [100, 101], window_ms } }
 }
 
 test "a good recording gives back the plan, and each trial's first response in its quiet time" (
@@ -420,7 +428,7 @@ test "a good recording gives back the plan, and each trial's first response in i
   seed: u64,
 ) {
   session = session_for(steps, longer_timing(glitch, more_hold, more_rest))
-  (rows, problems) = decode_session(with_glitches(session.samples, glitch, seed), glitch)
+  (rows, problems) = decode(with_glitches(session.samples, glitch, seed), with_responses(glitch))
   expect problems.is_empty() and rows.all(row => row.flags.is_empty())
   expect rows.filter_map(row => row.marker).map(pulse => (pulse.value, Int(pulse.onset)))
     == session.markers
@@ -439,13 +447,9 @@ test "a good recording gives back the plan, and each trial's first response in i
 }
 
 // An unflagged trial has its own details, and any response is one from before the next trial.
-fn check_dropouts(session: Session, dropouts: [(Int, Int)], window_ms: WindowMillis? = none) {
-  var samples = copy session.samples
-  for (start, end) in dropouts {
-    for edit sample in samples[start..end] { sample = 0 }
-  }
-
-  (rows, problems) = decode_session(samples, 1, window_ms)
+fn check_dropouts(session: Session, dropouts: [Dropout], window_ms: WindowMillis? = none) {
+  samples = with_dropouts(session.samples, dropouts)
+  (rows, problems) = decode(samples, with_responses(1, window_ms))
   whole = rows.filter(row => row.flags.is_empty() and row.label is none)
   for row in whole {
     onset = row.marker?.onset else panic("an unflagged row has a marker")
@@ -467,16 +471,11 @@ fn check_dropouts(session: Session, dropouts: [(Int, Int)], window_ms: WindowMil
   }
 }
 
-// Where the lines change. A dropout that ends anywhere else in a rest does no different harm.
-fn changes_in(samples: [u8]) -> List<Int> {
-  List.filled_by(samples.size, at => at).filter(at => samples.get(at - 1) != samples[at])
-}
-
 fn check_random_dropouts(session: Session, seed: u64, window_ms: WindowMillis? = none) {
   changes = changes_in(session.samples)
   var rng = random.new(seed)
   for round in 0..6 {
-    var dropouts = List<(Int, Int)>()
+    var dropouts = List<Dropout>()
     for _ in 0..=round % 3 {
       ends = List.filled_by(2, _ => changes[rng.below(changes.size)] + rng.below(3)).sorted()
       dropouts.push((ends[0], ends[1]))
@@ -504,10 +503,7 @@ test "no one dropout mixes up close trials, whether their quiet times differ or 
   })
 
   session = session_for(steps, timing_for(1))
-  rests = changes_in(session.samples).filter(at => session.samples[at] == 0)
-  for first, start in rests {
-    for end in rests[first..] { check_dropouts(session, [(start, end)]) }
-  }
+  for dropout in dropouts_between_rests(session.samples) { check_dropouts(session, [dropout]) }
 }
 
 // The quiet times are short, so that a window often reaches past a message and into later trials.
@@ -559,7 +555,7 @@ test "a good recording gives each trial the first response in its window, and no
 
   for window_ms in windows {
     whole = stopped_at(samples, max(samples.size, window_last(last_onset, window_ms) + 1))
-    (rows, problems) = decode_session(whole, glitch, WindowMillis(window_ms))
+    (rows, problems) = decode(whole, with_responses(glitch, WindowMillis(window_ms)))
     expect problems.is_empty() and rows.all(row => row.flags.is_empty())
     expect rows.filter_map(row => row.marker).map(pulse => (pulse.value, Int(pulse.onset)))
       == session.markers
@@ -591,7 +587,7 @@ test "wherever the recording stops, a miss is unflagged just if its window was s
   })
 
   for size in sizes {
-    (rows, _) = decode_session(stopped_at(session.samples, size), 0, window_ms)
+    (rows, _) = decode(stopped_at(session.samples, size), with_responses(0, window_ms))
     for row in rows.filter(row => row.response is none) {
       number = row.trial?.number else continue
       has_ended = window_last(session.trials[number - 1].onset, window_ms) < size
@@ -627,9 +623,8 @@ fn session_with_misses(quiet_ms: ShortQuiet) -> Session {
 
 test "no one dropout gives an unflagged miss the next trial's details or response" {
   session = session_with_misses(each(0, 100))
-  rests = changes_in(session.samples).filter(at => session.samples[at] == 0)
-  for first, start in rests {
-    for end in rests[first..] { check_dropouts(session, [(start, end)], 60_000) }
+  for dropout in dropouts_between_rests(session.samples) {
+    check_dropouts(session, [dropout], 60_000)
   }
 }
 
@@ -640,13 +635,13 @@ test "no loss of whole markers and messages gives an unflagged miss another's de
 
   // The first header stays, or no row of its block would be unflagged.
   starts = lines.pulses.filter(pulse => pulse.value is 11 | 129 | 130)[1..]
-  stretches: List<(Int, Int)> = starts.map(start => {
+  stretches: List<Dropout> = starts.map(start => {
     last = lines.pulses.first_where(pulse => pulse.onset >= start.onset and pulse.value is 11 | 131)
     (Int(start.onset), Int(last?.end else panic("every message ends")))
   })
 
   for chosen in 0..1 << stretches.size {
-    var dropouts = List<(Int, Int)>()
+    var dropouts = List<Dropout>()
     for at, stretch in stretches {
       if ((chosen >> at) & 1) == 1 { dropouts.push(stretch) }
     }
