@@ -5,14 +5,12 @@ import ./event_table
 import ./events { Event }
 import ./filter { Filter }
 import ./frames
-import ./message { Trial }
 import ./plan
-import ./schedule { Timing }
+import ./schedule { Cue, Timing }
 import ./schedule_file
 import ./settings { Settings, Timer, WindowMillis }
 import ./simulate
 import ./warnings
-import ./wire { QuietMillis }
 
 // There are few of each, so that neighboring trials often look alike.
 table Word | text: Str {
@@ -25,13 +23,56 @@ table Word | text: Str {
 type Code = Int where 11 <= it <= 12
 type Small = Int where 0 <= it <= 3
 
-// Each is a trial, which may begin a new block.
-data Step { new_block: (Word, Word)?, code: Code, hand: Word, word: Word, delay: u16 }
-type Steps = List<Step> where 1 <= it.size <= 6
+// What may happen in a quiet time, or after a message. Only a mask is in the plan.
+table Happening | marker: u8 {
+  mask          | 2
+  left_button   | 100
+  right_button  | 101
+}
 
-data Expected { time: Int, code: Int, block: Int, values: List<Text> }
+// Each comes this many microseconds after the rest before it.
+type Happenings<most> = List<(Happening, u16)> where it.size <= most
+
+type UpTo<most> = Int where 0 <= it <= most
+
+// A trial, which may begin a new block. It comes `delay` microseconds after the earliest it could.
+data Step<most_quiet_ms, most_happenings> {
+  new_block: (Word, Word)? = none,
+  delay: u16 = 0,
+  code: Code = 11,
+  hand: Word = :empty,
+  word: Word = :empty,
+  quiet_ms: UpTo<most_quiet_ms> = 0,
+  in_quiet_time: Happenings<most_happenings> = [],  // Any that don't fit are left out.
+  after_message: Happenings<most_happenings> = [],
+}
+
+// Nothing is sent but the trials' markers and the messages.
+type BareStep = Step<0, 0>
+type BareSteps = List<BareStep> where 1 <= it.size <= 6
+
+type BusyStep = Step<60_000, 4>
+type BusySteps = List<BusyStep> where 1 <= it.size <= 4
+
+// The quiet times are short, so that a window often reaches past a message and into later trials.
+type CloseSteps = List<Step<200, 4>> where 1 <= it.size <= 4
+
+// What a trial's row should have. Its times are in microseconds.
+data Expected { time: Int, message_time: Int, code: Int, block: Int, values: List<Text> }
+
+fn Expected.onset(self) -> Int { sample_at(@time) }
+
+// A plan, and its recording with no glitches.
+data Session {
+  plan: Text,
+  samples: List<u8>,
+  trials: List<Expected>,
+  markers: List<(u8, Int)>,  // The value and the sample of every marker, of any kind.
+}
 
 const sample_micros = 1953  // About 512 Hz, so that changes fall between samples.
+
+fn sample_at(micros: Int) -> Int { micros.ceil_div(sample_micros) }
 
 // The shortest hold and rest that README.md allows.
 fn timing_for(glitch: Int) -> Timing {
@@ -39,24 +80,97 @@ fn timing_for(glitch: Int) -> Timing {
   Timing { hold: span, rest: span }
 }
 
-fn plan_for(steps: Steps, timing: Timing) -> (Text, List<Expected>) {
-  var text = "kind,time_ms,marker,hand,word\n", trials = List<Expected>()
-  var time = 0, block = 0, defaults = (Word.empty, Word.empty)
+// Any longer hold and rest. Few are a whole number of samples, so this stands for any rate.
+fn longer_timing(glitch: Int, more_hold: u16, more_rest: u16) -> Timing {
+  shortest = timing_for(glitch)
+  Timing { hold: shortest.hold + more_hold, rest: shortest.rest + more_rest }
+}
+
+fn session_for<q, h>(steps: [Step<q, h>], timing: Timing) -> Session {
+  slot = timing.hold + timing.rest
+  var rows = List<PlanRow>(), trials = List<Expected>(), sent = List<(u8, Int)>()
+  var time = 2 * slot, block = 0, defaults = (Word.empty, Word.empty)
   for at, step in steps {
+    defaults = step.new_block else defaults
+    block_row = PlanRow { kind: "block", hand: defaults.0, word: defaults.1 }
+    cue = plan.read(plan_text([block_row, trial_row(step, 0)])).cues[0]  // This gives the sizes.
     if at == 0 or step.new_block is not none {
       block += 1
-      defaults = step.new_block else defaults
-      text.add("block,,,\"{defaults.0.text}\",\"{defaults.1.text}\"\n")
+      rows.push(block_row)
+      time += cue.header.size * slot
     }
 
-    time += 90 * (timing.hold + timing.rest) + step.delay
-    text.add("trial,{time}e-3,{step.code},\"{step.hand.text}\",\"{step.word.text}\"\n")
+    time += step.delay
+    message_time = time + max(1000 * step.quiet_ms, slot)
+    message_end = message_time + cue.details.size * slot
     hand = if step.hand is :empty { defaults.0 } else { step.hand }
     word = if step.word is :empty { defaults.1 } else { step.word }
-    trials.push(Expected { time, code: step.code, block, values: [hand.text, word.text] })
+    values: List<Text> = [hand.text, word.text]
+    rows.push(trial_row(step, time))
+    trials.push(Expected { time, message_time, code: step.code, block, values })
+    sent.push((u8(step.code), time))
+
+    in_quiet_time = timed(step.in_quiet_time, time + slot, slot)
+    fitting = in_quiet_time.filter(((_, start)) => start + slot <= message_time)
+    time = message_end
+    for (happening, start) in fitting + timed(step.after_message, message_end, slot) {
+      marker = happening.marker
+      if happening is :mask {
+        rows.push(PlanRow { kind: "plain", stimulus: (start, marker) })
+      }
+
+      sent.push((marker, start))
+      time = max(time, start + slot)
+    }
   }
 
-  (text, trials)
+  text = plan_text(rows)
+  var samples = record(text, timing)
+  samples.grow_to(sample_at(time) + 10, 0)  // The last press may follow all that's scheduled.
+  for (marker, start) in sent.filter(((marker, _)) => marker >= 100) {
+    for edit sample in samples[sample_at(start)..sample_at(start + timing.hold)] { sample = marker }
+  }
+
+  markers = sent.map(((marker, start)) => (marker, sample_at(start)))
+  Session { plan: text, samples, trials, markers }
+}
+
+// When each of these happens, if the lines are free from `start`.
+fn timed(happenings: [(Happening, u16)], start: Int, slot: Int) -> List<(Happening, Int)> {
+  var starts = List<(Happening, Int)>(), free = start
+  for (happening, wait) in happenings {
+    starts.push((happening, free + wait))
+    free += wait + slot
+  }
+
+  starts
+}
+
+data PlanRow {
+  kind: Text,
+  stimulus: (Int, u8)? = none,  // The time and the marker, which a block lacks.
+  hand: Word = :empty,
+  word: Word = :empty,
+  quiet_ms: Int? = none,
+}
+
+fn trial_row<q, h>(step: Step<q, h>, time: Int) -> PlanRow {
+  stimulus = (time, u8(step.code))
+  PlanRow { kind: "trial", stimulus, hand: step.hand, word: step.word, quiet_ms: step.quiet_ms }
+}
+
+// A plan only gets the optional column if it needs it, so that both kinds are tested.
+fn plan_text(rows: [PlanRow]) -> Text {
+  has_quiet_times = rows.any(row => (row.quiet_ms else 0) > 0)
+  var text = "kind,time_ms,marker,hand,word"
+  if has_quiet_times { text.add(",quiet_ms") }
+  for row in rows {
+    stimulus = row.stimulus.map(((time, marker)) => "{time}e-3,{marker}") else ","
+    text.add("\n{row.kind},{stimulus},\"{row.hand.text}\",\"{row.word.text}\"")
+    if has_quiet_times { text.add(row.quiet_ms.map(ms => ",{ms}") else ",") }
+  }
+
+  text + "\n"
 }
 
 fn record(text: Str, timing: Timing) -> List<u8> {
@@ -85,76 +199,6 @@ fn with_glitches(clean: [u8], glitch: Int, seed: u64) -> List<u8> {
   samples
 }
 
-fn decode(samples: [u8], settings: Settings) -> (List<Event>, List<Text>) {
-  var lines = Filter.new(settings.glitch)
-  for sample in samples { lines.add(sample) }
-  recorded = frames.split(lines.pulses)
-  (events.assemble(recorded, lines.position, settings), warnings.list(recorded, lines.all_noise()))
-}
-
-test "a plan comes back whole, at its exact samples, despite glitches" (
-  steps: Steps,
-  glitch: Small,
-  seed: u64,
-) {
-  (text, trials) = plan_for(steps, timing_for(glitch))
-  samples = with_glitches(record(text, timing_for(glitch)), glitch, seed)
-  (rows, problems) = decode(samples, Settings { glitch })
-  expect problems.is_empty() and rows.size == trials.size
-  for at, row in rows {
-    sent = trials[at]
-    expect row.flags.is_empty()
-    expect row.marker?.onset == sent.time.ceil_div(sample_micros)
-    expect row.marker?.value == u8(sent.code)
-    expect row.trial?.number == at + 1 and row.trial?.block == sent.block
-    expect row.details.map(detail => detail.name) == ["hand", "word"]
-    expect row.details.map(detail => detail.value) == sent.values
-  }
-}
-
-test "a good recording has no flag or warning, however little rest it begins with" (
-  steps: Steps,
-  glitch: Small,
-  seed: u64,
-) {
-  (text, trials) = plan_for(steps, timing_for(glitch))
-  samples = with_glitches(record(text, timing_for(glitch)), glitch, seed)
-  first_change = samples.find_where(sample => sample != 0) else panic("a header was sent")
-  for zeros in 0..=glitch + 1 {
-    (rows, problems) = decode(samples[first_change - zeros..], Settings { glitch })
-    expect problems == []
-    expect rows.size == trials.size and rows.all(row => row.flags.is_empty())
-  }
-}
-
-// The proofs cover the stages one at a time, so this joins them up through the printed files.
-test "the printed table has the plan's rows, by way of the printed schedule" (
-  steps: Steps,
-  glitch: Small,
-) {
-  timing = timing_for(glitch)
-  (text, trials) = plan_for(steps, timing)
-  printed = schedule_file.text(schedule.place(plan.read(text).cues, timing), timing)
-  var samples = List<u8>()
-  for run in simulate.record(schedule_file.read(printed), 1000, glitch) {
-    samples.grow_by(run.count, run.value)
-  }
-
-  (rows, problems) = decode(samples, Settings { glitch })
-  listing = event_table.text(rows)
-  var reader = csv.named_reader(listing, ',')
-  for at, sent in trials {
-    expect reader.next()
-    cells = ["sample", "marker", "block", "trial", "status", "hand", "word"].map(
-      name => Text(reader.get(name) else "no such column")
-    )
-    numbers = [sent.time.ceil_div(1000), sent.code, sent.block, at + 1].map(number => "{number}")
-    expect cells == numbers + ["ok"] + sent.values
-  }
-
-  expect not reader.next() and problems.is_empty()
-}
-
 // The first sample that's lost, and the first after those.
 type Dropout = (Int, Int)
 
@@ -172,21 +216,10 @@ fn changes_in(samples: [u8]) -> List<Int> {
   List.filled_by(samples.size, at => at).filter(at => samples.get(at - 1) != samples[at])
 }
 
-// A dropout from each rest to each later one.
-fn dropouts_between_rests(samples: [u8]) -> List<Dropout> {
-  rests = changes_in(samples).filter(at => samples[at] == 0)
-  var dropouts = List<Dropout>()
-  for first, start in rests {
-    for end in rests[first..] { dropouts.push((start, end)) }
-  }
-
-  dropouts
-}
-
 // Zeroes the lines, or inverts one of them, for a few samples, a few symbols or a few trials.
 fn damage(edit samples: List<u8>, edit rng: random.Rng) {
   start = rng.below(samples.size)
-  length = rng.below([6, 60, 2000][rng.below(3)])
+  length = rng.below([6, 60, 600, 2000][rng.below(4)])
   line = u8(1 << rng.below(8))
   is_dropout = rng.below(2) == 0
   for edit sample in samples[start..min(start + length, samples.size)] {
@@ -194,47 +227,190 @@ fn damage(edit samples: List<u8>, edit rng: random.Rng) {
   }
 }
 
-// An unflagged row has to be right, and no trial may be lost silently.
-fn check_damaged(samples: [u8], trials: [Expected], timing: Timing) {
-  (rows, problems) = decode(samples, Settings { glitch: 1 })
-  whole = rows.filter(row => row.flags.is_empty())
+// The recording, if it had been stopped earlier or later so as to have this size.
+fn stopped_at(samples: [u8], size: Size) -> List<u8> {
+  var stopped = copy samples.first_items(size)
+  stopped.grow_to(size, 0)
+  stopped
+}
+
+fn with_responses(glitch: Size, window_ms: WindowMillis? = none) -> Settings {
+  Settings { glitch, plain: [2], timer: Timer { rate: 512, responses: [100, 101], window_ms } }
+}
+
+fn decode(samples: [u8], settings: Settings) -> (List<Event>, List<Text>) {
+  var lines = Filter.new(settings.glitch)
+  for sample in samples { lines.add(sample) }
+  recorded = frames.split(lines.pulses)
+  (events.assemble(recorded, lines.position, settings), warnings.list(recorded, lines.all_noise()))
+}
+
+// A response's marker, and its time in ms.
+type Press = (u8, F64)
+
+// The first press after this trial's marker, and before the sample `end`.
+fn first_press(session: Session, trial: Expected, end: Int) -> Press? {
+  onset = trial.onset()
+  (marker, start) =
+    try session.markers.first_where(((marker, start)) => marker >= 100 and onset < start < end)
+  (marker, F64(start - onset) * 1.953125)
+}
+
+// Where the trial after this one begins, or else the end of the recording.
+fn next_onset(session: Session, trial_at: Int) -> Int {
+  session.trials.get(trial_at + 1)?.onset() else session.samples.size
+}
+
+fn check_details(row: Event, session: Session, trial_at: Int) {
+  sent = session.trials[trial_at]
+  expect row.marker?.value == u8(sent.code)
+  expect row.trial?.number == trial_at + 1 and row.trial?.block == sent.block
+  expect row.details.map(detail => detail.name) == ["hand", "word"]
+  expect row.details.map(detail => detail.value) == sent.values
+}
+
+// These samples have to give back the whole session, with no flag or warning. `presses` has the
+// trials' responses, in order, if they should have any.
+fn check_good(session: Session, samples: [u8], settings: Settings, presses: [Press?] = []) {
+  (rows, problems) = decode(samples, settings)
+  expect problems == [] and rows.all(row => row.flags.is_empty())
+  expect rows.filter_map(row => row.marker).map(pulse => (pulse.value, Int(pulse.onset)))
+    == session.markers
+
+  trial_rows = rows.filter(row => row.label is none)
+  expect trial_rows.size == session.trials.size
+  for at, row in trial_rows {
+    check_details(row, session, at)
+    expect row.marker?.onset == session.trials[at].onset()
+
+    press = if presses.is_empty() { none } else { presses[at] }
+    expect row.response.map(response => (response.marker, F64(response.micros)))
+      == press.map(((marker, ms)) => (marker, (1000.0 * ms).round()))
+    if settings.timer?.window_ms is some(window_ms) {
+      expect (row.response?.micros else 0) <= 1000 * window_ms
+    }
+  }
+}
+
+// An unflagged trial has its own details, any response is one from before the next trial, and no
+// trial is lost silently. A row may be `slack` samples outside its marker, which lasts for three.
+fn check_damaged(session: Session, samples: [u8], settings: Settings, slack: Int = 0) {
+  (rows, problems) = decode(samples, settings)
+  whole = rows.filter(row => row.flags.is_empty() and row.label is none)
   for row in whole {
     onset = row.marker?.onset else panic("an unflagged row has a marker")
-    at = trials.find_where(sent => (onset * sample_micros - sent.time).abs() < 2 * timing.hold)
+    at = session.trials.find_where(sent => -slack <= onset - sent.onset() < 3 + slack)
       else panic("no trial was sent at sample {onset}")
-    expect row.trial?.number == at + 1 and row.trial?.block == trials[at].block
-    expect row.details.map(detail => detail.value) == trials[at].values
+    check_details(row, session, at)
+
+    response = row.response else continue
+    pressed = onset + (response.micros * 512 + 500_000) / 1_000_000
+    expect pressed < next_onset(session, at)
+    expect session.markers.any(
+      ((marker, start)) => marker == response.marker and start <= pressed < start + 3
+    )
   }
 
-  if problems.is_empty() and whole.size == rows.size { expect rows.size == trials.size }
+  if problems.is_empty() and rows.all(row => row.flags.is_empty()) {
+    expect whole.size == session.trials.size
+  }
+}
+
+// Random damage seldom starts and stops at the same place in two messages, so this tries a dropout
+// between every two rests.
+fn check_each_dropout(session: Session, settings: Settings) {
+  rests = changes_in(session.samples).filter(at => session.samples[at] == 0)
+  for first, start in rests {
+    for end in rests[first..] {
+      check_damaged(session, with_dropouts(session.samples, [(start, end)]), settings)
+    }
+  }
+}
+
+fn check_random_dropouts(session: Session, seed: u64, window_ms: WindowMillis? = none) {
+  changes = changes_in(session.samples)
+  var rng = random.new(seed)
+  for round in 0..6 {
+    var dropouts = List<Dropout>()
+    for _ in 0..=round % 3 {
+      ends = List.filled_by(2, _ => changes[rng.below(changes.size)] + rng.below(3)).sorted()
+      dropouts.push((ends[0], ends[1]))
+    }
+
+    check_damaged(session, with_dropouts(session.samples, dropouts), with_responses(1, window_ms))
+  }
+}
+
+test "a plan comes back whole, at its exact samples, despite glitches" (
+  steps: BareSteps,
+  glitch: Small,
+  seed: u64,
+) {
+  session = session_for(steps, timing_for(glitch))
+  check_good(session, with_glitches(session.samples, glitch, seed), Settings { glitch })
+}
+
+test "a good recording has no flag or warning, however little rest it begins with" (
+  steps: BareSteps,
+  glitch: Small,
+  seed: u64,
+) {
+  samples = with_glitches(session_for(steps, timing_for(glitch)).samples, glitch, seed)
+  first_change = samples.find_where(sample => sample != 0) else panic("a header was sent")
+  for zeros in 0..=glitch + 1 {
+    (rows, problems) = decode(samples[first_change - zeros..], Settings { glitch })
+    expect problems == []
+    expect rows.size == steps.size and rows.all(row => row.flags.is_empty())
+  }
+}
+
+// The proofs cover the stages one at a time, so this joins them up through the printed files.
+test "the printed table has the plan's rows, by way of the printed schedule" (
+  steps: BareSteps,
+  glitch: Small,
+) {
+  timing = timing_for(glitch)
+  session = session_for(steps, timing)
+  printed = schedule_file.text(schedule.place(plan.read(session.plan).cues, timing), timing)
+  var samples = List<u8>()
+  for run in simulate.record(schedule_file.read(printed), 1000, glitch) {
+    samples.grow_by(run.count, run.value)
+  }
+
+  (rows, problems) = decode(samples, Settings { glitch })
+  listing = event_table.text(rows)
+  var reader = csv.named_reader(listing, ',')
+  for at, sent in session.trials {
+    expect reader.next()
+    cells = ["sample", "marker", "block", "trial", "status", "hand", "word"].map(
+      name => Text(reader.get(name) else "no such column")
+    )
+    numbers = [sent.time.ceil_div(1000), sent.code, sent.block, at + 1].map(number => "{number}")
+    expect cells == numbers + ["ok"] + sent.values
+  }
+
+  expect not reader.next() and problems.is_empty()
 }
 
 test "whatever the damage, an unflagged row is right, and no trial is lost silently" (
-  steps: Steps,
+  steps: BareSteps,
   seed: u64,
 ) {
-  timing = timing_for(1)
-  (text, trials) = plan_for(steps, timing)
-  clean = with_glitches(record(text, timing), 1, seed)
+  session = session_for(steps, timing_for(1))
+  clean = with_glitches(session.samples, 1, seed)
   var rng = random.new(seed)
-  for round in 0..12 {
+  for round in 0..16 {
     var samples = copy clean
     for _ in 0..=round % 4 { damage(edit samples, edit rng) }
 
-    check_damaged(samples, trials, timing)
+    // An inverted line can move a marker's onset, which a dropout can only put later inside it.
+    check_damaged(session, samples, Settings { glitch: 1 }, slack: 3)
   }
 }
 
-// Random damage seldom starts and stops at the same place in two messages, so this tries them all.
 test "no dropout, wherever it starts and stops, gives a trial another's details" {
-  timing = timing_for(1)
-  same = Step { new_block: none, code: 11, hand: :empty, word: :empty, delay: 0 }
-  steps = [same, Step { ..same, word: :number }, Step { ..same, new_block: (:doubled, :empty) }]
-  (text, trials) = plan_for(steps, timing)
-  clean = record(text, timing)
-  for dropout in dropouts_between_rests(clean) {
-    check_damaged(with_dropouts(clean, [dropout]), trials, timing)
-  }
+  steps: List<BareStep> = [Step {}, Step { word: :number }, Step { new_block: (:doubled, :empty) }]
+  check_each_dropout(session_for(steps, timing_for(1)), Settings { glitch: 1 })
 }
 
 test "a dropout from one marker to the end of the next doesn't join the two trials" {
@@ -251,36 +427,27 @@ test "a dropout from one marker to the end of the next doesn't join the two tria
   expect rows.map(row => row.flags) == [[:no_details], [:no_marker]]
 }
 
-// Any longer hold and rest. Few are a whole number of samples, so this stands for any rate.
-fn longer_timing(glitch: Int, more_hold: u16, more_rest: u16) -> Timing {
-  shortest = timing_for(glitch)
-  Timing { hold: shortest.hold + more_hold, rest: shortest.rest + more_rest }
-}
-
 test "an evenly timed sender's good recording has no flag, at any rate and with any glitches" (
-  steps: Steps,
+  steps: BareSteps,
   glitch: Small,
   more_hold: u16,
   more_rest: u16,
   seed: u64,
 ) {
-  timing = longer_timing(glitch, more_hold, more_rest)
-  (text, trials) = plan_for(steps, timing)
-  (rows, problems) = decode(with_glitches(record(text, timing), glitch, seed), Settings { glitch })
-  expect problems.is_empty() and rows.size == trials.size
-  for row in rows { expect row.flags == [] }
+  session = session_for(steps, longer_timing(glitch, more_hold, more_rest))
+  check_good(session, with_glitches(session.samples, glitch, seed), Settings { glitch })
 }
 
 test "after a dropout at a marker, an unflagged row is no more than glitch + 2 samples late" (
-  step: Step,
+  steps: BareSteps,
   glitch: Small,
   more_hold: u16,
   seed: u64,
 ) {
   timing = longer_timing(glitch, more_hold, 0)
-  (text, trials) = plan_for([step], timing)
-  clean = with_glitches(record(text, timing), glitch, seed)
-  onset = trials[0].time.ceil_div(sample_micros)
+  session = session_for(steps[..1], timing)
+  clean = with_glitches(session.samples, glitch, seed)
+  onset = session.trials[0].onset()
   hold = timing.hold.ceil_div(sample_micros)
   var rng = random.new(seed)
   for _ in 0..8 {
@@ -337,215 +504,51 @@ test "a marker is flagged just when it's over glitch + 1 samples short of its me
   }
 }
 
-// What may happen in a quiet time, or after a message. Only a mask is in the plan.
-table Happening | marker: u8 {
-  mask          | 2
-  left_button   | 100
-  right_button  | 101
-}
-
-// Each comes this many microseconds after the rest before it, and is left out if it doesn't fit.
-type Happenings = List<(Happening, u16)> where it.size <= 4
-
-data QuietStep { code: Code, word: Word, quiet_ms: QuietMillis, happenings: Happenings, delay: u16 }
-type QuietSteps = List<QuietStep> where 1 <= it.size <= 4
-
-// What a trial's row should have. A response is its marker and its sample.
-data QuietTrial { onset: Int, word: Text, response: (u8, Int)? = none }
-
-// `markers` has the value and the sample of every marker, of any kind.
-data Session { samples: List<u8>, trials: List<QuietTrial>, markers: List<(u8, Int)> }
-
-fn sample_at(micros: Int) -> Int { micros.ceil_div(sample_micros) }
-
-// What comes after a trial's message. A new block's header follows the happenings.
-data Aftermath { happenings: Happenings, ends_block: Bool }
-
-// With no delay and no aftermath, a trial follows the one before as closely as it can.
-fn session_for(steps: QuietSteps, timing: Timing, aftermaths: [Aftermath] = []) -> Session {
-  slot = timing.hold + timing.rest
-  var text = "kind,time_ms,marker,quiet_ms,word\nblock,,,,\n", time = 20 * slot
-  var trials = List<QuietTrial>(), sent = List<(u8, Int)>()
-  for at, step in steps {
-    time += step.delay
-    text.add("trial,{time}e-3,{step.code},{step.quiet_ms},\"{step.word.text}\"\n")
-    sent.push((u8(step.code), time))
-    var trial = QuietTrial { onset: sample_at(time), word: step.word.text }
-
-    message_start = time + max(1000 * step.quiet_ms, slot)
-    for (happening, wait) in step.happenings {
-      time += slot + wait
-      if time + slot > message_start { break }
-      sent.push((happening.marker, time))
-      if happening is :mask {
-        text.add("plain,{time}e-3,{happening.marker},,\n")
-      } else {
-        trial.response = trial.response else (happening.marker, sample_at(time))
-      }
-    }
-
-    trials.push(trial)
-    time = message_start + message_size(step, at + 1) * slot
-
-    aftermath = aftermaths.get(at) else continue
-    for (happening, wait) in aftermath.happenings {
-      time += wait
-      sent.push((happening.marker, time))
-      if happening is :mask { text.add("plain,{time}e-3,{happening.marker},,\n") }
-      time += slot
-    }
-
-    if aftermath.ends_block and at + 1 < steps.size {
-      text.add("block,,,,\n")
-      time += 20 * slot
-    }
-  }
-
-  var samples = record(text, timing)
-  samples.grow_to(sample_at(time) + 10, 0)  // The last press may follow all that's scheduled.
-  for (marker, start) in sent.filter(((marker, _)) => marker >= 100) {
-    for edit sample in samples[sample_at(start)..sample_at(start + timing.hold)] { sample = marker }
-  }
-
-  Session { samples, trials, markers: sent.map(((marker, start)) => (marker, sample_at(start))) }
-}
-
-fn message_size(step: QuietStep, number: Int) -> Int {
-  values: List<Text> = if step.word is :empty { [] } else { [step.word.text] }
-  trial = Trial { plan: 0, block: 1, number, marker: 11, quiet_ms: step.quiet_ms, values }
-  message.encode(:trial(trial)).size
-}
-
-fn with_responses(glitch: Size, window_ms: WindowMillis? = none) -> Settings {
-  Settings { glitch, plain: [2], timer: Timer { rate: 512, responses: [100, 101], window_ms } }
-}
-
 test "a good recording gives back the plan, and each trial's first response in its quiet time" (
-  steps: QuietSteps,
+  steps: BusySteps,
   glitch: Small,
   more_hold: u16,
   more_rest: u16,
   seed: u64,
 ) {
   session = session_for(steps, longer_timing(glitch, more_hold, more_rest))
-  (rows, problems) = decode(with_glitches(session.samples, glitch, seed), with_responses(glitch))
-  expect problems.is_empty() and rows.all(row => row.flags.is_empty())
-  expect rows.filter_map(row => row.marker).map(pulse => (pulse.value, Int(pulse.onset)))
-    == session.markers
-
-  trial_rows = rows.filter(row => row.label is none)
-  expect trial_rows.size == session.trials.size
-  for at, row in trial_rows {
-    sent = session.trials[at]
-    expect row.trial?.number == at + 1 and row.marker?.onset == sent.onset
-    expect row.details.map(detail => detail.value) == [sent.word]
-    expect row.response.map(response => (response.marker, F64(response.micros)))
-      == sent.response.map(
-        ((marker, onset)) => (marker, (F64(onset - sent.onset) * 1953.125).round())
-      )
-  }
-}
-
-// An unflagged trial has its own details, and any response is one from before the next trial.
-fn check_dropouts(session: Session, dropouts: [Dropout], window_ms: WindowMillis? = none) {
-  samples = with_dropouts(session.samples, dropouts)
-  (rows, problems) = decode(samples, with_responses(1, window_ms))
-  whole = rows.filter(row => row.flags.is_empty() and row.label is none)
-  for row in whole {
-    onset = row.marker?.onset else panic("an unflagged row has a marker")
-    at = session.trials.find_where(sent => sent.onset <= onset < sent.onset + 3)
-      else panic("no trial was sent at sample {onset}")
-    expect row.trial?.number == at + 1
-    expect row.details.map(detail => detail.value) == [session.trials[at].word]
-
-    response = row.response else continue
-    pressed = onset + (response.micros * 512 + 500_000) / 1_000_000
-    expect pressed < (session.trials.get(at + 1)?.onset else samples.size)
-    expect session.markers.any(
-      ((marker, start)) => marker == response.marker and start <= pressed < start + 3
-    )
-  }
-
-  if problems.is_empty() and rows.all(row => row.flags.is_empty()) {
-    expect whole.size == session.trials.size
-  }
-}
-
-fn check_random_dropouts(session: Session, seed: u64, window_ms: WindowMillis? = none) {
-  changes = changes_in(session.samples)
-  var rng = random.new(seed)
-  for round in 0..6 {
-    var dropouts = List<Dropout>()
-    for _ in 0..=round % 3 {
-      ends = List.filled_by(2, _ => changes[rng.below(changes.size)] + rng.below(3)).sorted()
-      dropouts.push((ends[0], ends[1]))
-    }
-
-    check_dropouts(session, dropouts, window_ms)
-  }
+  presses = session.trials.map(trial => first_press(session, trial, sample_at(trial.message_time)))
+  check_good(session, with_glitches(session.samples, glitch, seed), with_responses(glitch), presses)
 }
 
 test "however long the quiet times, dropouts give no unflagged trial another's details or response" (
-  steps: QuietSteps,
+  steps: BusySteps,
   seed: u64,
 ) {
   check_random_dropouts(session_for(steps, timing_for(1)), seed)
 }
 
 test "no one dropout mixes up close trials, whether their quiet times differ or are the same" {
-  happenings: Happenings = [(:mask, 0), (:left_button, 0), (:right_button, 0)]
-  steps = [100, 100, 0, 400].map(quiet_ms => QuietStep {
-    code: 11,
-    word: :empty,
+  steps = [100, 100, 0, 400].map(quiet_ms => BusyStep {
     quiet_ms,
-    happenings,
-    delay: 0,
+    in_quiet_time: [(:mask, 0), (:left_button, 0), (:right_button, 0)],
   })
 
-  session = session_for(steps, timing_for(1))
-  for dropout in dropouts_between_rests(session.samples) { check_dropouts(session, [dropout]) }
-}
-
-// The quiet times are short, so that a window often reaches past a message and into later trials.
-type ShortQuiet = Int where 0 <= it <= 200
-data LateStep { step: QuietStep, quiet_ms: ShortQuiet, aftermath: Aftermath }
-type LateSteps = List<LateStep> where 1 <= it.size <= 4
-
-fn late_session(steps: LateSteps, timing: Timing) -> Session {
-  quiet_steps = steps.map(late => QuietStep { ..late.step, quiet_ms: late.quiet_ms })
-  session_for(quiet_steps, timing, steps.map(late => late.aftermath))
-}
-
-// The marker and the time in ms of the first press after this trial and before the next.
-fn first_press(session: Session, trial_at: Int) -> (u8, F64)? {
-  onset = session.trials[trial_at].onset
-  next = session.trials.get(trial_at + 1)?.onset else session.samples.size
-  (marker, start) =
-    try session.markers.first_where(((marker, start)) => marker >= 100 and onset < start < next)
-  (marker, F64(start - onset) * 1.953125)
+  check_each_dropout(session_for(steps, timing_for(1)), with_responses(1))
 }
 
 // The last sample of a window that starts at this one.
 fn window_last(onset: Int, window_ms: Int) -> Int { onset + window_ms * 512 / 1000 }
 
-// The recording, if it had been stopped earlier or later so as to have this size.
-fn stopped_at(samples: [u8], size: Size) -> List<u8> {
-  var stopped = copy samples.first_items(size)
-  stopped.grow_to(size, 0)
-  stopped
-}
-
 test "a good recording gives each trial the first response in its window, and no later one" (
-  steps: LateSteps,
+  steps: CloseSteps,
   drawn_window: WindowMillis,
   glitch: Small,
   more_hold: u16,
   seed: u64,
 ) {
-  session = late_session(steps, longer_timing(glitch, more_hold, 0))
+  session = session_for(steps, longer_timing(glitch, more_hold, 0))
   samples = with_glitches(session.samples, glitch, seed)
-  last_onset = session.trials[session.trials.size - 1].onset
-  presses = List.filled_by(session.trials.size, at => first_press(session, at))
+  last_onset = session.trials[session.trials.size - 1].onset()
+  presses = List.filled_by(
+    session.trials.size,
+    at => first_press(session, session.trials[at], next_onset(session, at)),
+  )
 
   // Windows that just miss a response, and just reach it, are the likeliest to go wrong.
   var windows: List<Int> = [drawn_window, 60_000]
@@ -555,77 +558,60 @@ test "a good recording gives each trial the first response in its window, and no
 
   for window_ms in windows {
     whole = stopped_at(samples, max(samples.size, window_last(last_onset, window_ms) + 1))
-    (rows, problems) = decode(whole, with_responses(glitch, WindowMillis(window_ms)))
-    expect problems.is_empty() and rows.all(row => row.flags.is_empty())
-    expect rows.filter_map(row => row.marker).map(pulse => (pulse.value, Int(pulse.onset)))
-      == session.markers
+    in_window = presses.map(press => if press is some((_, ms)) and ms <= F64(window_ms) {
+      press
+    } else {
+      none
+    })
 
-    found = rows.filter(row => row.label is none).map(row => row.response)
-    expect found.all(response => (response?.micros else 0) <= 1000 * window_ms)
-    expect found.size == presses.size
-    for at, press in presses {
-      expect found[at].map(response => (response.marker, F64(response.micros)))
-        == if press is some((marker, ms)) and ms <= F64(window_ms) {
-          some((marker, (1000.0 * ms).round()))
-        } else {
-          none
-        }
-    }
+    check_good(session, whole, with_responses(glitch, WindowMillis(window_ms)), in_window)
   }
 }
 
 test "wherever the recording stops, a miss is unflagged just if its window was seen to end" (
-  steps: LateSteps,
+  steps: CloseSteps,
   window_ms: WindowMillis,
   seed: u64,
 ) {
-  session = late_session(steps, timing_for(0))
+  session = session_for(steps, timing_for(0))
   var rng = random.new(seed)
   sizes: List<Int> = session.trials.flat_map(trial => {
-    last = window_last(trial.onset, window_ms)
-    [trial.onset, trial.onset + 1, last, last + 1, rng.below(session.samples.size)]
+    last = window_last(trial.onset(), window_ms)
+    [trial.onset(), trial.onset() + 1, last, last + 1, rng.below(session.samples.size)]
   })
 
   for size in sizes {
     (rows, _) = decode(stopped_at(session.samples, size), with_responses(0, window_ms))
     for row in rows.filter(row => row.response is none) {
       number = row.trial?.number else continue
-      has_ended = window_last(session.trials[number - 1].onset, window_ms) < size
-        or (session.trials.get(number) is some(next) and next.onset < size)
+      has_ended = window_last(session.trials[number - 1].onset(), window_ms) < size
+        or (session.trials.get(number) is some(next) and next.onset() < size)
       expect row.flags == if has_ended { [] } else { [:uncertain_response] }
     }
   }
 }
 
 test "however long the window, dropouts give no unflagged trial another's details or response" (
-  steps: LateSteps,
-  long_steps: QuietSteps,
+  steps: CloseSteps,
+  long_steps: BusySteps,
   window_ms: WindowMillis,
   seed: u64,
 ) {
-  check_random_dropouts(late_session(steps, timing_for(1)), seed, window_ms)
+  check_random_dropouts(session_for(steps, timing_for(1)), seed, window_ms)
   check_random_dropouts(session_for(long_steps, timing_for(1)), seed, 60_000)
 }
 
 // Every other trial is a miss, so its window is still open when the next trial's response comes.
-fn session_with_misses(quiet_ms: ShortQuiet) -> Session {
-  steps = List.filled_by(4, at => {
-    happenings: Happenings = if at % 2 == 1 { [(:mask, 0), (:left_button, 0)] } else { [] }
-    LateStep {
-      step: QuietStep { code: 11, word: :empty, quiet_ms: 0, happenings, delay: 0 },
-      quiet_ms,
-      aftermath: Aftermath { happenings, ends_block: at == 2 },
-    }
-  })
-
-  late_session(steps, timing_for(1))
+fn session_with_misses(quiet_ms: Int) -> Session {
+  happenings: Happenings<4> = [(:mask, 0), (:left_button, 0)]
+  miss = BusyStep { quiet_ms }
+  answered = BusyStep { quiet_ms, in_quiet_time: happenings, after_message: happenings }
+  last = BusyStep { ..answered, new_block: (:empty, :empty) }
+  session_for([miss, answered, miss, last], timing_for(1))
 }
 
 test "no one dropout gives an unflagged miss the next trial's details or response" {
-  session = session_with_misses(each(0, 100))
-  for dropout in dropouts_between_rests(session.samples) {
-    check_dropouts(session, [dropout], 60_000)
-  }
+  check_each_dropout(session_with_misses(each(0, 100)), with_responses(1, 60_000))
 }
 
 test "no loss of whole markers and messages gives an unflagged miss another's details or response" {
@@ -646,6 +632,6 @@ test "no loss of whole markers and messages gives an unflagged miss another's de
       if ((chosen >> at) & 1) == 1 { dropouts.push(stretch) }
     }
 
-    check_dropouts(session, dropouts, 60_000)
+    check_damaged(session, with_dropouts(session.samples, dropouts), with_responses(1, 60_000))
   }
 }
