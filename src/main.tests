@@ -88,18 +88,21 @@ fn recording_of(plan_file: Str) -> List<u8> {
   samples + List.filled(10, u8(0))
 }
 
+fn as_text(samples: [u8]) -> Text { samples.map(sample => "{sample}").join("\n") }
+
 fn decoded(samples: [u8], options: Str = "") -> CommandResult {
   run_command("decode - --raw {options}", input: samples)
 }
 
-const full_table = """
-  sample,settled,marker,block,trial,status,hand,word
-  1000,1000,11,1,1,ok,left,red
-  2000,2000,11,1,2,ok,left,red
-  4000,4000,12,2,3,ok,right,blue
-  5000,5000,11,2,4,ok,both,green
-
-  """
+const full_table = table_of(
+  ["hand", "word"],
+  [
+    "1000,1000,11,1,1,ok,left,red",
+    "2000,2000,11,1,2,ok,left,red",
+    "4000,4000,12,2,3,ok,right,blue",
+    "5000,5000,11,2,4,ok,both,green",
+  ],
+)
 
 test "decode gets the plan back, from bytes or from text" with scenarios {
   with_tool(() => {
@@ -116,13 +119,14 @@ test "with --raw, a marker may be a byte that text would take for a space" with 
     samples = [0, 10, 0, 13, 0, 32, 0].flat_map(value => List.filled(5, u8(value)))
     expect decoded(samples, "--plain 10 --plain 13 --plain 32") == CommandResult {
       exit_code: 1,
-      stdout: """
-        sample,settled,marker,block,trial,status
-        5,5,10,,,plain
-        15,15,13,,,plain
-        25,25,32,,,plain
-
-        """,
+      stdout: table_of(
+        [],
+        [
+          "5,5,10,,,plain",
+          "15,15,13,,,plain",
+          "25,25,32,,,plain",
+        ],
+      ),
       stderr: messages([
         "no message could be read, so check that --glitch suits the sampling rate",
       ]),
@@ -165,7 +169,7 @@ test "with --raw, every value that a message can have is read as it is" with sce
   with_tool(() => {
     word = "a{List.filled_by(127, at => "{Char(u8(at + 1))}").join("")}é赤z"
     cell = "\"{word.replace("\"", "\"\"")}\""
-    samples = recording_of("kind,time_ms,marker,word\nblock,,,\ntrial,500,22,{cell}\n")
+    samples = recording_of(word_plan(["block,,,", "trial,500,22,{cell}"]))
     expect decoded(samples) == CommandResult { stdout: word_table(["500,500,22,1,1,ok,{cell}"]) }
   })
 }
@@ -174,7 +178,7 @@ test "a trial with damaged details is flagged, and doesn't get the previous tria
     with scenarios {
   with_tool(() => {
     var samples = recording_of(plan_text)
-    for edit sample in samples[2200..2210] { sample ^= 1 }
+    fill(edit samples[2200..2210], samples[2200] ^ 1)
     expect decoded(samples) == CommandResult {
       exit_code: 1,
       stdout: full_table.replace("11,1,2,ok,left,red", "11,,,damaged_details,,"),
@@ -191,7 +195,7 @@ test "a dropout from inside one message to inside the next doesn't join the two 
     with scenarios {
   with_tool(() => {
     var samples = recording_of(plan_text)
-    for edit sample in samples[1055..2055] { sample = 0 }
+    fill(edit samples[1055..2055], 0)
     expect decoded(samples) == CommandResult {
       exit_code: 1,
       stdout: full_table
@@ -208,7 +212,7 @@ test "a dropout from inside one message to inside the next doesn't join the two 
 test "a trial that left no trace is reported" with scenarios {
   with_tool(() => {
     var samples = recording_of(plan_text)
-    for edit sample in samples[2000..2900] { sample = 0 }
+    fill(edit samples[2000..2900], 0)
     expect decoded(samples) == CommandResult {
       exit_code: 1,
       stdout: full_table.replace("2000,2000,11,1,2,ok,left,red\n", ""),
@@ -217,7 +221,7 @@ test "a trial that left no trace is reported" with scenarios {
 
     expect decoded([]) == CommandResult {
       exit_code: 1,
-      stdout: "sample,settled,marker,block,trial,status\n",
+      stdout: table_of([], []),
       stderr: messages(["no markers were found"]),
     }
   })
@@ -229,14 +233,14 @@ test "lost trials are reported even if another run of their plan has them" with 
     other = recording_of("kind,time_ms,marker\nblock,,\ntrial,1000,5\n")
 
     var cut_short = copy whole
-    for edit sample in cut_short[3000..] { sample = 0 }
+    fill(edit cut_short[3000..], 0)
     first = decoded(cut_short + other + whole)
     expect first.stderr
       == messages(["before the plan started again: no details arrived for trials 3 to 4"])
     expect first.exit_code == 1
 
     var late = copy whole
-    for edit sample in late[1000..1900] { sample = 0 }
+    fill(edit late[1000..1900], 0)
     second = decoded(whole + other + late)
     start = whole.size + other.size + 2020
     expect second.stderr == messages(["before sample {start}: no details arrived for trial 1"])
@@ -292,7 +296,7 @@ test "simulate shows whether a sampling rate is enough" with scenarios {
 
 test "a long message with the longest timing is refused, and doesn't overflow" with scenarios {
   with_tool(() => {
-    input = "kind,time_ms,marker,word\nblock,,,{"x".repeat(6000)}\ntrial,5,1,\n"
+    input = word_plan(["block,,,{"x".repeat(6000)}", "trial,5,1,"])
     expect run_command("schedule - --hold 60s --rest 60s", input: input)
       == refusal(1, ["line 3: no room before this marker, which needs 722159995 ms more"])
     expect run_command("schedule - --hold 1000000000s --rest 1000000000s", input: input).exit_code
@@ -304,14 +308,12 @@ const stroop: [u8] = embed "../examples/stroop.csv"
 
 test "a dropout over a marker's first samples doesn't leave its late row ok" with scenarios {
   with_tool(() => {
-    schedule_text = run_command("schedule -", input: stroop).stdout
-    recorded = run_command("simulate - --rate 1000", input: schedule_text).stdout
-    whole = run_command("decode - --plain 1", input: recorded)
+    var samples = simulated(stroop)
+    whole = run_command("decode - --plain 1", input: as_text(samples))
     expect whole.exit_code == 0
 
-    var samples = recorded.lines()
-    for edit sample in samples[3490..=3506] { sample = "0" }
-    expect run_command("decode - --plain 1", input: samples.join("\n")) == CommandResult {
+    fill(edit samples[3490..3507], 0)
+    expect run_command("decode - --plain 1", input: as_text(samples)) == CommandResult {
       exit_code: 1,
       stdout: whole.stdout.replace("3500,3502,22,1,2,ok", "3507,3507,22,1,2,short_marker"),
       stderr: messages(["flagged 1 of 6 events"]),
@@ -319,39 +321,45 @@ test "a dropout over a marker's first samples doesn't leave its late row ok" wit
   })
 }
 
-// Two trials, whose markers are at samples 500 and 1000. Each patch has a position, and the samples
-// to put there.
-fn two_trials(patches: [(Int, List<u8>)]) -> List<u8> {
-  var samples =
-    recording_of("kind,time_ms,marker,word\nblock,,,\ntrial,500,22,RED\ntrial,1000,22,BLUE\n")
-  for (start, patch) in patches {
-    for offset, sample in patch { samples[start + offset] = sample }
-  }
+fn word_plan(rows: [Str]) -> Text { "kind,time_ms,marker,word\n{rows.join("\n")}\n" }
 
-  samples
+const two_trials = word_plan(["block,,,", "trial,500,22,RED", "trial,1000,22,BLUE"])
+
+// An event table that has these columns after its own.
+fn table_of(columns: [Str], rows: [Str]) -> Text {
+  var text = "sample,settled,marker,block,trial,status"
+  for name in columns { text.add(",{name}") }
+  for row in rows { text.add("\n{row}") }
+  text + "\n"
 }
 
-fn zeros(count: Size) -> List<u8> { List.filled(count, u8(0)) }
+fn word_table(rows: [Str]) -> Text { table_of(["word"], rows) }
 
-fn word_table(rows: [Str]) -> Text {
-  "sample,settled,marker,block,trial,status,word\n{rows.join("\n")}\n"
-}
+fn response_table(rows: [Str]) -> Text { table_of(["response_marker", "rt_ms", "word"], rows) }
 
 test "a marker is flagged once it has lost more than glitch + 1 samples" with scenarios {
   with_tool(() => {
-    expect decoded(two_trials([(500, zeros(7))])) == CommandResult {
+    var much_lost = recording_of(two_trials)
+    fill(edit much_lost[500..507], 0)
+    expect decoded(much_lost) == CommandResult {
       exit_code: 1,
       stdout: word_table(["507,507,22,1,1,short_marker,RED", "1000,1000,22,1,2,ok,BLUE"]),
       stderr: messages(["flagged 1 of 2 events"]),
     }
 
-    expect decoded(two_trials([(500, zeros(3)), (1000, zeros(4))])) == CommandResult {
+    var starts_lost = recording_of(two_trials)
+    fill(edit starts_lost[500..503], 0)
+    fill(edit starts_lost[1000..1004], 0)
+    expect decoded(starts_lost) == CommandResult {
       exit_code: 1,
       stdout: word_table(["503,503,22,1,1,ok,RED", "1004,1004,22,1,2,short_marker,BLUE"]),
       stderr: messages(["flagged 1 of 2 events"]),
     }
 
-    expect decoded(two_trials([(509, zeros(1)), (1008, zeros(2))]), "--glitch 0") == CommandResult {
+    var ends_lost = recording_of(two_trials)
+    fill(edit ends_lost[509..510], 0)
+    fill(edit ends_lost[1008..1010], 0)
+    expect decoded(ends_lost, "--glitch 0") == CommandResult {
       exit_code: 1,
       stdout: word_table(["500,500,22,1,1,ok,RED", "1000,1000,22,1,2,short_marker,BLUE"]),
       stderr: messages(["flagged 1 of 2 events"]),
@@ -361,7 +369,10 @@ test "a marker is flagged once it has lost more than glitch + 1 samples" with sc
 
 test "a dropout inside a marker flags both of its rows" with scenarios {
   with_tool(() => {
-    expect decoded(two_trials([(503, zeros(3)), (1004, zeros(1))])) == CommandResult {
+    var samples = recording_of(two_trials)
+    fill(edit samples[503..506], 0)
+    fill(edit samples[1004..1005], 0)
+    expect decoded(samples) == CommandResult {
       exit_code: 1,
       stdout: word_table([
         "500,500,22,,,no_details,",
@@ -376,8 +387,11 @@ test "a dropout inside a marker flags both of its rows" with scenarios {
 
 test "neither uneven timing nor a flicker makes a marker short" with scenarios {
   with_tool(() => {
-    // The first marker lasts for 5 samples, and the fourth value of its message for 8.
-    samples = two_trials([(505, zeros(5)), (588, zeros(2)), (1000, [2, 2, 22, 22, 22, 6, 6])])
+    var samples = recording_of(two_trials)
+    fill(edit samples[505..510], 0)    // The first marker lasts for 5 samples.
+    fill(edit samples[588..590], 0)    // The fourth value of its message lasts for 8.
+    fill(edit samples[1000..1002], 2)  // The second marker is slow to rise, and then flickers.
+    fill(edit samples[1005..1007], 6)
     expect decoded(samples)
       == CommandResult { stdout: word_table(["500,500,22,1,1,ok,RED", "1000,1002,22,1,2,ok,BLUE"]) }
   })
@@ -385,9 +399,11 @@ test "neither uneven timing nor a flicker makes a marker short" with scenarios {
 
 test "a plain marker that rises out of noise shows its flag" with scenarios {
   with_tool(() => {
-    var samples =
-      recording_of("kind,time_ms,marker,word\nblock,,,\ntrial,500,22,RED\nplain,1000,1,\n")
-    for offset, sample in [4, 8, 4, 8] { samples[996 + offset] = u8(sample) }
+    var samples = recording_of(word_plan(["block,,,", "trial,500,22,RED", "plain,1000,1,"]))
+    for at in 996..1000 {
+      fill(edit samples[at..=at], if at % 2 == 0 { 4 } else { 8 })
+    }
+
     expect decoded(samples, "--plain 1") == CommandResult {
       exit_code: 1,
       stdout: word_table(["500,500,22,1,1,ok,RED", "1000,1000,1,,,plain uncertain_onset,"]),
@@ -523,18 +539,16 @@ test "each trial gets the first response in its quiet time, and every response h
 
     options = "--glitch 0 --rate 512 --plain 2 --response 100 --response 101"
     expect run_command("decode - {options}", input: input) == CommandResult {
-      stdout: """
-        sample,settled,marker,block,trial,status,response_marker,rt_ms,word
-        64,64,11,1,1,ok,101,39.063,a
-        72,72,2,,,plain,,,
-        84,84,101,,,response,,,
-        100,100,100,,,response,,,
-        152,152,100,,,response,,,
-        160,160,11,1,2,ok,,,b
-        256,256,12,1,3,ok,,,a
-        288,288,100,,,response,,,
-
-        """,
+      stdout: response_table([
+        "64,64,11,1,1,ok,101,39.063,a",
+        "72,72,2,,,plain,,,",
+        "84,84,101,,,response,,,",
+        "100,100,100,,,response,,,",
+        "152,152,100,,,response,,,",
+        "160,160,11,1,2,ok,,,b",
+        "256,256,12,1,3,ok,,,a",
+        "288,288,100,,,response,,,",
+      ]),
     }
   })
 }
@@ -556,16 +570,14 @@ test "a dropout from one quiet time into the next joins neither details nor a re
     expect run_command("decode - --glitch 0 --rate 1000 --response 100", input: input)
       == CommandResult {
         exit_code: 1,
-        stdout: """
-          sample,settled,marker,block,trial,status,response_marker,rt_ms,word
-          50,50,11,,,no_details,,,
-          70,70,100,,,response,,,
-          160,160,100,,,response,,,
-          ,,,1,2,no_marker,,,b
-          210,210,11,1,3,ok,100,25,c
-          235,235,100,,,response,,,
-
-          """,
+        stdout: response_table([
+          "50,50,11,,,no_details,,,",
+          "70,70,100,,,response,,,",
+          "160,160,100,,,response,,,",
+          ",,,1,2,no_marker,,,b",
+          "210,210,11,1,3,ok,100,25,c",
+          "235,235,100,,,response,,,",
+        ]),
         stderr: messages([
           "before sample 170: no details arrived for trial 1",
           "flagged 2 of 6 events",
@@ -621,18 +633,16 @@ test "a flagged marker up to a trial's response flags the trial, which keeps its
     expect run_command("decode - --glitch 0 --rate 1000 --response 100", input: input)
       == CommandResult {
         exit_code: 1,
-        stdout: """
-          sample,settled,marker,block,trial,status,response_marker,rt_ms,word
-          50,50,11,1,1,uncertain_response,100,21,a
-          70,70,102,,,no_details,,,
-          71,71,100,,,response uncertain_onset,,,
-          130,130,11,1,2,ok,100,10,b
-          140,140,100,,,response,,,
-          150,150,7,,,damaged_details,,,
-          210,210,11,1,3,uncertain_response,,,c
-          220,220,7,,,no_details,,,
-
-          """,
+        stdout: response_table([
+          "50,50,11,1,1,uncertain_response,100,21,a",
+          "70,70,102,,,no_details,,,",
+          "71,71,100,,,response uncertain_onset,,,",
+          "130,130,11,1,2,ok,100,10,b",
+          "140,140,100,,,response,,,",
+          "150,150,7,,,damaged_details,,,",
+          "210,210,11,1,3,uncertain_response,,,c",
+          "220,220,7,,,no_details,,,",
+        ]),
         stderr: messages(["sample 160: a message is damaged", "flagged 6 of 8 events"]),
       }
   })
@@ -657,18 +667,16 @@ test "with --window, a trial gets its first response, before or after its detail
 
     options = "--glitch 0 --rate 1000 --plain 2 --response 100 --response 101 --window 100"
     expect run_command("decode - {options}", input: input) == CommandResult {
-      stdout: """
-        sample,settled,marker,block,trial,status,response_marker,rt_ms,word
-        50,50,11,1,1,ok,101,75,a
-        110,110,2,,,plain,,,
-        125,125,101,,,response,,,
-        135,135,100,,,response,,,
-        200,200,12,1,2,ok,100,12,b
-        212,212,100,,,response,,,
-        280,280,101,,,response,,,
-        350,350,11,1,3,ok,,,a
-
-        """,
+      stdout: response_table([
+        "50,50,11,1,1,ok,101,75,a",
+        "110,110,2,,,plain,,,",
+        "125,125,101,,,response,,,",
+        "135,135,100,,,response,,,",
+        "200,200,12,1,2,ok,100,12,b",
+        "212,212,100,,,response,,,",
+        "280,280,101,,,response,,,",
+        "350,350,11,1,3,ok,,,a",
+      ]),
     }
   })
 }
@@ -690,16 +698,14 @@ test "a response at exactly the window's end counts, and the next sample doesn't
 
     options = "--glitch 0 --rate 512 --response 100 --window 125"
     expect run_command("decode - {options}", input: input) == CommandResult {
-      stdout: """
-        sample,settled,marker,block,trial,status,response_marker,rt_ms,word
-        50,50,11,1,1,ok,100,125,a
-        114,114,100,,,response,,,
-        150,150,11,1,2,ok,,,a
-        215,215,100,,,response,,,
-        250,250,11,1,3,ok,100,123.047,a
-        313,313,100,,,response,,,
-
-        """,
+      stdout: response_table([
+        "50,50,11,1,1,ok,100,125,a",
+        "114,114,100,,,response,,,",
+        "150,150,11,1,2,ok,,,a",
+        "215,215,100,,,response,,,",
+        "250,250,11,1,3,ok,100,123.047,a",
+        "313,313,100,,,response,,,",
+      ]),
     }
   })
 }
@@ -723,16 +729,14 @@ test "the next trial's marker ends a window, but a header or a plain marker does
 
     options = "--glitch 0 --rate 1000 --plain 1 --response 100 --response 101 --window 60000"
     expect run_command("decode - {options}", input: input) == CommandResult {
-      stdout: """
-        sample,settled,marker,block,trial,status,response_marker,rt_ms,word
-        50,50,11,1,1,ok,,,a
-        120,120,11,1,2,ok,100,115,a
-        220,220,1,,,plain,,,
-        235,235,100,,,response,,,
-        250,250,12,2,3,ok,101,50,b
-        300,300,101,,,response,,,
-
-        """,
+      stdout: response_table([
+        "50,50,11,1,1,ok,,,a",
+        "120,120,11,1,2,ok,100,115,a",
+        "220,220,1,,,plain,,,",
+        "235,235,100,,,response,,,",
+        "250,250,12,2,3,ok,101,50,b",
+        "300,300,101,,,response,,,",
+      ]),
     }
   })
 }
@@ -755,16 +759,14 @@ test "markers outside the window neither answer a trial nor flag it, even in its
     options = "--glitch 0 --rate 1000 --response 100 --window 30"
     expect run_command("decode - {options}", input: input) == CommandResult {
       exit_code: 1,
-      stdout: """
-        sample,settled,marker,block,trial,status,response_marker,rt_ms,word
-        50,50,11,1,1,ok,,,a
-        85,85,7,,,no_details,,,
-        95,95,100,,,response,,,
-        170,170,11,1,2,uncertain_response,100,30,a
-        180,180,7,,,no_details,,,
-        200,200,100,,,response,,,
-
-        """,
+      stdout: response_table([
+        "50,50,11,1,1,ok,,,a",
+        "85,85,7,,,no_details,,,",
+        "95,95,100,,,response,,,",
+        "170,170,11,1,2,uncertain_response,100,30,a",
+        "180,180,7,,,no_details,,,",
+        "200,200,100,,,response,,,",
+      ]),
       stderr: messages(["flagged 3 of 6 events"]),
     }
   })
@@ -789,17 +791,15 @@ test "a flagged marker after the details makes the response uncertain, unless it
     options = "--glitch 0 --rate 1000 --plain 2 --response 100 --window 90"
     expect run_command("decode - {options}", input: input) == CommandResult {
       exit_code: 1,
-      stdout: """
-        sample,settled,marker,block,trial,status,response_marker,rt_ms,word
-        50,50,11,1,1,uncertain_response,100,51,a
-        100,100,2,,,plain,,,
-        101,101,100,,,response uncertain_onset,,,
-        150,150,11,1,2,ok,100,50,a
-        200,200,100,,,response,,,
-        210,210,2,,,plain,,,
-        211,211,100,,,response uncertain_onset,,,
-
-        """,
+      stdout: response_table([
+        "50,50,11,1,1,uncertain_response,100,51,a",
+        "100,100,2,,,plain,,,",
+        "101,101,100,,,response uncertain_onset,,,",
+        "150,150,11,1,2,ok,100,50,a",
+        "200,200,100,,,response,,,",
+        "210,210,2,,,plain,,,",
+        "211,211,100,,,response uncertain_onset,,,",
+      ]),
       stderr: messages(["flagged 3 of 7 events"]),
     }
   })
@@ -822,15 +822,13 @@ test "a trial with damaged details ends the window before it, and has no respons
     options = "--glitch 0 --rate 1000 --response 100 --window 500"
     expect run_command("decode - {options}", input: input) == CommandResult {
       exit_code: 1,
-      stdout: """
-        sample,settled,marker,block,trial,status,response_marker,rt_ms,word
-        50,50,11,1,1,ok,,,a
-        120,120,12,,,damaged_details,,,
-        170,170,100,,,response,,,
-        200,200,11,1,3,ok,100,45,a
-        245,245,100,,,response,,,
-
-        """,
+      stdout: response_table([
+        "50,50,11,1,1,ok,,,a",
+        "120,120,12,,,damaged_details,,,",
+        "170,170,100,,,response,,,",
+        "200,200,11,1,3,ok,100,45,a",
+        "245,245,100,,,response,,,",
+      ]),
       stderr: messages([
         "sample 122: a message is damaged",
         "before sample 202: no details arrived for trial 2",
@@ -862,32 +860,38 @@ fn check_window_refused(outcome: CommandResult) {
 test "a dropout over the next trial doesn't give its response to an ok row" with scenarios {
   with_tool(() => {
     options = "--rate 1000 --response 100 --window 1000"
-    columns = "sample,settled,marker,block,trial,status,response_marker,rt_ms,word\n"
-    var samples = two_trials([(1000, zeros(10))]) + List.filled(10, u8(100))
+    var samples = recording_of(two_trials) + List.filled(10, u8(100))
+    fill(edit samples[1000..1010], 0)
     expect decoded(samples, options) == CommandResult {
       exit_code: 1,
-      stdout: "{columns}500,500,22,1,1,ok,,,RED\n,,,1,2,no_marker,,,BLUE\n1380,1380,100,,,response,,,\n",
+      stdout: response_table([
+        "500,500,22,1,1,ok,,,RED",
+        ",,,1,2,no_marker,,,BLUE",
+        "1380,1380,100,,,response,,,",
+      ]),
       stderr: messages(["flagged 1 of 3 events"]),
     }
 
-    for edit sample in samples[1000..1380] { sample = 0 }
+    fill(edit samples[1000..1380], 0)
     expect decoded(samples, options) == CommandResult {
       exit_code: 1,
-      stdout: "{columns}500,500,22,1,1,uncertain_response,100,880,RED\n1380,1380,100,,,response,,,\n",
+      stdout: response_table([
+        "500,500,22,1,1,uncertain_response,100,880,RED",
+        "1380,1380,100,,,response,,,",
+      ]),
       stderr: messages(["at the end: no details arrived for trial 2", "flagged 1 of 2 events"]),
     }
   })
 }
 
 // What `simulate` records of this plan at 1000 Hz.
-fn simulated(plan_file: Str) -> List<u8> {
+fn simulated(plan_file: [u8]) -> List<u8> {
   schedule_text = run_command("schedule -", input: plan_file).stdout
   recorded = run_command("simulate - --rate 1000", input: schedule_text).stdout
   recorded.lines().map(line => u8(line.to_int() else panic("samples are numbers")))
 }
 
-const word_columns = "kind,time_ms,marker,word"
-const abc_plan = "{word_columns}\nblock,,,\ntrial,1000,11,A\ntrial,3000,11,B\ntrial,5000,11,C\n"
+const abc_plan = word_plan(["block,,,", "trial,1000,11,A", "trial,3000,11,B", "trial,5000,11,C"])
 const long_window = "--rate 1000 --response 100 --window 5000"
 
 fn fill(edit samples: [u8], value: u8) {
@@ -897,8 +901,8 @@ fn fill(edit samples: [u8], value: u8) {
 test "a dropout over the next run's first block doesn't give its response to an ok row"
     with scenarios {
   with_tool(() => {
-    first = simulated("{word_columns}\nblock,,,\ntrial,1000,11,A\n")
-    second = simulated("{word_columns}\nblock,,,\ntrial,1000,12,B\nblock,,,\ntrial,3000,13,C\n")
+    first = simulated(word_plan(["block,,,", "trial,1000,11,A"]))
+    second = simulated(word_plan(["block,,,", "trial,1000,12,B", "block,,,", "trial,3000,13,C"]))
     var samples = first[..2000] + second
     fill(edit samples[3600..3610], 100)
     fill(edit samples[2500..3400], 0)
@@ -923,10 +927,6 @@ test "a dropout before a restart with no readable header doesn't give its respon
 
 fn decoded_with_short_window(input: Str) -> CommandResult {
   run_command("decode - --glitch 0 --rate 1000 --response 100 --window 150", input: input)
-}
-
-fn response_table(rows: [Str]) -> Text {
-  "sample,settled,marker,block,trial,status,response_marker,rt_ms,word\n{rows.join("\n")}\n"
 }
 
 test "a run's last response is certain only if the next run has its first block" with scenarios {
@@ -1120,6 +1120,6 @@ test "a miss is ok once the recording has its window's last sample" with scenari
 test "a recording that starts a sample before its first value has no warning" with scenarios {
   with_tool(() => {
     expect decoded(simulated("kind,time_ms,marker\nblock,,\ntrial,241,5\n"))
-      == CommandResult { stdout: "sample,settled,marker,block,trial,status\n241,243,5,1,1,ok\n" }
+      == CommandResult { stdout: table_of([], ["241,243,5,1,1,ok"]) }
   })
 }
