@@ -1,5 +1,6 @@
 // These tests run the real main on a simulated machine.
 import server/scenarios { CommandResult, run_command, start_command }
+import ./test_wire { WirePlan }
 
 const plan_text = """
   kind,time_ms,marker,hand,word
@@ -415,9 +416,9 @@ test "a plain marker that rises out of noise shows its flag" with scenarios {
 const quiet_plan = "kind,time_ms,marker,quiet_ms,word\nblock,,,1200,a\ntrial,1000,11,,\n"
 
 // A schedule's rows for values that are sent back to back, with the default hold and rest.
-fn writes(start_ms: F64, role: Str, values: Str) -> Text {
+fn writes(start_ms: F64, role: Str, values: [u8]) -> Text {
   var rows = "", time = start_ms
-  for value in values.words() {
+  for value in values {
     rows.add("{time},{value},{role}\n{time + 10},0,rest\n")
     time += 20
   }
@@ -429,17 +430,21 @@ test "details wait for their quiet time, which is inherited and may hold plain m
     with scenarios {
   with_tool(() => {
     input = "{quiet_plan}plain,1100,2,,\nplain,2180,3,,\ntrial,3000,11,0,b\ntrial,4000.5,12,5,\n"
+    sent = WirePlan { id: [167, 225, 180], trials: 3 }
     stdout = "time_ms,value,role\n"
-      + writes(620, "header", "129 167 225 180 161 163 132 247 239 242 228 132 225")
-      + writes(880, "header", "165 219 194 204 252 131")
-      + writes(1000, "marker", "11")
-      + writes(1100, "marker", "2")
-      + writes(2180, "marker", "3")
-      + writes(2200, "details", "130 167 225 180 161 161 171 233 160 166 161 247 169 248 131")
-      + writes(3000, "marker", "11")
-      + writes(3020, "details", "130 167 225 180 161 162 171 132 226 173 207 178 237 192 131")
-      + writes(4000.5, "marker", "12")
-      + writes(4020.5, "details", "130 167 225 180 161 163 172 165 173 211 219 253 198 131")
+      + writes(620, "header", sent.header(1, values: ["a"], crc: "165 219 194 204 252"))
+      + writes(1000, "marker", [11])
+      + writes(1100, "marker", [2])
+      + writes(2180, "marker", [3])
+      + writes(2200, "details", sent.trial(1, quiet_ms: 1200, crc: "166 161 247 169 248"))
+      + writes(3000, "marker", [11])
+      + writes(3020, "details", sent.trial(2, values: ["b"], crc: "173 207 178 237 192"))
+      + writes(4000.5, "marker", [12])
+      + writes(
+        4020.5,
+        "details",
+        sent.trial(3, marker: 12, quiet_ms: 5, crc: "173 211 219 253 198"),
+      )
     expect run_command("schedule -", input: input) == CommandResult { stdout }
   })
 }
@@ -457,28 +462,29 @@ test "schedule refuses a plain marker that runs into the details, or a header be
 }
 
 // A recording of this size. Each burst has a position, and values to put in every other sample.
-fn bursts(size: Size, placed: [(Int, Str)]) -> Text {
-  var samples = List.filled(size, Text("0"))
+fn bursts(size: Size, placed: [(Int, List<u8>)]) -> Text {
+  var samples = List.filled(size, u8(0))
   for (start, values) in placed {
-    for at, value in values.words().list() { samples[start + 2 * at] = value }
+    for at, value in values { samples[start + 2 * at] = value }
   }
 
-  samples.join("\n")
+  as_text(samples)
 }
 
 test "a message is its marker's within five spacings of its quiet time" with scenarios {
   with_tool(() => {
+    sent = WirePlan { id: [227, 175, 192], trials: 4, quiet_ms: 20 }
     input = bursts(300, [
-      (4, "129 227 175 192 161 164 132 247 239 242 228 132 225 178 220 186 251 193 131"),
-      (42, "1"),
-      (50, "11"),
-      (80, "130 227 175 192 161 161 171 180 206 214 166 227 164 131"),
-      (119, "11"),
-      (150, "130 227 175 192 161 162 171 180 206 181 187 169 189 131"),
-      (200, "11"),
-      (210, "130 227 175 192 161 163 171 180 205 243 249 248 234 131"),
-      (261, "11"),
-      (270, "130 227 175 192 161 164 171 180 206 246 225 202 175 131"),
+      (4, sent.header(1, values: ["a"], crc: "178 220 186 251 193")),
+      (42, [1]),
+      (50, [11]),
+      (80, sent.trial(1, crc: "206 214 166 227 164")),
+      (119, [11]),
+      (150, sent.trial(2, crc: "206 181 187 169 189")),
+      (200, [11]),
+      (210, sent.trial(3, crc: "205 243 249 248 234")),
+      (261, [11]),
+      (270, sent.trial(4, crc: "206 246 225 202 175")),
     ])
 
     outcome = run_command("decode - --glitch 0 --rate 1000 --plain 1", input: input)
@@ -497,10 +503,11 @@ test "a message is its marker's within five spacings of its quiet time" with sce
 
 test "a quiet time can't be decoded without --rate" with scenarios {
   with_tool(() => {
+    sent = WirePlan { id: [199, 241, 167], trials: 1, quiet_ms: 20 }
     input = bursts(92, [
-      (4, "129 199 241 167 161 161 132 247 239 242 228 132 225 164 163 169 185 201 131"),
-      (42, "11"),
-      (62, "130 199 241 167 161 161 171 180 200 223 235 251 241 131"),
+      (4, sent.header(1, values: ["a"], crc: "164 163 169 185 201")),
+      (42, [11]),
+      (62, sent.trial(1, crc: "200 223 235 251 241")),
     ])
 
     expect run_command("decode - --glitch 0", input: input)
@@ -518,23 +525,24 @@ test "--rate makes no difference to a recording without quiet times" with scenar
 test "each trial gets the first response in its quiet time, and every response has a row"
     with scenarios {
   with_tool(() => {
+    sent = WirePlan { id: [237, 243, 169], trials: 3 }
     input = bursts(292, [
-      (26, "129 237 243 169 161 163 132 247 239 242 228 132 225 204 239 195 170 255 131"),
-      (64, "11"),
-      (65, "11"),
-      (72, "2"),
-      (73, "2"),
-      (84, "101"),
-      (100, "100"),
-      (116, "130 237 243 169 161 161 171 210 164 201 224 180 176 190 131"),
-      (152, "100"),
-      (160, "11"),
-      (161, "11"),
-      (212, "130 237 243 169 161 162 171 210 164 132 226 181 217 200 172 166 131"),
-      (256, "12"),
-      (257, "12"),
-      (259, "130 237 243 169 161 163 172 189 205 223 190 165 131"),
-      (288, "100"),
+      (26, sent.header(1, values: ["a"], crc: "204 239 195 170 255")),
+      (64, [11]),
+      (65, [11]),
+      (72, [2]),
+      (73, [2]),
+      (84, [101]),
+      (100, [100]),
+      (116, sent.trial(1, quiet_ms: 100, crc: "201 224 180 176 190")),
+      (152, [100]),
+      (160, [11]),
+      (161, [11]),
+      (212, sent.trial(2, quiet_ms: 100, values: ["b"], crc: "181 217 200 172 166")),
+      (256, [12]),
+      (257, [12]),
+      (259, sent.trial(3, marker: 12, crc: "189 205 223 190 165")),
+      (288, [100]),
     ])
 
     options = "--glitch 0 --rate 512 --plain 2 --response 100 --response 101"
@@ -556,15 +564,16 @@ test "each trial gets the first response in its quiet time, and every response h
 test "a dropout from one quiet time into the next joins neither details nor a response"
     with scenarios {
   with_tool(() => {
+    sent = WirePlan { id: [237, 196, 250], trials: 3, quiet_ms: 40 }
     input = bursts(284, [
-      (12, "129 237 196 250 161 163 132 247 239 242 228 132 225 195 168 167 223 203 131"),
-      (50, "11"),
-      (70, "100"),
-      (160, "100"),
-      (170, "130 237 196 250 161 162 171 200 132 226 171 175 166 231 246 131"),
-      (210, "11"),
-      (235, "100"),
-      (250, "130 237 196 250 161 163 171 200 132 227 182 211 244 234 176 131"),
+      (12, sent.header(1, values: ["a"], crc: "195 168 167 223 203")),
+      (50, [11]),
+      (70, [100]),
+      (160, [100]),
+      (170, sent.trial(2, values: ["b"], crc: "171 175 166 231 246")),
+      (210, [11]),
+      (235, [100]),
+      (250, sent.trial(3, values: ["c"], crc: "182 211 244 234 176")),
     ])
 
     expect run_command("decode - --glitch 0 --rate 1000 --response 100", input: input)
@@ -614,20 +623,21 @@ test "a detail can have a response column's name only without --response" with s
 test "a flagged marker up to a trial's response flags the trial, which keeps its cells"
     with scenarios {
   with_tool(() => {
+    sent = WirePlan { id: [237, 196, 250], trials: 3, quiet_ms: 40 }
     input = bursts(284, [
-      (12, "129 237 196 250 161 163 132 247 239 242 228 132 225 195 168 167 223 203 131"),
-      (50, "11"),
-      (70, "102"),
-      (71, "100"),
-      (90, "130 237 196 250 161 161 171 200 181 184 187 236 240 131"),
-      (130, "11"),
-      (140, "100"),
-      (150, "7"),
-      (160, "200"),
-      (170, "130 237 196 250 161 162 171 200 132 226 171 175 166 231 246 131"),
-      (210, "11"),
-      (220, "7"),
-      (250, "130 237 196 250 161 163 171 200 132 227 182 211 244 234 176 131"),
+      (12, sent.header(1, values: ["a"], crc: "195 168 167 223 203")),
+      (50, [11]),
+      (70, [102]),
+      (71, [100]),
+      (90, sent.trial(1, crc: "181 184 187 236 240")),
+      (130, [11]),
+      (140, [100]),
+      (150, [7]),
+      (160, [200]),  // A lone symbol counts as a damaged message.
+      (170, sent.trial(2, values: ["b"], crc: "171 175 166 231 246")),
+      (210, [11]),
+      (220, [7]),
+      (250, sent.trial(3, values: ["c"], crc: "182 211 244 234 176")),
     ])
 
     expect run_command("decode - --glitch 0 --rate 1000 --response 100", input: input)
@@ -650,19 +660,20 @@ test "a flagged marker up to a trial's response flags the trial, which keeps its
 
 test "with --window, a trial gets its first response, before or after its details" with scenarios {
   with_tool(() => {
+    sent = WirePlan { id: [219, 165, 199], trials: 3, quiet_ms: 20 }
     input = bursts(477, [
-      (12, "129 219 165 199 161 163 132 247 239 242 228 132 225 173 255 247 171 223 131"),
-      (50, "11"),
-      (70, "130 219 165 199 161 161 171 180 179 223 248 174 199 131"),
-      (110, "2"),
-      (125, "101"),
-      (135, "100"),
-      (200, "12"),
-      (212, "100"),
-      (220, "130 219 165 199 161 162 172 180 132 226 182 183 177 252 180 131"),
-      (280, "101"),
-      (350, "11"),
-      (370, "130 219 165 199 161 163 171 180 178 253 179 173 201 131"),
+      (12, sent.header(1, values: ["a"], crc: "173 255 247 171 223")),
+      (50, [11]),
+      (70, sent.trial(1, crc: "179 223 248 174 199")),
+      (110, [2]),
+      (125, [101]),
+      (135, [100]),
+      (200, [12]),
+      (212, [100]),
+      (220, sent.trial(2, marker: 12, values: ["b"], crc: "182 183 177 252 180")),
+      (280, [101]),
+      (350, [11]),
+      (370, sent.trial(3, crc: "178 253 179 173 201")),
     ])
 
     options = "--glitch 0 --rate 1000 --plain 2 --response 100 --response 101 --window 100"
@@ -683,17 +694,18 @@ test "with --window, a trial gets its first response, before or after its detail
 
 test "a response at exactly the window's end counts, and the next sample doesn't" with scenarios {
   with_tool(() => {
+    sent = WirePlan { id: [202, 194, 242], trials: 3 }
     input = bursts(337, [
-      (12, "129 202 194 242 161 163 132 247 239 242 228 132 225 167 215 161 178 235 131"),
-      (50, "11"),
-      (52, "130 202 194 242 161 161 171 192 189 211 203 255 131"),
-      (114, "100"),
-      (150, "11"),
-      (152, "130 202 194 242 161 162 171 186 255 170 180 220 131"),
-      (215, "100"),
-      (250, "11"),
-      (252, "130 202 194 242 161 163 171 188 235 191 167 253 131"),
-      (313, "100"),
+      (12, sent.header(1, values: ["a"], crc: "167 215 161 178 235")),
+      (50, [11]),
+      (52, sent.trial(1, crc: "192 189 211 203 255")),
+      (114, [100]),
+      (150, [11]),
+      (152, sent.trial(2, crc: "186 255 170 180 220")),
+      (215, [100]),
+      (250, [11]),
+      (252, sent.trial(3, crc: "188 235 191 167 253")),
+      (313, [100]),
     ])
 
     options = "--glitch 0 --rate 512 --response 100 --window 125"
@@ -713,18 +725,19 @@ test "a response at exactly the window's end counts, and the next sample doesn't
 test "the next trial's marker ends a window, but a header or a plain marker doesn't"
     with scenarios {
   with_tool(() => {
+    sent = WirePlan { id: [188, 221, 203], trials: 3 }
     input = bursts(317, [
-      (12, "129 188 221 203 161 163 132 247 239 242 228 132 225 173 216 196 178 192 131"),
-      (50, "11"),
-      (52, "130 188 221 203 161 161 171 163 201 255 186 187 131"),
-      (120, "11"),
-      (122, "130 188 221 203 161 162 171 171 209 204 176 184 131"),
-      (182, "129 188 221 203 162 163 132 247 239 242 228 132 226 205 169 188 190 255 131"),
-      (220, "1"),
-      (235, "100"),
-      (250, "12"),
-      (252, "130 188 221 203 162 163 172 197 238 200 193 227 131"),
-      (300, "101"),
+      (12, sent.header(1, values: ["a"], crc: "173 216 196 178 192")),
+      (50, [11]),
+      (52, sent.trial(1, crc: "163 201 255 186 187")),
+      (120, [11]),
+      (122, sent.trial(2, crc: "171 209 204 176 184")),
+      (182, sent.header(2, values: ["b"], crc: "205 169 188 190 255")),
+      (220, [1]),
+      (235, [100]),
+      (250, [12]),
+      (252, sent.trial(3, block: 2, marker: 12, crc: "197 238 200 193 227")),
+      (300, [101]),
     ])
 
     options = "--glitch 0 --rate 1000 --plain 1 --response 100 --response 101 --window 60000"
@@ -744,16 +757,17 @@ test "the next trial's marker ends a window, but a header or a plain marker does
 test "markers outside the window neither answer a trial nor flag it, even in its quiet time"
     with scenarios {
   with_tool(() => {
+    sent = WirePlan { id: [242, 198, 169], trials: 2, quiet_ms: 60 }
     input = bursts(289, [
-      (12, "129 242 198 169 161 162 132 247 239 242 228 132 225 161 252 237 206 178 131"),
-      (50, "11"),
-      (85, "7"),
-      (95, "100"),
-      (110, "130 242 198 169 161 161 171 209 172 193 192 193 161 221 131"),
-      (170, "11"),
-      (180, "7"),
-      (200, "100"),
-      (230, "130 242 198 169 161 162 171 209 172 196 239 206 211 243 131"),
+      (12, sent.header(1, values: ["a"], crc: "161 252 237 206 178")),
+      (50, [11]),
+      (85, [7]),
+      (95, [100]),
+      (110, sent.trial(1, crc: "193 192 193 161 221")),
+      (170, [11]),
+      (180, [7]),
+      (200, [100]),
+      (230, sent.trial(2, crc: "196 239 206 211 243")),
     ])
 
     options = "--glitch 0 --rate 1000 --response 100 --window 30"
@@ -775,17 +789,18 @@ test "markers outside the window neither answer a trial nor flag it, even in its
 test "a flagged marker after the details makes the response uncertain, unless it follows it"
     with scenarios {
   with_tool(() => {
+    sent = WirePlan { id: [243, 253, 179], trials: 2 }
     input = bursts(227, [
-      (12, "129 243 253 179 161 162 132 247 239 242 228 132 225 193 207 245 160 228 131"),
-      (50, "11"),
-      (52, "130 243 253 179 161 161 171 185 189 241 218 245 131"),
-      (100, "2"),
-      (101, "100"),
-      (150, "11"),
-      (152, "130 243 253 179 161 162 171 193 235 239 196 246 131"),
-      (200, "100"),
-      (210, "2"),
-      (211, "100"),
+      (12, sent.header(1, values: ["a"], crc: "193 207 245 160 228")),
+      (50, [11]),
+      (52, sent.trial(1, crc: "185 189 241 218 245")),
+      (100, [2]),
+      (101, [100]),
+      (150, [11]),
+      (152, sent.trial(2, crc: "193 235 239 196 246")),
+      (200, [100]),
+      (210, [2]),
+      (211, [100]),
     ])
 
     options = "--glitch 0 --rate 1000 --plain 2 --response 100 --window 90"
@@ -807,16 +822,19 @@ test "a flagged marker after the details makes the response uncertain, unless it
 
 test "a trial with damaged details ends the window before it, and has no response" with scenarios {
   with_tool(() => {
+    sent = WirePlan { id: [241, 163, 241], trials: 3 }
+    var damaged = sent.trial(2, marker: 12, crc: "200 238 163 203 226")
+    fill(edit damaged[4..5], 160)  // One line is wrong in the block's number.
     input = bursts(267, [
-      (12, "129 241 163 241 161 163 132 247 239 242 228 132 225 171 194 201 181 186 131"),
-      (50, "11"),
-      (52, "130 241 163 241 161 161 171 184 204 179 197 194 131"),
-      (120, "12"),
-      (122, "130 241 163 241 160 162 172 200 238 163 203 226 131"),
-      (170, "100"),
-      (200, "11"),
-      (202, "130 241 163 241 161 163 171 174 217 169 214 224 131"),
-      (245, "100"),
+      (12, sent.header(1, values: ["a"], crc: "171 194 201 181 186")),
+      (50, [11]),
+      (52, sent.trial(1, crc: "184 204 179 197 194")),
+      (120, [12]),
+      (122, damaged),
+      (170, [100]),
+      (200, [11]),
+      (202, sent.trial(3, crc: "174 217 169 214 224")),
+      (245, [100]),
     ])
 
     options = "--glitch 0 --rate 1000 --response 100 --window 500"
@@ -931,12 +949,16 @@ fn decoded_with_short_window(input: Str) -> CommandResult {
 
 test "a run's last response is certain only if the next run has its first block" with scenarios {
   with_tool(() => {
-    arrived: List<(Int, Str)> = [
-      (14, "129 217 233 192 161 161 132 247 239 242 228 132 189 239 202 193 167 131"),
-      (50, "11 130 217 233 192 161 161 171 132 193 207 163 166 249 206 131"),
-      (195, "100"),
-      (214, "129 236 249 178 162 162 132 247 239 242 228 132 186 254 251 226 220 131"),
-      (250, "13 130 236 249 178 162 162 173 132 195 197 203 176 235 179 131"),
+    first = WirePlan { id: [217, 233, 192], trials: 1 }
+    second = WirePlan { id: [236, 249, 178], trials: 2 }
+    arrived: List<(Int, List<u8>)> = [
+      (14, first.header(1, crc: "189 239 202 193 167")),
+      (50, [11]),
+      (52, first.trial(1, values: ["A"], crc: "207 163 166 249 206")),
+      (195, [100]),
+      (214, second.header(2, crc: "186 254 251 226 220")),
+      (250, [13]),
+      (252, second.trial(2, block: 2, marker: 13, values: ["C"], crc: "197 203 176 235 179")),
     ]
 
     expect decoded_with_short_window(bursts(401, arrived)) == CommandResult {
@@ -952,10 +974,11 @@ test "a run's last response is certain only if the next run has its first block"
       ]),
     }
 
-    others: List<(Int, Str)> = [
-      (95, "100"),
-      (114, "129 236 249 178 161 162 132 247 239 242 228 132 161 181 184 168 191 131"),
-      (150, "12 130 236 249 178 161 161 172 132 194 191 185 194 191 172 131"),
+    others: List<(Int, List<u8>)> = [
+      (95, [100]),
+      (114, second.header(1, crc: "161 181 184 168 191")),
+      (150, [12]),
+      (152, second.trial(1, marker: 12, values: ["B"], crc: "191 185 194 191 172")),
     ]
 
     expect decoded_with_short_window(bursts(401, arrived + others)) == CommandResult {
@@ -972,14 +995,21 @@ test "a run's last response is certain only if the next run has its first block"
 
 test "a restart with a damaged header casts doubt only on the response before it" with scenarios {
   with_tool(() => {
+    sent = WirePlan { id: [183, 200, 196], trials: 3 }
+    var damaged_header = sent.header(1, crc: "210 201 198 185 210")
+    fill(edit damaged_header[8..10], 0)  // Two letters of the column's name are lost.
     outcome = decoded_with_short_window(bursts(620, [
-      (14, "129 183 200 196 161 163 132 247 239 242 228 132 210 201 198 185 210 131"),
-      (50, "11 130 183 200 196 161 161 171 132 193 202 245 218 211 185 131"),
-      (195, "100"),
-      (214, "129 183 200 196 161 163 132 247 0 0 228 132 210 201 198 185 210 131"),
-      (250, "11 130 183 200 196 161 161 171 132 193 202 245 218 211 185 131"),
-      (350, "11 130 183 200 196 161 162 171 132 194 176 190 233 163 237 131"),
-      (450, "11 130 183 200 196 161 163 171 132 195 191 163 242 188 190 131"),
+      (14, sent.header(1, crc: "210 201 198 185 210")),
+      (50, [11]),
+      (52, sent.trial(1, values: ["A"], crc: "202 245 218 211 185")),
+      (195, [100]),
+      (214, damaged_header),
+      (250, [11]),
+      (252, sent.trial(1, values: ["A"], crc: "202 245 218 211 185")),
+      (350, [11]),
+      (352, sent.trial(2, values: ["B"], crc: "176 190 233 163 237")),
+      (450, [11]),
+      (452, sent.trial(3, values: ["C"], crc: "191 163 242 188 190")),
     ]))
 
     expect outcome.exit_code == 1
@@ -1005,13 +1035,23 @@ test "a stuck sender's repeat isn't ok, though a press damaged its first copy" w
 test "a trial after a damaged one is out of order unless its number leaves room for that one"
     with scenarios {
   with_tool(() => {
+    sent = WirePlan { id: [166, 223, 166], trials: 5 }
+    var damaged_first = sent.trial(1, values: ["A"], crc: "188 173 217 166 253")
+    fill(edit damaged_first[4..6], 0)  // The numbers of the block and the trial are lost.
+    var damaged_fourth = sent.trial(4, values: ["D"], crc: "199 242 163 219 160")
+    fill(edit damaged_fourth[4..6], 0)
     input = bursts(500, [
-      (14, "129 166 223 166 161 165 132 247 239 242 228 132 173 201 220 192 176 131"),
-      (50, "11 130 166 223 166 0 0 171 132 193 188 173 217 166 253 131"),
-      (150, "11 130 166 223 166 161 161 171 132 193 188 173 217 166 253 131"),
-      (250, "11 130 166 223 166 161 163 171 132 195 199 254 239 211 186 131"),
-      (350, "11 130 166 223 166 0 0 171 132 196 199 242 163 219 160 131"),
-      (450, "11 130 166 223 166 161 165 171 132 197 161 186 229 250 179 131"),
+      (14, sent.header(1, crc: "173 201 220 192 176")),
+      (50, [11]),
+      (52, damaged_first),
+      (150, [11]),
+      (152, sent.trial(1, values: ["A"], crc: "188 173 217 166 253")),
+      (250, [11]),
+      (252, sent.trial(3, values: ["C"], crc: "199 254 239 211 186")),
+      (350, [11]),
+      (352, damaged_fourth),
+      (450, [11]),
+      (452, sent.trial(5, values: ["E"], crc: "161 186 229 250 179")),
     ])
 
     outcome = run_command("decode - --glitch 0", input: input)
@@ -1029,13 +1069,18 @@ test "a trial after a damaged one is out of order unless its number leaves room 
 test "a marker with no details counts as a damaged one, but neither does before a header"
     with scenarios {
   with_tool(() => {
+    sent = WirePlan { id: [183, 200, 196], trials: 3 }
+    first_trial = sent.trial(1, values: ["A"], crc: "202 245 218 211 185")
     input = bursts(400, [
-      (14, "129 183 200 196 161 163 132 247 239 242 228 132 210 201 198 185 210 131"),
-      (50, "11 130 183 200 196 161 161 171"),
-      (114, "129 183 200 196 161 163 132 247 239 242 228 132 210 201 198 185 210 131"),
-      (150, "11 130 183 200 196 161 161 171 132 193 202 245 218 211 185 131"),
-      (250, "11"),
-      (350, "11 130 183 200 196 161 162 171 132 194 176 190 233 163 237 131"),
+      (14, sent.header(1, crc: "210 201 198 185 210")),
+      (50, [11]),
+      (52, first_trial[..7]),  // This breaks off after its numbers.
+      (114, sent.header(1, crc: "210 201 198 185 210")),
+      (150, [11]),
+      (152, first_trial),
+      (250, [11]),
+      (350, [11]),
+      (352, sent.trial(2, values: ["B"], crc: "176 190 233 163 237")),
     ])
 
     outcome = run_command("decode - --glitch 0", input: input)
@@ -1067,16 +1112,15 @@ test "a cell of direction marks inherits, and a word keeps its own" with scenari
       ]),
     }
 
+    sent = WirePlan { id: [198, 160, 230], trials: 3 }
     stdout = "time_ms,value,role\n"
-      + writes(580, "header", "129 198 160 230 161 163 132 247 239 242 228 132 210 197 196")
-      + writes(880, "header", "192 212 208 164 242 131")
-      + writes(1000, "marker", "11")
-      + writes(1020, "details", "130 198 160 230 161 161 171 205 254 164 183 225 131")
-      + writes(2000, "marker", "11")
-      + writes(2020, "details", "130 198 160 230 161 162 171 198 227 162 168 194 131")
-      + writes(3000, "marker", "11")
-      + writes(3020, "details", "130 198 160 230 161 163 171 132 136 194 135 160 135 175 193")
-      + writes(3320, "details", "208 189 168 190 193 131")
+      + writes(580, "header", sent.header(1, values: ["RED"], crc: "192 212 208 164 242"))
+      + writes(1000, "marker", [11])
+      + writes(1020, "details", sent.trial(1, crc: "205 254 164 183 225"))
+      + writes(2000, "marker", [11])
+      + writes(2020, "details", sent.trial(2, crc: "198 227 162 168 194"))
+      + writes(3000, "marker", [11])
+      + writes(3020, "details", sent.trial(3, values: ["\u{200f}A"], crc: "208 189 168 190 193"))
     expect run_command("schedule -", input: input) == CommandResult { stdout }
   })
 }
@@ -1101,11 +1145,15 @@ test "a recording that stops inside the last window doesn't make an ok miss" wit
 test "a miss is ok once the recording has its window's last sample" with scenarios {
   (size, status, exit_code) = each((400, "uncertain_response", 1), (401, "ok", 0))
   with_tool(() => {
+    sent = WirePlan { id: [183, 200, 196], trials: 3 }
     outcome = decoded_with_short_window(bursts(size, [
-      (14, "129 183 200 196 161 163 132 247 239 242 228 132 210 201 198 185 210 131"),
-      (50, "11 130 183 200 196 161 161 171 132 193 202 245 218 211 185 131"),
-      (150, "11 130 183 200 196 161 162 171 132 194 176 190 233 163 237 131"),
-      (250, "11 130 183 200 196 161 163 171 132 195 191 163 242 188 190 131"),
+      (14, sent.header(1, crc: "210 201 198 185 210")),
+      (50, [11]),
+      (52, sent.trial(1, values: ["A"], crc: "202 245 218 211 185")),
+      (150, [11]),
+      (152, sent.trial(2, values: ["B"], crc: "176 190 233 163 237")),
+      (250, [11]),
+      (252, sent.trial(3, values: ["C"], crc: "191 163 242 188 190")),
     ]))
 
     expect outcome.exit_code == exit_code
