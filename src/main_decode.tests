@@ -58,6 +58,8 @@ test "decode refuses bad input with 2" with scenarios {
   with_tool(() => {
     expect run_command("decode -", input: "0\n0\n300\n")
       == refusal(2, ["line 3: a sample has to be a whole number from 0 to 255"])
+    expect run_command("decode -", input: "0\n0\n\n0\n")
+      == refusal(2, ["line 3: a sample is missing"])
     expect run_command("decode plan.csv --glitch -1").exit_code == 2
   })
 }

@@ -141,3 +141,17 @@ test "a detail can have a response column's name only without --response" with s
       == refusal(2, ["--response needs the column {name}, but a detail has that name"])
   })
 }
+
+test "--response refuses a detail called rt_ms, even if it's only inherited" with scenarios {
+  with_tool(() => {
+    sent = WirePlan { id: [221, 226, 205], trials: 1, columns: ["rt_ms"] }
+    input = bursts(90, [
+      (10, sent.header(1, values: ["5"], crc: "187 234 169 201 188")),
+      (50, [11]),
+      (52, sent.trial(1, crc: "202 163 243 239 175")),
+    ])
+
+    expect run_command("decode - --glitch 0 --rate 1000 --response 100", input: input)
+      == refusal(2, ["--response needs the column rt_ms, but a detail has that name"])
+  })
+}

@@ -2,7 +2,7 @@
 import server/scenarios { CommandResult, run_command }
 import ./main {
   abc_plan, bursts, decoded, decoded_with_short_window, fill, full_table, long_window, messages,
-  plan_text, recording_of, response_table, simulated, with_tool, word_plan, word_table,
+  plan_text, recording_of, response_table, simulated, table_of, with_tool, word_plan, word_table,
 }
 import ./test_wire { WirePlan }
 
@@ -30,6 +30,55 @@ test "lost trials are reported even if another run of their plan has them" with 
       exit_code: 1,
       stdout: full_table,
       stderr: messages(["at the end: no details arrived for trials 1 to 4"]),
+    }
+  })
+}
+
+test "a table has the columns of two plans, from a recording of floats with CRLF" with scenarios {
+  with_tool(() => {
+    first = WirePlan { id: [216, 196, 198], trials: 1 }
+    second = WirePlan { id: [199, 206, 168], trials: 1, columns: ["ink", "word"] }
+    recorded = bursts(210, [
+      (4, first.header(1, crc: "191 203 180 187 205")),
+      (40, [11]),
+      (42, first.trial(1, values: [`a,"b`], crc: "167 174 174 173 230")),
+      (102, second.header(1, values: ["赤"], crc: "206 244 237 233 191")),
+      (160, [12]),
+      (162, second.trial(1, marker: 12, values: ["", "c"], crc: "204 162 185 215 198")),
+    ])
+
+    input = recorded.lines().map(line => "{line}.0\r\n").join("") + "\r\n\r\n"
+    expect run_command("decode - --glitch 0", input: input) == CommandResult {
+      stdout: table_of(["word", "ink"], [`40,40,11,1,1,ok,"a,""b",`, "160,160,12,1,1,ok,c,赤"]),
+    }
+  })
+}
+
+test "a trial without its header takes its columns' names only from its own plan" with scenarios {
+  with_tool(() => {
+    first = WirePlan { id: [160, 164, 254], trials: 2, columns: ["hand", "word"] }
+    second = WirePlan { id: [176, 235, 209], trials: 1 }
+    input = bursts(220, [
+      (10, [11]),
+      (12, first.trial(1, values: ["", "A"], crc: "194 219 223 205 200")),
+      (70, first.header(2, values: ["R"], crc: "165 207 248 230 213")),
+      (120, [11]),
+      (122, first.trial(2, block: 2, values: ["", "B"], crc: "208 244 232 215 204")),
+      (170, [12]),
+      (172, second.trial(1, marker: 12, values: ["", "hi"], crc: "208 199 206 197 241")),
+    ])
+
+    expect run_command("decode - --glitch 0", input: input) == CommandResult {
+      exit_code: 1,
+      stdout: table_of(
+        ["hand", "word", "unnamed_1", "unnamed_2"],
+        [
+          "10,10,11,1,1,no_header,,A,,",
+          "120,120,11,2,2,ok,R,B,,",
+          "170,170,12,1,1,no_header,,,,hi",
+        ],
+      ),
+      stderr: messages(["flagged 2 of 3 events"]),
     }
   })
 }
@@ -107,6 +156,35 @@ test "a run's last response is certain only if the next run has its first block"
   })
 }
 
+test "a run's last response is certain if the next run's first block left its marker"
+    with scenarios {
+  with_tool(() => {
+    first = WirePlan { id: [236, 193, 248], trials: 1 }
+    second = WirePlan { id: [176, 222, 166], trials: 2 }
+    outcome = decoded_with_short_window(bursts(310, [
+      (14, first.header(1, crc: "161 203 232 210 183")),
+      (50, [11]),
+      (52, first.trial(1, values: ["A"], crc: "170 248 244 177 236")),
+      (95, [100]),
+      (150, [12]),                       // Its header is lost.
+      (152, [130] + second.id + [161]),  // Its message breaks off after the block's number.
+      (214, second.header(2, crc: "192 248 192 247 203")),
+      (250, [13]),
+      (252, second.trial(2, block: 2, marker: 13, values: ["C"], crc: "168 250 184 237 229")),
+      (295, [100]),
+    ]))
+
+    expect outcome.exit_code == 1 and outcome.stderr.contains("no details arrived for trial 1")
+    expect outcome.stdout == response_table([
+      "50,50,11,1,1,ok,100,45,A",
+      "95,95,100,,,response,,,",
+      "150,150,12,,,damaged_details,,,",
+      "250,250,13,2,2,ok,100,45,C",
+      "295,295,100,,,response,,,",
+    ])
+  })
+}
+
 test "a restart with a damaged header casts doubt only on the response before it" with scenarios {
   with_tool(() => {
     sent = WirePlan { id: [183, 200, 196], trials: 3 }
@@ -133,6 +211,35 @@ test "a restart with a damaged header casts doubt only on the response before it
       "250,250,11,1,1,out_of_order,,,A",
       "350,350,11,1,2,ok,,,B",
       "450,450,11,1,3,ok,,,C",
+    ])
+  })
+}
+
+test "a stuck sender's repeat casts doubt on the response before it" with scenarios {
+  with_tool(() => {
+    sent = WirePlan { id: [165, 183, 217], trials: 3 }
+    repeated = sent.trial(1, values: ["A"], crc: "173 179 193 226 200")
+    outcome = decoded_with_short_window(bursts(310, [
+      (14, sent.header(1, crc: "176 199 241 169 235")),
+      (50, [11]),
+      (52, repeated),
+      (95, [100]),
+      (150, [11]),
+      (152, repeated),
+      (195, [100]),
+      (250, [11]),
+      (252, sent.trial(3, values: ["C"], crc: "161 193 196 174 175")),
+      (295, [100]),
+    ]))
+
+    expect outcome.exit_code == 1 and outcome.stderr.contains("no details arrived for trial 2")
+    expect outcome.stdout == response_table([
+      "50,50,11,1,1,uncertain_response,100,45,A",
+      "95,95,100,,,response,,,",
+      "150,150,11,1,1,out_of_order,100,45,A",
+      "195,195,100,,,response,,,",
+      "250,250,11,1,3,ok,100,45,C",
+      "295,295,100,,,response,,,",
     ])
   })
 }

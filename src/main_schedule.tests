@@ -1,16 +1,20 @@
 // Tests the `schedule` and `simulate` commands.
 import server/scenarios { CommandResult, run_command, start_command }
-import ./main { decoded, refusal, simulated, with_tool, word_plan, word_table }
+import ./main { as_text, decoded, refusal, simulated, with_tool, word_plan, word_table }
 import ./test_wire { WirePlan }
 
 const quiet_plan = "kind,time_ms,marker,quiet_ms,word\nblock,,,1200,a\ntrial,1000,11,,\n"
 
-// A schedule's rows for values that are sent back to back, with the default hold and rest.
-fn writes(start_ms: F64, role: Str, values: [u8]) -> Text {
+type Millis = Decimal(3)
+
+fn written(time: Millis) -> Text { time.text().without_trailing_zeros() }
+
+// A schedule's rows for values that are sent back to back.
+fn writes(start_ms: Millis, role: Str, values: [u8], hold: Millis = 10, rest: Millis = 10) -> Text {
   var rows = "", time = start_ms
   for value in values {
-    rows.add("{time},{value},{role}\n{time + 10},0,rest\n")
-    time += 20
+    rows.add("{written(time)},{value},{role}\n{written(time + hold)},0,rest\n")
+    time += hold + rest
   }
 
   rows
@@ -25,6 +29,34 @@ test "schedule prints the markers at their times, with messages around them" wit
     expect outcome.stdout.contains(
       "\n994.5,131,header\n998.5,0,rest\n1000,11,marker\n1004,0,rest\n1005.5,130,details\n"
     )
+  })
+}
+
+test "a plan's columns may be in any order, and its first header may start at time 0"
+    with scenarios {
+  with_tool(() => {
+    input = """
+      marker,kind,word,time_ms
+      ,block,a,
+      1,plain,,104.5
+      11,trial,"é,",110
+      12,trial,a,233.333
+
+      """
+    sent = WirePlan { id: [238, 249, 196], trials: 2 }
+    rows: List<(Millis, Str, List<u8>)> = [
+      (0, "header", sent.header(1, values: ["a"], crc: "191 207 181 163 181")),
+      (104.5, "marker", [1]),
+      (110, "marker", [11]),
+      (115.5, "details", sent.trial(1, values: ["é,"], crc: "174 179 181 241 196")),
+      (233.333, "marker", [12]),
+      (238.833, "details", sent.trial(2, marker: 12, crc: "187 171 206 234 181")),
+    ]
+
+    stdout = "time_ms,value,role\n"
+      + rows.map(((time, role, values)) => writes(time, role, values, hold: 4, rest: 1.5)).join("")
+    expect run_command("schedule - --hold 4ms --rest 1500us", input: input)
+      == CommandResult { stdout }
   })
 }
 
@@ -155,5 +187,15 @@ test "simulate shows whether a sampling rate is enough" with scenarios {
     expect run_command("decode -", input: slow.stdout).exit_code == 1
     expect run_command("simulate plan.csv --rate 500")
       == refusal(2, ["line 1: a schedule has to have the columns time_ms and value"])
+  })
+}
+
+test "simulate changes the lowest line first, and stops a second after the last write"
+    with scenarios {
+  with_tool(() => {
+    input = "time_ms,value,role\n250,6,marker\n600,0,rest\n800,5,marker\n1000.001,0,rest\n"
+    samples = [0, 0, 0, 2, 6, 6, 4, 0, 1, 5, 5, 4] + List.filled(9, u8(0))
+    expect run_command("simulate - --rate 10 --glitch 1", input: input)
+      == CommandResult { stdout: "{as_text(samples)}\n" }
   })
 }
