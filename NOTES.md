@@ -12,7 +12,7 @@
 6. A trial never silently takes the details of another trial, or of another block's header. Nor does
    a dropout give an `ok` trial another's response, however long the quiet times and however many
    runs a recording has. Given the true `--rate`, there are just these limits, which README.md
-   describes:
+   describes under "When to trust an `ok` row":
    - For details: samples that are cut out, two plans that share an id, and a stuck sender's repeat
      whose first copy doesn't show.
    - For responses, with `--window`: a hidden run, and a stray marker that makes up for a lost trial.
@@ -55,16 +55,12 @@
   message gives `uncertain_response`.
 - If a run is first seen at a later block's header, any trial that it lost may have come before that
   header, unless the markers or the blocks' numbers after it show otherwise.
-- A row that has another flag never gets `uncertain_response` for a lost trial, since it isn't `ok`.
-  It does get it for a miss whose window the recording cuts off.
 - A dropout over a marker's end gives `short_marker` too, though the row's position is right.
 - If none of a plan's headers arrived, its details go in columns `unnamed_1`, `unnamed_2` and so on.
-- A recording may hold several runs, and its table has the columns of them all. If the same plan
-  starts again, its first trial is flagged `out_of_order`, unless another plan's trials came between.
-- Each run's lost trials are named. A plan has started again when one of its headers repeats, or a
-  message goes back to an earlier block or trial. In these warnings, a trial's message that only
-  repeats the one before is taken for a stuck sender's.
-- A spike within a glitch's length before a marker can't be told from its start, so it moves
-  `sample` without a flag.
+- The table of several runs has the columns of them all. If the same plan starts again, its first
+  trial is flagged `out_of_order`, unless another plan's trials came between.
+- When lost trials are named, a plan has started again if one of its headers repeats, or a message
+  goes back to an earlier block or trial. In these warnings, a trial's message that only repeats the
+  one before is taken for a stuck sender's.
 - A sample may be written as a whole float, such as 5.0. Blank lines may only end a recording.
 - `simulate` records from time 0. During a glitch, only the lowest of the changing lines has changed.
